@@ -1,0 +1,21 @@
+# Notes
+
+## Open questions about the spec
+- **What happens to a row that no platform in stock is high enough for?** The spec removes rows only for the beam and for headroom. This one is removed and reported too, with the height that it needs, since its seats couldn't read the subtitles. Platforms are never stacked.
+- **Who gets a height that runs short?** Rows are served from the front. A height is available while enough of it is left for a whole row, and after that a row gets the next height up.
+- **Is the beam checked against seated or standing people?** Seated. To keep standing people out of it too, set `projector.clearance`.
+- **Where do the rows go?** The spec doesn't list them among the inputs. So they fill the room unless the organizer says otherwise.
+- **May rows sit behind the projector?** Yes, with a warning. The spec gives the projector a position but no size, so whether it blocks their view isn't checked.
+
+## Rules that must always hold
+1. Everyone who has a seat can read the subtitles of every picture shape, over every head in front.
+2. No row is higher than it has to be: it gets the lowest available height that gives it that view.
+3. Nobody's head is in the projector beam, and everybody has room to stand up.
+4. No row is removed without cause, and each one that's removed is reported with its cause.
+5. I'm never told to rent more platforms than are in stock.
+6. The platform list is exactly what the drawing shows.
+7. Each picture is as large as the screen allows, and its masking covers all the rest.
+
+## Other rules
+- A sightline that just touches a head is clear. So is a head that just touches the beam, and headroom that's exactly enough.
+- A picture's size and its subtitle line are rounded down to a millimetre. An odd millimetre of masking goes to the top or the right.
