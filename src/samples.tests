@@ -1,0 +1,40 @@
+// Venues for the tests.
+import ./venue { Venue }
+import ./venue_file
+
+// Its numbers are easy to work with by hand. The subtitle line is level with eyes on the floor, and
+// the eyes are 4, 5, 6 and 7 m from the screen. Each row takes two platforms.
+const studio_json = """
+  \{
+    "name": "Studio",
+    "room": \{"length": 10000, "width": 6000, "height": 4000},
+    "screen": \{"width": 4000, "height": 2000, "bottom": 1100},
+    "projector": \{"distance": 10000, "height": 3500},
+    "people": \{"eye_height": 1200, "head_height": 1320},
+    "pictures": [\{"name": "Wide", "shape": "2:1"}],
+    "rows": \{"first": 3500, "count": 4},
+    "platforms": \{"stock": [
+      \{"height": 600, "count": 2},
+      \{"height": 150, "count": 2},
+      \{"height": 400, "count": 5},
+      \{"height": 900, "count": 2}
+    ]}
+  }
+  """
+
+// The studio's file, with each piece of text replaced by the one that it's paired with.
+pub fn studio_file(changes: [(Str, Str)] = []) -> Text {
+  var source: Text = studio_json
+  for (before, after) in changes {
+    if source.count(before) != 1 { panic("a change has to match exactly once") }
+    source = source.replace(before, after)
+  }
+
+  source
+}
+
+pub fn studio(changes: [(Str, Str)] = []) -> Venue { venue_file.parse(studio_file(changes)) }
+
+const warehouse_json: [u8] = embed "../examples/warehouse.json"
+
+pub fn warehouse() -> Venue { venue_file.parse(warehouse_json) }

@@ -1,0 +1,74 @@
+// A room and all that goes in it. Distances are from the screen, and heights from the floor.
+import json { Json }
+import ./pictures { Level, Picture, Screen }
+import ./units { Length, PositiveLength }
+
+// `length` runs from the screen to the back wall.
+pub data Room is Json { length: PositiveLength, width: PositiveLength, height: PositiveLength }
+
+// Where the lens is, and the gap to keep between its beam and a seated head.
+pub data Projector is Json { distance: PositiveLength, height: Length, clearance: Length = 0 }
+
+// Heights above a row's platform: seated eyes, the top of a seated head, and the room to stand up.
+pub data People is Json {
+  eye_height: PositiveLength,
+  head_height: PositiveLength,
+  headroom: PositiveLength = 2100,
+}
+
+// The rows stand back to back, and `first` is the front edge of the first.
+pub data Seating {
+  first: PositiveLength,
+  depth: PositiveLength,
+  count: Count,
+  platforms_across: Count,
+  platforms_deep: Count,
+}
+
+// How many of something fit in a length.
+pub type Count = PositiveLength
+
+pub fn Seating.platforms_per_row(self) -> Int { @platforms_across * @platforms_deep }
+
+pub data Stock is Json { height: PositiveLength, count: Size }
+
+pub fn has_rising_heights(stock: [Stock]) -> Bool {
+  every i in 1..stock.size { stock[i - 1].height < stock[i].height }
+}
+
+// All platforms have one footprint, and differ only in height.
+pub data Platforms is Json {
+  width: PositiveLength = 2000,
+  depth: PositiveLength = 1000,
+  stock: List<Stock>,
+}
+
+pub data Venue {
+  name: Text,
+  room: Room,
+  screen: Screen,
+  projector: Projector,
+  people: People,
+  pictures: List<Picture>,
+  seating: Seating,
+  platforms: Platforms,
+}
+  where pictures.size > 0
+    and has_rising_heights(platforms.stock)
+    and seating.first + seating.count * seating.depth <= room.length
+
+// Whoever can read this picture's subtitles can read them all.
+pub fn Venue.lowest_subtitles(self) -> read Picture {
+  claim @pictures.has(result)
+  claim every picture in @pictures { result.subtitle_line <= picture.subtitle_line }
+
+  @pictures.min_by(picture => picture.subtitle_line) else never
+}
+
+// Where the underside of the lowest beam meets the screen.
+pub fn Venue.beam_bottom(self) -> Level {
+  claim any picture in @pictures { result == picture.bottom }
+  claim every picture in @pictures { result <= picture.bottom }
+
+  (@pictures.min_by(picture => picture.bottom) else never).bottom
+}

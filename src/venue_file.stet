@@ -1,0 +1,114 @@
+// Reads the organizer's JSON file, fills in what it leaves out, and refuses a room that can't
+// exist.
+import json { Json }
+import ./pictures { Percent, Picture, Ratio, Screen, Shape }
+import ./units { PositiveLength }
+import ./venue { Count, People, Platforms, Projector, Room, Seating, Venue, has_rising_heights }
+
+pub data Invalid { message: Text }
+
+type Name = Text
+  where not it.chars.any(c => c.is_unsafe_to_print()), "can't have control characters"
+
+data VenueFile is Json {
+  name: Name = "Screening room",
+  room: Room,
+  screen: Screen,
+  projector: Projector,
+  people: People,
+  pictures: List<PictureEntry>,
+  rows: RowsEntry = RowsEntry {},
+  platforms: Platforms,
+}
+
+data PictureEntry { name: Name, shape: Text, subtitle_percent: Percent = 5 }
+
+data RowsEntry {
+  first: PositiveLength? = none,
+  depth: PositiveLength? = none,
+  width: PositiveLength? = none,
+  count: Count? = none,
+}
+
+pub fn parse(source: [u8]) -> Venue {
+  file = json.decode_strict<VenueFile>(source) catch e { fail Invalid { message: "{e}" } }
+  check_sizes(file)
+
+  pictures = file.pictures.map(entry => fit_picture(file.screen, entry))
+  if pictures.is_empty() {
+    fail Invalid { message: "pictures needs at least one shape" }
+  }
+
+  stock = file.platforms.stock.sorted_by(each => each.height)
+  if not has_rising_heights(stock) {
+    fail Invalid { message: "platforms.stock lists a height twice" }
+  }
+
+  Venue {
+    name: file.name,
+    room: file.room,
+    screen: file.screen,
+    projector: file.projector,
+    people: file.people,
+    pictures,
+    seating: lay_out_rows(file),
+    platforms: Platforms { ..file.platforms, stock },
+  }
+}
+
+fn check_fits(part: Str, size: Int, whole: Str, limit: Int) {
+  claim succeeds == (size <= limit)
+
+  if size > limit {
+    fail Invalid { message: "{part} ({size}) exceeds {whole} ({limit})" }
+  }
+}
+
+fn check_sizes(file: VenueFile) {
+  VenueFile { room, screen, projector, people, .. } = file
+  check_fits("screen.width", screen.width, "room.width", room.width)
+  check_fits("the top of the screen", screen.top(), "room.height", room.height)
+  check_fits("projector.distance", projector.distance, "room.length", room.length)
+  check_fits("projector.height", projector.height, "room.height", room.height)
+  check_fits("people.eye_height", people.eye_height, "people.head_height", people.head_height)
+  check_fits("people.head_height", people.head_height, "people.headroom", people.headroom)
+}
+
+fn fit_picture(screen: Screen, entry: PictureEntry) -> Picture {
+  ratio = Ratio.read(entry.shape) else fail Invalid {
+    message: "the shape of {entry.name} must be a ratio such as 16:9 or 2.39:1, with at most 3 decimals",
+  }
+
+  picture = screen.fit(Shape { name: entry.name, ratio, subtitle_percent: entry.subtitle_percent })
+  if picture.width == 0 or picture.height == 0 {
+    fail Invalid { message: "{entry.name} would be less than 1 mm across on this screen" }
+  }
+
+  picture
+}
+
+fn lay_out_rows(file: VenueFile) -> Seating {
+  VenueFile { room, screen, rows, platforms, .. } = file
+
+  // Otherwise the platforms of two rows would overlap, or leave a hole between them.
+  depth = rows.depth else platforms.depth
+  if depth % platforms.depth != 0 {
+    fail Invalid {
+      message: "rows.depth ({depth}) must be a multiple of platforms.depth ({platforms.depth})",
+    }
+  }
+
+  first = rows.first else screen.width
+  check_fits("the back of row 1", first + depth, "room.length", room.length)
+  count: Int = rows.count else ((room.length - first) / depth)
+  check_fits("the back of row {count}", first + count * depth, "room.length", room.length)
+
+  across = match rows.width {
+    some(width) => width.ceil_div(platforms.width)
+    none => max(screen.width / platforms.width, 1)
+  }
+
+  check_fits("a row's width in whole platforms", across * platforms.width, "room.width", room.width)
+
+  Seating { first, depth, count, platforms_across: across, platforms_deep: depth / platforms.depth }
+}

@@ -1,0 +1,70 @@
+import ./samples { studio, studio_file, warehouse }
+
+fn refusal(before: Str, after: Str) -> Text {
+  _ = parse(studio_file([(before, after)])) catch e { return e.message }
+  "accepted"
+}
+
+test "the example is read" {
+  venue = warehouse()
+  expect venue.seating
+    == Seating { first: 5000, depth: 1000, count: 13, platforms_across: 4, platforms_deep: 1 }
+  expect venue.pictures.map(picture => picture.subtitle_line) == [1694, 1460, 1556, 1460]
+  expect venue.lowest_subtitles().shape.name == "Flat"
+  expect venue.beam_bottom() == 1300
+}
+
+test "by default the rows start a screen's width away, and fill the room" {
+  venue = studio([(`"rows": {"first": 3500, "count": 4},`, "")])
+  expect venue.seating
+    == Seating { first: 4000, depth: 1000, count: 6, platforms_across: 2, platforms_deep: 1 }
+}
+
+test "a row takes enough whole platforms to cover it" {
+  venue = studio([(`"count": 4`, `"width": 4001, "depth": 2000`)])
+  expect venue.seating.platforms_per_row() == 6
+  expect venue.seating.count == 3
+}
+
+test "the stock is sorted by height" {
+  expect studio().platforms.stock.map(stock => stock.height) == [150, 400, 600, 900]
+}
+
+test "what doesn't fit in the room is refused" {
+  expect refusal(`"width": 4000`, `"width": 6001`)
+    == "screen.width (6001) exceeds room.width (6000)"
+  expect refusal("1100", "2000") == "accepted"
+  expect refusal("1100", "2001") == "the top of the screen (4001) exceeds room.height (4000)"
+  expect refusal(`"distance": 10000`, `"distance": 10001`)
+    == "projector.distance (10001) exceeds room.length (10000)"
+  expect refusal(`"height": 3500`, `"height": 4001`)
+    == "projector.height (4001) exceeds room.height (4000)"
+  expect refusal(`"first": 3500`, `"first": 9500`)
+    == "the back of row 1 (10500) exceeds room.length (10000)"
+  expect refusal(`"count": 4`, `"count": 7`)
+    == "the back of row 7 (10500) exceeds room.length (10000)"
+  expect refusal(`"count": 4`, `"width": 6001`)
+    == "a row's width in whole platforms (8000) exceeds room.width (6000)"
+}
+
+test "what contradicts itself is refused" {
+  expect refusal("1320", "1100") == "people.eye_height (1200) exceeds people.head_height (1100)"
+  expect refusal("1320", "2200") == "people.head_height (2200) exceeds people.headroom (2100)"
+  expect refusal("150", "900") == "platforms.stock lists a height twice"
+  expect refusal(`"count": 4`, `"depth": 900`)
+    == "rows.depth (900) must be a multiple of platforms.depth (1000)"
+}
+
+test "there has to be a picture to show" {
+  expect refusal(`{"name": "Wide", "shape": "2:1"}`, "") == "pictures needs at least one shape"
+  expect refusal("2:1", "scope")
+    == "the shape of Wide must be a ratio such as 16:9 or 2.39:1, with at most 3 decimals"
+  expect refusal("2:1", "9000:1") == "Wide would be less than 1 mm across on this screen"
+}
+
+test "a wrong field is named" {
+  expect refusal("1320", "1.32").starts_with(`"people.head_height": `)
+  expect refusal("1100", "-1").starts_with(`"screen.bottom": `)
+  expect refusal(`"first"`, `"frist"`).contains("frist")
+  expect refusal("Studio", `\u001b[2J`) == `"name": can't have control characters`
+}
