@@ -1,0 +1,37 @@
+// Straight lines that start on the screen: sightlines, and the underside of the beam.
+import ./pictures { Level }
+import ./units { PositiveLength }
+
+// It starts `on_screen` above the floor, and is `height` up at `distance` from the screen.
+pub data Line { on_screen: Level, distance: PositiveLength, height: Level }
+
+// The line's height at `distance`, rounded down.
+pub fn Line.highest_below(self, distance: PositiveLength) -> Int {
+  claim every height: Int {
+    (height <= result) == passes_over(@on_screen, @distance, @height, distance, height)
+  }
+
+  @on_screen + ((@height - @on_screen) * distance).floor_div(@distance)
+}
+
+// The line's height at `distance`, rounded up. If the line touches a head, that's the lowest eye
+// that sees its start over that head.
+pub fn Line.lowest_above(self, distance: PositiveLength) -> Int {
+  claim every height: Int {
+    (height >= result) == passes_over(@on_screen, distance, height, @distance, @height)
+  }
+
+  @on_screen + ((@height - @on_screen) * distance).ceil_div(@distance)
+}
+
+// Whether the straight line from `on_screen` to the end point touches or passes above the other
+// point. It's the line's equation multiplied out, so nothing is rounded.
+pub spec fn passes_over(
+  on_screen: Int,
+  end_distance: Int,
+  end_height: Int,
+  distance: Int,
+  height: Int,
+) -> Bool {
+  on_screen * (end_distance - distance) + end_height * distance >= height * end_distance
+}
