@@ -28,6 +28,9 @@ pub data Seating {
 // How many of something fit in a length.
 pub type Count = PositiveLength
 
+// The front edge of the row that has `rows_ahead` rows before it.
+pub fn Seating.front_of(self, rows_ahead: Int) -> Int { @first + rows_ahead * @depth }
+
 pub fn Seating.platforms_per_row(self) -> Int { @platforms_across * @platforms_deep }
 
 pub data Stock is Json { height: PositiveLength, count: Size }

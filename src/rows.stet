@@ -1,0 +1,99 @@
+// Decides how high each row is, and which rows have to go.
+import ./geometry { Line }
+import ./units { Length, PositiveLength }
+import ./venue { Venue }
+
+pub data Row {
+  number: Int,
+  // From the screen to the eyes and heads, which are halfway along the row's depth.
+  distance: PositiveLength,
+  // The least height that gives a view of the subtitles, if any height could be rented.
+  needed: Size,
+  // The lowest available height that does. It's 0 for the floor, and none if there isn't one.
+  platform: Length?,
+  // What's to spare under the beam and the ceiling, which is negative if there's too little.
+  // Without a platform they're for the needed height, which shows whether finding one would save
+  // the row. A row behind the lens has no beam above it.
+  beam_margin: Int?,
+  headroom_margin: Int,
+}
+
+pub fn Row.breaks_beam(self) -> Bool { @beam_margin is some(margin) and margin < 0 }
+
+pub fn Row.lacks_headroom(self) -> Bool { @headroom_margin < 0 }
+
+// The height that the row is built at, or none if it's removed.
+pub fn Row.height(self) -> Length? {
+  if @breaks_beam() or @lacks_headroom() { none } else { @platform }
+}
+
+pub fn Row.is_kept(self) -> Bool { @height() is not none }
+
+// Returns all the rows from the front, including those that are removed.
+pub fn raise(venue: Venue) -> List<Row> {
+  var rows = List<Row>()
+  for _ in 0..venue.seating.count { rows.push(next_row(venue, rows)) }
+  rows
+}
+
+fn next_row(venue: Venue, ahead: [Row]) -> Row {
+  front = venue.seating.front_of(ahead.size)
+  distance = front + venue.seating.depth / 2
+  needed = needed_height(venue, ahead, distance)
+  platform = lowest_available(venue, ahead, needed)
+  level = platform else needed
+  Row {
+    number: ahead.size + 1,
+    distance,
+    needed,
+    platform,
+    beam_margin: beam_margin(venue, front, level),
+    headroom_margin: venue.room.height - level - venue.people.headroom,
+  }
+}
+
+fn needed_height(venue: Venue, ahead: [Row], distance: PositiveLength) -> Size {
+  on_screen = venue.lowest_subtitles().subtitle_line
+  var needed = 0
+  for row in ahead {
+    height = row.height() else continue
+    over_head = Line {
+      on_screen,
+      distance: row.distance,
+      height: height + venue.people.head_height,
+    }
+
+    needed = max(needed, over_head.lowest_above(distance) - venue.people.eye_height)
+  }
+
+  needed
+}
+
+// How many platforms of this height the rows stand on.
+pub fn platforms_used(venue: Venue, rows: [Row], height: PositiveLength) -> Int {
+  rows.count(row => row.height() == height) * venue.seating.platforms_per_row()
+}
+
+fn lowest_available(venue: Venue, ahead: [Row], needed: Size) -> Length? {
+  if needed == 0 { return 0 }
+
+  for stock in venue.platforms.stock {
+    if stock.height < needed { continue }
+    left = stock.count - platforms_used(venue, ahead, stock.height)
+    if left >= venue.seating.platforms_per_row() { return stock.height }
+  }
+
+  none
+}
+
+// People lean, so a head has to clear the beam anywhere in the row's depth. The beam's underside is
+// straight, which makes it lowest at one end.
+fn beam_margin(venue: Venue, front: PositiveLength, level: Size) -> Int? {
+  lens = venue.projector
+  if front >= lens.distance { return none }
+
+  underside = Line { on_screen: venue.beam_bottom(), distance: lens.distance, height: lens.height }
+  back = min(front + venue.seating.depth, lens.distance)
+  lowest = min(underside.highest_below(front), underside.highest_below(back))
+  lowest - lens.clearance - level - venue.people.head_height
+}
