@@ -1,7 +1,9 @@
 // Decides how high each row is, and which rows have to go.
-import ./geometry { Line }
+import ./geometry { Line, passes_over }
 import ./units { Length, PositiveLength }
 import ./venue { Venue }
+
+part row_rules
 
 pub data Row {
   number: Int,
@@ -31,12 +33,33 @@ pub fn Row.is_kept(self) -> Bool { @height() is not none }
 
 // Returns all the rows from the front, including those that are removed.
 pub fn raise(venue: Venue) -> List<Row> {
+  claim result.size == venue.seating.count
+  claim every i, row in result { follows_rules(venue, result[..i], row) }
+
+  // The harms: nobody who has a seat misses the subtitles, casts a shadow or hits the ceiling, and
+  // no platform is needed that can't be rented.
+  claim every i, row in result {
+    if row.height() is some(height) {
+      sees_subtitles(venue, result[..i], row.distance, height) and fits_room(venue, i, height)
+    }
+  }
+
+  claim is_within_stock(venue, result)
+
   var rows = List<Row>()
-  for _ in 0..venue.seating.count { rows.push(next_row(venue, rows)) }
+  for index in 0..venue.seating.count {
+    invariant rows.size == index and is_within_stock(venue, rows)
+    invariant every i, row in rows { follows_rules(venue, rows[..i], row) }
+
+    rows.push(next_row(venue, rows))
+  }
+
   rows
 }
 
 fn next_row(venue: Venue, ahead: [Row]) -> Row {
+  claim follows_rules(venue, ahead, result)
+
   front = venue.seating.front_of(ahead.size)
   distance = front + venue.seating.depth / 2
   needed = needed_height(venue, ahead, distance)
@@ -53,6 +76,11 @@ fn next_row(venue: Venue, ahead: [Row]) -> Row {
 }
 
 fn needed_height(venue: Venue, ahead: [Row], distance: PositiveLength) -> Size {
+  require every row in ahead { row.distance < distance }
+  claim every height: Size {
+    sees_subtitles(venue, ahead, distance, height) == (height >= result)
+  }
+
   on_screen = venue.lowest_subtitles().subtitle_line
   var needed = 0
   for row in ahead {
@@ -75,6 +103,13 @@ pub fn platforms_used(venue: Venue, rows: [Row], height: PositiveLength) -> Int 
 }
 
 fn lowest_available(venue: Venue, ahead: [Row], needed: Size) -> Length? {
+  claim if result is some(height) { height >= needed and is_available(venue, ahead, height) }
+  claim every height: Size {
+    if height >= needed and is_available(venue, ahead, height) {
+      result is some(lowest) and lowest <= height
+    }
+  }
+
   if needed == 0 { return 0 }
 
   for stock in venue.platforms.stock {
@@ -89,6 +124,8 @@ fn lowest_available(venue: Venue, ahead: [Row], needed: Size) -> Length? {
 // People lean, so a head has to clear the beam anywhere in the row's depth. The beam's underside is
 // straight, which makes it lowest at one end.
 fn beam_margin(venue: Venue, front: PositiveLength, level: Size) -> Int? {
+  claim (result is some(margin) and margin < 0) == not clears_beam(venue, front, level)
+
   lens = venue.projector
   if front >= lens.distance { return none }
 

@@ -1,0 +1,89 @@
+// The spec's rules for a row, in the terms that the claims in rows.stet use. None of this runs.
+part of rows
+
+// A row gets the lowest available height that has a view, and is kept exactly if that fits the
+// room.
+spec fn follows_rules(venue: Venue, ahead: [Row], row: Row) -> Bool {
+  row.number == ahead.size + 1
+    and row.distance == front_edge(venue, ahead.size) + venue.seating.depth / 2
+    and (every height: Size {
+      if is_usable(venue, ahead, row.distance, height) {
+        row.platform is some(chosen) and chosen <= height
+      }
+    })
+    and match row.platform {
+      some(chosen) => is_usable(venue, ahead, row.distance, chosen)
+        and row.is_kept() == fits_room(venue, ahead.size, chosen)
+      none => not row.is_kept()
+    }
+}
+
+spec fn front_edge(venue: Venue, index: Int) -> Int {
+  venue.seating.first + index * venue.seating.depth
+}
+
+spec fn is_usable(venue: Venue, ahead: [Row], distance: Int, height: Int) -> Bool {
+  is_available(venue, ahead, height) and sees_subtitles(venue, ahead, distance, height)
+}
+
+spec fn sees_subtitles(venue: Venue, ahead: [Row], distance: Int, height: Int) -> Bool {
+  every picture in venue.pictures {
+    sees_level(venue, ahead, distance, height, picture.subtitle_line)
+  }
+}
+
+spec fn sees_level(venue: Venue, ahead: [Row], distance: Int, height: Int, on_screen: Int) -> Bool {
+  every other in ahead {
+    if other.height() is some(theirs) {
+      passes_over(
+        on_screen,
+        distance,
+        height + venue.people.eye_height,
+        other.distance,
+        theirs + venue.people.head_height,
+      )
+    }
+  }
+}
+
+spec fn rows_at(rows: [Row], height: Int) -> Int { rows.count(row => row.height() == height) }
+
+spec fn is_available(venue: Venue, ahead: [Row], height: Int) -> Bool {
+  height == 0 or any stock in venue.platforms.stock {
+    stock.height == height and platforms_for(venue, rows_at(ahead, height) + 1) <= stock.count
+  }
+}
+
+spec fn platforms_for(venue: Venue, rows: Int) -> Int {
+  rows * (venue.seating.platforms_across * venue.seating.platforms_deep)
+}
+
+spec fn is_within_stock(venue: Venue, rows: [Row]) -> Bool {
+  every stock in venue.platforms.stock {
+    platforms_for(venue, rows_at(rows, stock.height)) <= stock.count
+  }
+}
+
+spec fn fits_room(venue: Venue, index: Int, height: Int) -> Bool {
+  height + venue.people.headroom <= venue.room.height
+    and clears_beam(venue, front_edge(venue, index), height)
+}
+
+spec fn clears_beam(venue: Venue, front: Int, height: Int) -> Bool {
+  front >= venue.projector.distance or every picture in venue.pictures {
+    every distance in front..=min(front + venue.seating.depth, venue.projector.distance) {
+      is_under_beam(venue, picture.bottom, distance, height)
+    }
+  }
+}
+
+spec fn is_under_beam(venue: Venue, on_screen: Int, distance: Int, height: Int) -> Bool {
+  lens = venue.projector
+  passes_over(
+    on_screen,
+    lens.distance,
+    lens.height,
+    distance,
+    height + venue.people.head_height + lens.clearance,
+  )
+}
