@@ -1,8 +1,8 @@
 {
   "name": "Harbour Warehouse",
-  "room": { "length": 20000, "width": 11000, "height": 4800 },
-  "screen": { "width": 6400, "height": 3200, "bottom": 1300 },
-  "projector": { "distance": 19200, "height": 2700 },
+  "room": { "length": 20000, "width": 11000, "height": 5400 },
+  "screen": { "width": 6400, "height": 3200, "bottom": 1700 },
+  "projector": { "distance": 19200, "height": 3150 },
   "people": { "eye_height": 1150, "head_height": 1270, "headroom": 2100 },
   "pictures": [
     { "name": "Scope", "shape": "2.39:1" },

@@ -9,9 +9,9 @@ test "the example is read" {
   venue = warehouse()
   expect venue.seating
     == Seating { first: 5000, depth: 1000, count: 13, platforms_across: 4, platforms_deep: 1 }
-  expect venue.pictures.map(picture => picture.subtitle_line) == [1694, 1460, 1556, 1460]
+  expect venue.pictures.map(picture => picture.subtitle_line) == [2094, 1860, 1956, 1860]
   expect venue.lowest_subtitles().shape.name == "Flat"
-  expect venue.beam_bottom() == 1300
+  expect venue.beam_bottom() == 1700
 }
 
 test "by default the rows start a screen's width away, and fill the room" {

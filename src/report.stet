@@ -1,0 +1,95 @@
+// Puts a plan into words.
+import unicode
+import ./plan { Plan }
+import ./rows { Row }
+
+pub fn text(plan: Plan) -> Text {
+  var sections: List<Text> = ["{plan.venue.name}\n{summary(plan)}\n", row_table(plan)]
+  remarks = notes(plan)
+  if not remarks.is_empty() { sections.push(remarks.join("\n") + "\n") }
+  if not plan.order.is_empty() { sections.push(order_table(plan)) }
+  sections.join("\n")
+}
+
+pub fn summary(plan: Plan) -> Text {
+  rows = plan.rows.size.with_noun("row", "rows")
+  platforms = plan.platform_count().with_noun("platform", "platforms")
+  footprint = "{plan.venue.platforms.width} x {plan.venue.platforms.depth}"
+  "{plan.kept_count()} of {rows} kept, on {platforms} of {footprint}. All lengths are in mm."
+}
+
+// A sentence for each removed row, and then any warning.
+pub fn notes(plan: Plan) -> List<Text> {
+  var sentences = plan.rows.filter(row => not row.is_kept()).map(row => removal(plan, row))
+  lens = plan.venue.projector
+  if plan.rows.first_where(row => row.is_kept() and row.distance >= lens.distance) is some(row) {
+    sentences.push(
+      "From row {row.number} on, people sit behind the lens. Check that the projector is out of their view."
+    )
+  }
+
+  sentences
+}
+
+fn removal(plan: Plan, row: Row) -> Text {
+  var faults = List<Text>()
+  if row.beam_margin is some(margin) and row.breaks_beam() {
+    how = if plan.venue.projector.clearance == 0 { "into" } else { "too near" }
+    faults.push("heads would be {-margin} mm {how} the beam")
+  }
+
+  if row.lacks_headroom() {
+    faults.push("headroom would be {-row.headroom_margin} mm short")
+  }
+
+  cause = match row.platform {
+    some(0) => "on the floor, {faults.join(" and ")}"
+    some(height) => "on {height} mm platforms, {faults.join(" and ")}"
+    none if faults.is_empty() => shortage(row)
+    none => "{shortage(row)}. Even with them, {faults.join(" and ")}"
+  }
+
+  "Row {row.number} is removed: {cause}."
+}
+
+fn shortage(row: Row) -> Text {
+  "no height of {row.needed} mm or more has enough platforms left"
+}
+
+fn row_table(plan: Plan) -> Text {
+  var lines: List<List<Text>> = [
+    ["Row", "Distance", "Needs", "Height", "Platforms", "Beam margin", "Headroom margin"],
+  ]
+  for row in plan.rows {
+    lines.push([
+      "{row.number}",
+      "{row.distance}",
+      "{row.needed}",
+      height_label(row),
+      "{plan.platforms_under(row)}",
+      if row.beam_margin is some(margin) { "{margin}" } else { "-" },
+      "{row.headroom_margin}",
+    ])
+  }
+
+  unicode.format_table(lines, [:right; 7])
+}
+
+pub fn height_label(row: Row) -> Text {
+  match row.height() {
+    some(0) => "floor"
+    some(height) => "{height}"
+    none => "removed"
+  }
+}
+
+fn order_table(plan: Plan) -> Text {
+  var lines: List<List<Text>> = [["Height", "To rent", "In stock", "Rows"]]
+  for line in plan.order {
+    lines.push(["{line.height}", "{line.count}", "{line.in_stock}", number_list(line.row_numbers)])
+  }
+
+  unicode.format_table(lines, [:right; 3])
+}
+
+pub fn number_list(numbers: [Int]) -> Text { numbers.map(number => "{number}").join(", ") }
