@@ -1,6 +1,7 @@
 import cli
 import io
 import system
+import ./output
 import ./plan { Plan }
 import ./report
 import ./venue_file
@@ -8,9 +9,10 @@ import ./venue_file
 // Works out how high each row of a temporary cinema must be for everyone to read the subtitles.
 data Options {
   venue: cli.File,  // a JSON file that describes the room
+  out: cli.File?,   // save the drawings and the platform list in this folder
 }
 
-Options is cli.Cli { venue as "VENUE" }
+Options is cli.Cli { venue as "VENUE", out as "-o --out FOLDER" }
 
 table Failure   | exit_code: u8 {
   invalid_venue | 1
@@ -30,6 +32,10 @@ fn main() -> u8 {
   }
 
   plan = Plan(venue)
+  if options.out is some(folder) {
+    output.save(plan, folder.path()) catch e { return Failure.write_failed.report("{e}") }
+  }
+
   io.with_stdout(print => print(report.text(plan))) catch e {
     return Failure.write_failed.report("{e}")
   }

@@ -1,0 +1,9 @@
+// Saves a plan's files.
+import io
+import ./masking
+import ./plan { Plan }
+
+pub fn save(plan: Plan, folder: Path) {
+  io.make_folders(folder)
+  io.save("{folder}/masking.svg", masking.draw(plan.venue))
+}

@@ -1,0 +1,100 @@
+// What the drawings share. Objects are written in millimetres with y up, so that the SVG holds
+// their exact sizes. Words and dimensions are written in the sheet's pixels, with y down.
+import markup
+import unicode
+
+const style: Html = embed "style.html"
+
+pub const margin = 36
+pub const header_height = 84
+pub const line_height = 21
+
+// Enough for a wide letter of the title's type.
+const title_letter_width = 18
+
+pub fn document(title: Str, caption: Str, body_width: Int, height: Int, body: [Html]) -> Text {
+  width = max(body_width, 2 * margin + unicode.display_width(title) * title_letter_width)
+  svg: Html = """
+    <svg xmlns="http://www.w3.org/2000/svg" width="{width}" height="{height}" viewBox="0 0 {width} {height}">
+    <title>{title}</title>
+    {style}{rect("paper", 0, 0, width, height)}{text("title", margin, 48, title)}{text("quiet", margin, 72, caption)}{body}</svg>
+
+    """
+  svg.xml()
+}
+
+pub fn text(class: Str, x: Int, y: Int, words: Str) -> Html {
+  "<text class='{class}' x='{x}' y='{y}'>{words}</text>\n"
+}
+
+pub fn line(class: Str, x1: Int, y1: Int, x2: Int, y2: Int) -> Html {
+  "<line class='{class}' x1='{x1}' y1='{y1}' x2='{x2}' y2='{y2}'/>\n"
+}
+
+pub fn rect(class: Str, x: Int, y: Int, width: Int, height: Int) -> Html {
+  "<rect class='{class}' x='{x}' y='{y}' width='{width}' height='{height}'/>\n"
+}
+
+// Places objects on the sheet. Their origin is at `left` and `base`, and `scale` is pixels per mm.
+pub data View { left: Int, base: Int, scale: F64 }
+
+pub fn pixels(length: Int, scale: F64) -> Int {
+  (F64(length) * scale).round().to_int() else panic("a scale is finite")
+}
+
+pub fn View.x(self, distance: Int) -> Int { @left + pixels(distance, @scale) }
+
+pub fn View.y(self, height: Int) -> Int { @base - pixels(height, @scale) }
+
+pub fn View.to_scale(self, objects: [Html]) -> Html {
+  "<g class='to-scale' transform='translate({@left} {@base}) scale({@scale} {-@scale})'>\n{objects}</g>\n"
+}
+
+// One link in a chain of dimensions. `prefix` goes before its length, as in "Throw 19200".
+pub data Span { length: Int, prefix: Text }
+
+pub fn Span.new(length: Int, prefix: Str = "") -> Span { Span { length, prefix } }
+
+// A chain that runs right from the origin, `offset` pixels below the height that it measures at.
+pub fn View.dimensions_across(self, height: Int, offset: Int, spans: [Span]) -> Html {
+  "<g transform='translate({@left} {@y(height)})'>\n{chain(spans, @scale, offset)}</g>\n"
+}
+
+// A chain that runs up from `start`, `offset` pixels right of the distance that it measures at.
+pub fn View.dimensions_up(self, distance: Int, offset: Int, spans: [Span], start: Int = 0) -> Html {
+  "<g transform='translate({@x(distance)} {@y(start)}) rotate(-90)'>\n{chain(spans, @scale, offset)}</g>\n"
+}
+
+fn chain(spans: [Span], scale: F64, y: Int) -> List<Html> {
+  var parts: List<Html> = [tick(0, y)], covered = 0
+  for index, span in spans {
+    if span.length == 0 { continue }
+    start = pixels(covered, scale)
+    covered += span.length
+    end = pixels(covered, scale)
+
+    // At either end of the chain, a label that's wider than its span moves outward, clear of the
+    // next.
+    label = "{span.prefix} {span.length}"
+    half_label = 3 * label.size + 4
+    var middle = (start + end) / 2
+    if index == spans.size - 1 {
+      middle = max(middle, start + half_label)
+    } else if index == 0 {
+      middle = min(middle, end - half_label)
+    }
+
+    parts += [
+      line("dimension", start, y, end, y),
+      tick(end, y),
+      text("measure", middle, y - 6, label.trim()),
+    ]
+  }
+
+  parts
+}
+
+// The slash at the end of a dimension, and the line that leads to it from the object.
+fn tick(x: Int, y: Int) -> Html {
+  Html.join([line("rule", x, 0, x, y), line("dimension", x - 4, y + 4, x + 4, y - 4)])
+}
