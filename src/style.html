@@ -15,4 +15,17 @@
   .masking { fill: #22272e }
   .picture { fill: #cfe3ef; stroke: #22272e }
   .subtitle-line { stroke: #00798c; stroke-dasharray: 5 3 }
+
+  .wall { fill: #8b949e }
+  .room { fill: #fafaf7 }
+  .screen { stroke: #22272e; stroke-width: 7 }
+  .projector { fill: #22272e }
+  .beam { fill: #ffd84d; fill-opacity: 0.3; stroke: #d9a400 }
+  .platform { fill: #e0b988; stroke: #6b4a22 }
+  .person { fill: #3d4a5c; stroke: #3d4a5c }
+  .removed { fill: none; stroke: #b3261e; stroke-dasharray: 3 2 }
+  .chair { fill: none }
+  .sightline { stroke: #00798c; stroke-width: 0.8 }
+  .subtitle-mark { fill: #00798c; stroke: #fff }
+  .sight { fill: #00798c }
 </style>

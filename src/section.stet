@@ -1,0 +1,151 @@
+// Draws the room from the side, with the screen on the left.
+import markup
+import ./plan { Plan }
+import ./report
+import ./rows { Row }
+import ./sheet { Span, View, line, margin, rect, text }
+import ./venue { Venue }
+
+// These are in pixels. The room grows past its usual size if its rows need that for their labels.
+const usual_width = 1200
+const usual_height = 640.0
+const min_row_width = 58.0
+const room_left = 150
+const room_right = 110
+const above_room = 72
+const wall_thickness = 7
+
+pub fn draw(plan: Plan) -> Text {
+  venue = plan.venue
+  view = view_of(venue)
+  body = walls(view, venue)
+    + [view.to_scale(objects(plan))]
+    + symbols(view, venue)
+    + dimensions(view, plan)
+  sheet.document(
+    "{venue.name}: sightline section",
+    report.summary(plan),
+    max(view.x(venue.room.length), room_left + usual_width) + room_right,
+    view.base + 60 + margin,
+    body,
+  )
+}
+
+fn view_of(venue: Venue) -> View {
+  room = venue.room
+  to_fit = min(F64(usual_width) / F64(room.length), usual_height / F64(room.height))
+  scale = max(to_fit, min_row_width / F64(venue.seating.depth))
+  View {
+    left: room_left,
+    base: sheet.header_height + above_room + sheet.pixels(room.height, scale),
+    scale,
+  }
+}
+
+fn walls(view: View, venue: Venue) -> List<Html> {
+  top = view.y(venue.room.height)
+  width = view.x(venue.room.length) - view.left
+  height = view.base - top
+  [
+    rect(
+      "wall",
+      view.left - wall_thickness,
+      top - wall_thickness,
+      width + 2 * wall_thickness,
+      height + 2 * wall_thickness,
+    ),
+    rect("room", view.left, top, width, height),
+  ]
+}
+
+fn objects(plan: Plan) -> List<Html> {
+  venue = plan.venue
+  var parts: List<Html> = [beam(venue)], sightlines = List<Html>()
+  subtitle_line = venue.lowest_subtitles().subtitle_line
+  for index, row in plan.rows {
+    height = row.height() else {
+      if removed_row(venue, row) is some(outline) { parts.push(outline) }
+      continue
+    }
+
+    if height > 0 {
+      parts.push(rect("platform", venue.seating.front_of(index), 0, venue.seating.depth, height))
+    }
+
+    parts.push(person("person", venue, row.distance, height))
+    sightlines.push(
+      line("sightline", 0, subtitle_line, row.distance, height + venue.people.eye_height)
+    )
+  }
+
+  parts + sightlines + [line("screen", 0, venue.screen.bottom, 0, venue.screen.top())]
+}
+
+// The beam of the tallest picture, which contains the others.
+fn beam(venue: Venue) -> Html {
+  top = venue.pictures.map(picture => picture.top()).max() else never
+  lens = venue.projector
+  "<polygon class='beam' points='0,{venue.beam_bottom()} {lens.distance},{lens.height} 0,{top}'/>\n"
+}
+
+// Shows where a removed row's people would have sat, unless that's through the ceiling.
+fn removed_row(venue: Venue, row: Row) -> Html? {
+  level = row.platform else row.needed
+  if level + venue.people.head_height > venue.room.height { return none }
+  person("removed", venue, row.distance, level)
+}
+
+// The figure's own size, from which it's scaled to the head height and narrowed to fit its row.
+const figure_height = 1270.0
+const figure_depth = 1000.0
+
+fn person(class: Str, venue: Venue, distance: Int, level: Int) -> Html {
+  tall = F64(venue.people.head_height) / figure_height
+  wide = min(tall, F64(venue.seating.depth) / figure_depth)
+  """
+    <g class='{class}' transform='translate({distance} {level}) scale({wide} {tall})'>
+    <path class='chair' d='M-200 0V430H230V0M230 430L275 880'/>
+    <path d='M-40 990Q60 1070 170 990L205 530Q205 450 120 450H-250L-280 0H-470V45L-385 90L-390 510Q-390 590-310 595L-50 625Q-90 840-40 990Z'/>
+    <ellipse cx='20' cy='1155' rx='100' ry='115'/>
+    </g>
+
+    """
+}
+
+// The projector and the subtitles' mark, whose sizes aren't to scale.
+fn symbols(view: View, venue: Venue) -> List<Html> {
+  lens = venue.projector
+  subtitles = view.y(venue.lowest_subtitles().subtitle_line)
+  [
+    "<path class='projector' d='M{view.x(lens.distance)} {view.y(lens.height)}v-4h6v-4h20v16h-20v-4h-6z'/>\n",
+    "<circle class='subtitle-mark' cx='{view.left}' cy='{subtitles}' r='4'/>\n",
+    text("sight", view.left + 10, subtitles - 12, "Subtitles"),
+  ]
+}
+
+fn dimensions(view: View, plan: Plan) -> List<Html> {
+  Venue { room, screen, projector, seating, .. } = plan.venue
+  rows = Span(
+    seating.count * seating.depth,
+    "{seating.count.with_noun("row", "rows")} of {seating.depth} =",
+  )
+  behind = room.length - seating.first - rows.length
+  var parts: List<Html> = [
+    view.dimensions_across(room.height, -52, [Span(room.length, "Room")]),
+    view.dimensions_across(room.height, -24, [Span(projector.distance, "Throw")]),
+    view.dimensions_across(0, 38, [Span(seating.first), rows, Span(behind)]),
+    view.dimensions_up(0, -28, [Span(plan.venue.lowest_subtitles().subtitle_line, "Subtitles")]),
+    view.dimensions_up(0, -60, [Span(screen.bottom), Span(screen.height, "Screen")]),
+    view.dimensions_up(room.length, 48, [Span(projector.height, "Lens")]),
+    view.dimensions_up(room.length, 78, [Span(room.height, "Ceiling")]),
+  ]
+
+  // The highest row has the least headroom.
+  levels = plan.rows.filter_map(row => (try row.height(), row.number))
+  if levels.max() is some((height, number)) {
+    headroom = Span(room.height - height, "Headroom")
+    parts.push(view.dimensions_up(seating.front_of(number), 0, [headroom], start: height))
+  }
+
+  parts
+}

@@ -1,0 +1,38 @@
+import ./samples { studio }
+
+test "a raised row has a platform, a person and a sightline" {
+  svg = draw(Plan(studio()))
+  expect svg.count("class='platform'") == 3
+  expect svg.count("class='sightline'") == 4
+  expect svg.contains("<rect class='platform' x='5500' y='0' width='1000' height='400'/>")
+  expect svg.contains("<g class='person' transform='translate(6000 400) ")
+  expect svg.contains("<line class='sightline' x1='0' y1='1200' x2='6000' y2='1600'/>")
+}
+
+test "the beam runs from the lens to the picture" {
+  expect draw(Plan(studio([("2:1", "4:1")]))).contains("points='0,1600 10000,3500 0,2600'")
+}
+
+test "a removed row is only an outline" {
+  svg = draw(Plan(studio([("1320", `1320, "headroom": 3101`)])))
+  expect svg.count("class='platform'") == 2
+  expect svg.count("class='sightline'") == 3
+  expect svg.contains("<g class='removed' transform='translate(7000 900) ")
+}
+
+test "the room is dimensioned" {
+  label = each(
+    "Room 10000",
+    "Throw 10000",
+    "3500",
+    "4 rows of 1000 = 4000",
+    "2500",
+    "Subtitles 1200",
+    "1100",
+    "Screen 2000",
+    "Lens 3500",
+    "Ceiling 4000",
+    "Headroom 3100",
+  )
+  expect draw(Plan(studio())).contains(">{label}</text>")
+}
