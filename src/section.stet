@@ -3,6 +3,7 @@ import markup
 import ./plan { Plan }
 import ./report
 import ./rows { Row }
+import ./schedule { Schedule }
 import ./sheet { Span, View, line, margin, rect, text }
 import ./venue { Venue }
 
@@ -13,20 +14,23 @@ const min_row_width = 58.0
 const room_left = 150
 const room_right = 110
 const above_room = 72
+const below_room = 56
 const wall_thickness = 7
 
 pub fn draw(plan: Plan) -> Text {
   venue = plan.venue
   view = view_of(venue)
+  schedule = Schedule(view, plan, view.base + below_room)
   body = walls(view, venue)
     + [view.to_scale(objects(plan))]
     + symbols(view, venue)
     + dimensions(view, plan)
+    + schedule.parts
   sheet.document(
     "{venue.name}: sightline section",
     report.summary(plan),
     max(view.x(venue.room.length), room_left + usual_width) + room_right,
-    view.base + 60 + margin,
+    schedule.bottom + margin,
     body,
   )
 }

@@ -1,0 +1,99 @@
+// The tables under the section: a column below each row, and then the platform list and the notes.
+import markup
+import ./plan { Plan }
+import ./report
+import ./sheet { View, line, line_height, margin, text }
+
+const row_headings: List<Text> = ["Row", "Front edge", "Needs", "Height", "Platforms"]
+
+// `bottom` is how far down the sheet its parts reach.
+pub type Schedule { pub readonly parts: List<Html>, pub readonly bottom: Int }
+
+pub fn Schedule.new(view: View, plan: Plan, top: Int) -> Schedule {
+  var schedule = Schedule { parts: [], bottom: top }
+  schedule.add_rows(view, plan)
+  schedule.add_order(plan)
+  schedule.add_notes(plan)
+  schedule
+}
+
+// Starts another line of text, and returns its baseline.
+fn Schedule.next_line(edit self) -> Int {
+  @bottom += line_height
+  @bottom - 6
+}
+
+fn Schedule.add_rule(edit self, right: Int) {
+  @parts.push(line("rule", margin, @bottom, right, @bottom))
+}
+
+fn Schedule.add_rows(edit self, view: View, plan: Plan) {
+  var baselines = List<Int>()
+  for heading in row_headings {
+    y = @next_line()
+    baselines.push(y)
+    @parts.push(text("quiet", margin, y, heading))
+    @add_rule(view.x(plan.venue.room.length))
+  }
+
+  for index, row in plan.rows {
+    cells: List<(Str, Text)> = [
+      ("strong", "{row.number}"),
+      ("quiet", "{plan.venue.seating.front_of(index)}"),
+      ("quiet", "{row.needed}"),
+      ("row-height strong", report.height_label(row)),
+      ("row-count", "{plan.platforms_under(row)}"),
+    ]
+    for at, (class, words) in cells {
+      color = if row.is_kept() { "" } else { " alert" }
+      @parts.push(text("{class} middle{color}", view.x(row.distance), baselines[at], words))
+    }
+  }
+}
+
+fn Schedule.add_order(edit self, plan: Plan) {
+  if plan.order.is_empty() { return }
+
+  @bottom += line_height
+  @add_order_line("quiet", ["Height", "To rent", "In stock"], "Rows")
+  for item in plan.order {
+    @add_order_line(
+      "order",
+      ["{item.height}", "{item.count}", "{item.in_stock}"],
+      report.number_list(item.row_numbers),
+    )
+  }
+
+  @add_order_line("strong", ["Total", "{plan.platform_count()}"], "")
+}
+
+const order_column_width = 80
+
+fn Schedule.add_order_line(edit self, class: Str, numbers: [Text], rows: Str) {
+  y = @next_line()
+  for column, number in numbers {
+    @parts.push(text("{class} end", margin + 40 + column * order_column_width, y, number))
+  }
+
+  @parts.push(text(class, margin + 3 * order_column_width, y, rows))
+  @add_rule(margin + 4 * order_column_width)
+}
+
+fn Schedule.add_notes(edit self, plan: Plan) {
+  @bottom += line_height
+  for note in report.notes(plan) { @add_sentence("alert", note) }
+  if plan.kept_count() < plan.rows.size {
+    @add_sentence("quiet", "A dashed figure shows where a removed row would have sat.")
+  }
+
+  ratio = plan.venue.lowest_subtitles().shape.ratio
+  @add_sentence(
+    "quiet",
+    "Sightlines run to the lower edge of the lowest subtitles, which are in the {ratio.label()} picture.",
+  )
+}
+
+fn Schedule.add_sentence(edit self, class: Str, sentence: Str) {
+  y = @next_line()
+  @parts.push(text(class, margin, y, sentence))
+}

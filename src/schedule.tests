@@ -1,0 +1,17 @@
+import ./samples { studio }
+
+// The words of each text whose class begins with this.
+fn words_of(plan: Plan, class: Str) -> List<Text> {
+  Schedule(View { left: 0, base: 0, scale: 0.1 }, plan, 0).parts
+    .filter(part => part.text().starts_with("<text class='{class}"))
+    .filter_map(part => "{(try part.text().cut('>').1).cut('<').0}")
+}
+
+test "the rows, the list and the notes agree" {
+  plan = Plan(studio([("1320", `1320, "headroom": 3101`)]))
+  expect words_of(plan, "row-height") == ["floor", "150", "400", "removed"]
+  expect words_of(plan, "row-count") == ["0", "2", "2", "0"]
+  expect words_of(plan, "order") == ["150", "2", "2", "2", "400", "2", "5", "3"]
+  expect words_of(plan, "alert")
+    == ["Row 4 is removed: on 900 mm platforms, headroom would be 1 mm short."]
+}
