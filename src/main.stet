@@ -33,7 +33,9 @@ fn main() -> u8 {
 
   plan = Plan(venue)
   if options.out is some(folder) {
-    output.save(plan, folder.path()) catch e { return Failure.write_failed.report("{e}") }
+    output.save(plan, folder.path(), options.venue.path()) catch e {
+      return Failure.write_failed.report("{e}")
+    }
   }
 
   io.with_stdout(print => print(report.text(plan))) catch e {

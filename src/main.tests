@@ -1,11 +1,16 @@
 // These tests run the real main on a simulated machine.
-import server/scenarios { CommandResult, run_command }
+import server/scenarios { CommandResult, check_concurrent, read_file, run_command, write_file }
 import ./samples { studio_file }
 
 fn with_tool(scene: fn()) {
   studio = studio_file()
   tall = studio_file([("1100", "2001")])
-  files: [(Str, [u8])] = [("studio.json", studio.bytes), ("tall.json", tall.bytes)]
+  cramped = studio_file([("1320", `1320, "headroom": 3101`), ("Studio", "Cellar")])
+  files: [(Str, [u8])] = [
+    ("studio.json", studio.bytes),
+    ("tall.json", tall.bytes),
+    ("cramped.json", cramped.bytes),
+  ]
   scenarios.run(main, autostart: false, files: files, scene)
 }
 
@@ -42,4 +47,64 @@ test "a venue that's invalid or missing is refused" with scenarios {
     expect run_command("x")
       == CommandResult { exit_code: 2, stderr: "sightline: \"x\": no such file or folder\n" }
   })
+}
+
+fn files_in(folder: Str) -> List<Text?> {
+  ["section.svg", "masking.svg", "platforms.csv"].map(name => read_file("{folder}/{name}"))
+}
+
+test "the drawings and the list are saved in a new folder" with scenarios {
+  with_tool(() => {
+    expect run_command("studio.json --out plans") == CommandResult { stdout: studio_report }
+    expect read_file("plans/section.svg")?.contains("Studio: sightline section") == true
+    expect read_file("plans/masking.svg")?.contains("Studio: screen masking") == true
+    expect read_file("plans/platforms.csv") == """
+      height_mm,width_mm,depth_mm,count,in_stock,rows
+      150,2000,1000,2,2,2
+      400,2000,1000,2,5,3
+      900,2000,1000,2,2,4
+
+      """
+  })
+}
+
+test "a venue that's refused leaves the last plan alone" with scenarios {
+  with_tool(() => {
+    expect run_command("studio.json -o plans").exit_code == 0
+    before = files_in("plans")
+    expect run_command("tall.json -o plans").exit_code == 1
+    expect files_in("plans") == before
+  })
+}
+
+test "the venue file is never replaced" with scenarios {
+  with_tool(() => {
+    write_file("platforms.csv", studio_file())
+    expect run_command("platforms.csv -o .") == CommandResult {
+      exit_code: 3,
+      stderr: "sightline: the output would replace the venue file\n",
+    }
+
+    expect read_file("platforms.csv") == studio_file()
+  })
+}
+
+test "whatever fails, a saved list belongs to the drawings beside it" with scenarios {
+  with_tool(() => {
+    expect run_command("cramped.json -o new").exit_code == 0
+    expect run_command("studio.json -o plans").exit_code == 0
+    before = files_in("plans")
+
+    outcome = simulate(() => run_command("cramped.json -o plans"))
+    after = files_in("plans")
+    if outcome.exit_code == 0 {
+      expect after == files_in("new")
+    } else if read_file("plans/platforms.csv") is not none {
+      expect after == before or after == files_in("new")
+    }
+  })
+}
+
+test "two runs at once don't mix their files" with scenarios {
+  with_tool(() => check_concurrent("studio.json -o plans", "cramped.json -o plans"))
 }

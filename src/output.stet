@@ -1,11 +1,44 @@
 // Saves a plan's files.
+import csv
+import error
 import io
 import ./masking
 import ./plan { Plan }
 import ./section
 
-pub fn save(plan: Plan, folder: Path) {
+const section_name = "section.svg"
+const masking_name = "masking.svg"
+const list_name = "platforms.csv"
+
+pub fn save(plan: Plan, folder: Path, input: Path) {
+  for name in [section_name, masking_name, list_name] {
+    if io.is_same_file("{folder}/{name}", input) {
+      fail error.other("the output would replace the venue file")
+    }
+  }
+
+  section_svg = section.draw(plan)
+  masking_svg = masking.draw(plan.venue)
   io.make_folders(folder)
-  io.save("{folder}/section.svg", section.draw(plan))
-  io.save("{folder}/masking.svg", masking.draw(plan.venue))
+  _lock = io.lock("{folder}/")
+
+  // The old list goes first and the new one comes last. So wherever this is cut off, it doesn't
+  // leave one plan's list beside another's drawings.
+  io.remove("{folder}/{list_name}")
+  io.save("{folder}/{section_name}", section_svg)
+  io.save("{folder}/{masking_name}", masking_svg)
+  io.save("{folder}/{list_name}", platform_list(plan))
+}
+
+fn platform_list(plan: Plan) -> Text {
+  platforms = plan.venue.platforms
+  var writer = csv.Writer.for_programs(',', :lf)
+  writer.write_row(["height_mm", "width_mm", "depth_mm", "count", "in_stock", "rows"])
+  for line in plan.order {
+    numbers = [line.height, platforms.width, platforms.depth, line.count, line.in_stock]
+    rows = line.row_numbers.map(number => "{number}").join(" ")
+    writer.write_row(numbers.map(number => "{number}") + [rows])
+  }
+
+  writer.take_text()
 }
