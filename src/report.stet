@@ -21,10 +21,15 @@ pub fn summary(plan: Plan) -> Text {
 // A sentence for each removed row, and then any warning.
 pub fn notes(plan: Plan) -> List<Text> {
   var sentences = plan.rows.filter(row => not row.is_kept()).map(row => removal(plan, row))
-  lens = plan.venue.projector
-  if plan.rows.first_where(row => row.is_kept() and row.distance >= lens.distance) is some(row) {
+
+  // The projector's size isn't known, so the organizer has to judge whether it's in the way.
+  venue = plan.venue
+  past_lens = plan.rows.first_where(
+    row => row.is_kept() and venue.seating.back_of(row.number) > venue.projector.distance
+  )
+  if past_lens is some(row) {
     sentences.push(
-      "From row {row.number} on, people sit behind the lens. Check that the projector is out of their view."
+      "From row {row.number} on, seats are past the lens. Check that the projector is clear of their view and headroom."
     )
   }
 

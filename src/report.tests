@@ -25,7 +25,9 @@ test "a shortage says whether more platforms would help" {
     == ["{sentence} Even with them, headroom would be 7 mm short."]
 }
 
-test "rows behind the lens get a warning" {
-  expect notes_for([(`"distance": 10000`, `"distance": 5500`)])
-    == ["From row 3 on, people sit behind the lens. Check that the projector is out of their view."]
+test "rows under or behind the projector get a warning" {
+  lens = each(`"distance": 5500`, `"distance": 6499`)
+  expect notes_for([(`"distance": 10000`, lens)]) == [
+    "From row 3 on, seats are past the lens. Check that the projector is clear of their view and headroom.",
+  ]
 }

@@ -60,13 +60,14 @@ pub fn raise(venue: Venue) -> List<Row> {
 fn next_row(venue: Venue, ahead: [Row]) -> Row {
   claim follows_rules(venue, ahead, result)
 
-  front = venue.seating.front_of(ahead.size)
+  number = ahead.size + 1
+  front = venue.seating.front_of(number)
   distance = front + venue.seating.depth / 2
   needed = needed_height(venue, ahead, distance)
   platform = lowest_available(venue, ahead, needed)
   level = platform else needed
   Row {
-    number: ahead.size + 1,
+    number,
     distance,
     needed,
     platform,

@@ -36,10 +36,10 @@ fn Schedule.add_rows(edit self, view: View, plan: Plan) {
     @add_rule(view.x(plan.venue.room.length))
   }
 
-  for index, row in plan.rows {
+  for row in plan.rows {
     cells: List<(Str, Text)> = [
       ("strong", "{row.number}"),
-      ("quiet", "{plan.venue.seating.front_of(index)}"),
+      ("quiet", "{plan.venue.seating.front_of(row.number)}"),
       ("quiet", "{row.needed}"),
       ("row-height strong", report.height_label(row)),
       ("row-count", "{plan.platforms_under(row)}"),

@@ -66,14 +66,16 @@ fn objects(plan: Plan) -> List<Html> {
   venue = plan.venue
   var parts: List<Html> = [beam(venue)], sightlines = List<Html>()
   subtitle_line = venue.lowest_subtitles().subtitle_line
-  for index, row in plan.rows {
+  for row in plan.rows {
     height = row.height() else {
       if removed_row(venue, row) is some(outline) { parts.push(outline) }
       continue
     }
 
     if height > 0 {
-      parts.push(rect("platform", venue.seating.front_of(index), 0, venue.seating.depth, height))
+      parts.push(
+        rect("platform", venue.seating.front_of(row.number), 0, venue.seating.depth, height)
+      )
     }
 
     parts.push(person("person", venue, row.distance, height))
@@ -148,7 +150,7 @@ fn dimensions(view: View, plan: Plan) -> List<Html> {
   levels = plan.rows.filter_map(row => (try row.height(), row.number))
   if levels.max() is some((height, number)) {
     headroom = Span(room.height - height, "Headroom")
-    parts.push(view.dimensions_up(seating.front_of(number), 0, [headroom], start: height))
+    parts.push(view.dimensions_up(seating.back_of(number), 0, [headroom], start: height))
   }
 
   parts

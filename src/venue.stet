@@ -28,8 +28,10 @@ pub data Seating {
 // How many of something fit in a length.
 pub type Count = PositiveLength
 
-// The front edge of the row that has `rows_ahead` rows before it.
-pub fn Seating.front_of(self, rows_ahead: Int) -> Int { @first + rows_ahead * @depth }
+// Rows are numbered from 1.
+pub fn Seating.front_of(self, number: Int) -> Int { @first + (number - 1) * @depth }
+
+pub fn Seating.back_of(self, number: Int) -> Int { @first + number * @depth }
 
 pub fn Seating.platforms_per_row(self) -> Int { @platforms_across * @platforms_deep }
 
