@@ -1,6 +1,8 @@
 // These tests run the real main on a simulated machine.
 import server/scenarios { CommandResult, check_concurrent, read_file, run_command, write_file }
+import ./masking
 import ./samples { studio_file }
+import ./section
 
 fn with_tool(scene: fn()) {
   studio = studio_file()
@@ -107,4 +109,44 @@ test "whatever fails, a saved list belongs to the drawings beside it" with scena
 
 test "two runs at once don't mix their files" with scenarios {
   with_tool(() => check_concurrent("studio.json -o plans", "cramped.json -o plans"))
+}
+
+// Makes all the outputs, unless the venue is refused. Returns whether it was accepted.
+fn is_planned(source: [u8]) -> Bool {
+  plan = Plan(venue_file.parse(source) catch _ { return false })
+  expect report.text(plan).count(" is removed: ") == plan.rows.size - plan.kept_count()
+  expect section.draw(plan).count("class='sightline'") == plan.kept_count()
+  expect masking.draw(plan.venue).count("class='picture'") == plan.venue.pictures.size
+  true
+}
+
+test "a damaged file is planned or refused" (position: u16, new_byte: u8?) {
+  var source = studio_file().into_bytes()
+  index = Int(position) % source.size
+  if new_byte is some(byte) { source[index] = byte } else { source.truncate(index) }
+  _ = is_planned(source)
+}
+
+test "lengths at the ends of their range are planned and drawn" {
+  depth = each(1, 333_333)
+  first = each(1, 1_000_000 - 3 * depth)
+  screen = each(1, 1_000_000)
+  bottom = each(0, 1_000_000 - screen)
+  (eye, head) = each((1, 1), (1, 500_000), (1_000_000, 1_000_000))
+  (throw, lens) = (each(1, 1_000_000), each(0, 1_000_000))
+  source = """
+    \{
+      "room": \{"length": 1000000, "width": 1000000, "height": 1000000},
+      "screen": \{"width": {screen}, "height": {screen}, "bottom": {bottom}},
+      "projector": \{"distance": {throw}, "height": {lens}},
+      "people": \{"eye_height": {eye}, "head_height": {head}, "headroom": {head}},
+      "pictures": [\{"name": "Square", "shape": "1000000:1000000"}],
+      "rows": \{"first": {first}, "depth": {depth}, "width": 1000000, "count": 3},
+      "platforms": \{"width": 1, "depth": 1, "stock": [
+        \{"height": 500000, "count": 1000000000000000},
+        \{"height": 1000000, "count": 1000000000000000}
+      ]}
+    }
+    """
+  expect is_planned(source)
 }

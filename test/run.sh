@@ -21,7 +21,29 @@ expect_text() {
 examples=$(dirname "$0")/../examples
 
 expect_exit 0 "$PROGRAM" "$examples/warehouse.json"
-expect_text out 'of 13 rows kept'
+expect_text out '9 of 13 rows kept, on 32 platforms'
+
+expect_exit 0 "$PROGRAM" "$examples/school-hall.json" --out plans/hall
+expect_text plans/hall/section.svg 'Row 8 is removed: on 1400 mm platforms, headroom would be 100 mm short.'
+expect_text plans/hall/platforms.csv '1200,2000,1000,2,2,7'
+
+# The longest room, filled with shallow rows, and a thousand heights to choose from.
+stock=$(seq 500 500 500000 | sed 's/.*/{"height": &, "count": 8}/' | paste -sd, -)
+cat > hangar.json <<END
+{
+  "room": {"length": 1000000, "width": 1000000, "height": 1000000},
+  "screen": {"width": 8000, "height": 4000, "bottom": 2000},
+  "projector": {"distance": 1000000, "height": 1000000},
+  "people": {"eye_height": 1150, "head_height": 1151},
+  "pictures": [{"name": "Flat", "shape": "1.85:1"}],
+  "platforms": {"depth": 200, "stock": [$stock]}
+}
+END
+expect_exit 0 "$PROGRAM" hangar.json --out plans/hangar
+expect_text out 'of 4,960 rows kept'
+
+expect_exit 3 "$PROGRAM" "$examples/warehouse.json" --out hangar.json
+expect_text err "isn't a folder"
 
 echo '{}' > empty.json
 expect_exit 1 "$PROGRAM" empty.json
