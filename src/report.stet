@@ -15,7 +15,7 @@ pub fn summary(plan: Plan) -> Text {
   rows = plan.rows.size.with_noun("row", "rows")
   platforms = plan.platform_count().with_noun("platform", "platforms")
   footprint = "{plan.venue.platforms.width} x {plan.venue.platforms.depth}"
-  "{plan.kept_count()} of {rows} kept, on {platforms} of {footprint}. All lengths are in mm."
+  "{plan.kept_count().with_commas()} of {rows} kept, on {platforms} of {footprint}. All lengths are in mm."
 }
 
 // A sentence for each removed row, and then any warning.
