@@ -5,7 +5,7 @@
 - **Who gets a height that runs short?** Rows are served from the front. A height is available while enough of it is left for a whole row, and after that a row gets the next height up.
 - **Is the beam checked against seated or standing people?** Seated. To keep standing people out of it too, set `projector.clearance`.
 - **Where do the rows go?** The spec doesn't list them among the inputs. So they fill the room unless the organizer says otherwise.
-- **May rows sit behind the projector?** Yes, with a warning. The spec gives the projector a position but no size, so whether it blocks their view isn't checked.
+- **May rows sit under or behind the projector?** Yes, with a warning. The spec gives the projector a position but no size, so whether it takes from their view or headroom isn't checked.
 
 ## Rules that must always hold
 1. Everyone who has a seat can read the subtitles of every picture shape, over every head in front.
@@ -19,3 +19,7 @@
 ## Other rules
 - A sightline that just touches a head is clear. So is a head that just touches the beam, and headroom that's exactly enough.
 - A picture's size and its subtitle line are rounded down to a millimetre. An odd millimetre of masking goes to the top or the right.
+- A venue is refused if it has an unknown field, lists a stock height twice, has a screen, lens or row outside the room, or has eyes above heads or heads above the headroom. Nothing is saved then.
+- A ratio's terms have at most three decimals.
+- If saving is cut off, the folder may be left without platforms.csv until the next run. The venue file is never replaced.
+- The masking drawing shortens a picture's name to 48 characters.
