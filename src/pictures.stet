@@ -46,6 +46,8 @@ pub data Picture {
 pub fn Picture.top(self) -> Int { @bottom + @height }
 
 pub fn Screen.fit(self, shape: Shape) -> Picture {
+  claim result.shape == shape
+
   // The picture fills the screen one way, and is within a millimetre of its shape the other way.
   claim (result.width == @width
       and result.height == @width * shape.ratio.height / shape.ratio.width)
@@ -58,6 +60,12 @@ pub fn Screen.fit(self, shape: Shape) -> Picture {
   claim 0 <= result.masking.right - result.masking.left <= 1
   claim 0 <= result.masking.top - result.masking.bottom <= 1
   claim result.bottom == @bottom + result.masking.bottom
+  claim result.top() + result.masking.top == @bottom + @height
+
+  // The subtitle line is never above the subtitles' true lower edge, so whoever sees it sees all of
+  // the letters. It's less than a millimetre below that edge.
+  claim (result.subtitle_line - result.bottom) * 100 <= result.height * shape.subtitle_percent
+  claim (result.subtitle_line + 1 - result.bottom) * 100 > result.height * shape.subtitle_percent
 
   // The subtitles never start on the masking.
   claim result.bottom <= result.subtitle_line <= result.bottom + result.height

@@ -1,10 +1,10 @@
 const screen = Screen { width: 6400, height: 3600, bottom: 1500 }
 
-fn fitted(ratio: Str) -> Picture {
+fn fitted(ratio: Str, subtitle_percent: Percent = 5) -> Picture {
   screen.fit(Shape {
     name: "Film",
     ratio: Ratio.read(ratio) else panic("that's a ratio"),
-    subtitle_percent: 5,
+    subtitle_percent,
   })
 }
 
@@ -33,4 +33,14 @@ test "a narrow picture is masked at the sides" {
   expect (silent.width, silent.height) == (4800, 3600)
   expect silent.masking == Masking { left: 800, right: 800, top: 0, bottom: 0 }
   expect (silent.bottom, silent.subtitle_line) == (1500, 1680)
+}
+
+// The picture is 2677 high, and starts at 1961.
+fn scope_subtitle_line(percent: Percent) -> Level { fitted("2.39:1", percent).subtitle_line }
+
+test scope_subtitle_line {
+  0   => 1961
+  1   => 1987
+  50  => 3299
+  100 => 4638
 }
