@@ -18,6 +18,47 @@ spec fn follows_rules(venue: Venue, ahead: [Row], row: Row) -> Bool {
     }
 }
 
+// What the organizer is told about a row is true of the room, whether the row is kept or removed.
+spec fn is_described_truly(venue: Venue, ahead: [Row], row: Row) -> Bool {
+  has_true_need(venue, ahead, row)
+    and has_true_margins(venue, ahead.size, row)
+    and has_true_causes(venue, ahead, row)
+}
+
+// The needed height gives the view, as does any above it, and none below it does.
+spec fn has_true_need(venue: Venue, ahead: [Row], row: Row) -> Bool {
+  every height: Size {
+    sees_subtitles(venue, ahead, row.distance, height) == (height >= row.needed)
+  }
+}
+
+// Each margin is the furthest that the row could rise, or if it's negative, how far it has to drop.
+spec fn has_true_margins(venue: Venue, index: Int, row: Row) -> Bool {
+  front = front_edge(venue, index)
+  level = judged_height(row)
+  level + row.headroom_margin + venue.people.headroom == venue.room.height
+    and match row.beam_margin {
+      some(margin) => clears_beam(venue, front, level + margin)
+        and not clears_beam(venue, front, level + margin + 1)
+      none => front >= venue.projector.distance
+    }
+}
+
+// The beam, the ceiling and the stock are each blamed exactly when they're at fault. A row with no
+// fault is built on the platform that it was judged on.
+spec fn has_true_causes(venue: Venue, ahead: [Row], row: Row) -> Bool {
+  level = judged_height(row)
+  in_beam = not clears_beam(venue, front_edge(venue, ahead.size), level)
+  cramped = level + venue.people.headroom > venue.room.height
+  sold_out = every height: Size { not is_usable(venue, ahead, row.distance, height) }
+  row.breaks_beam() == in_beam
+    and row.lacks_headroom() == cramped
+    and (row.platform is none) == sold_out
+    and if in_beam or cramped { row.height() is none } else { row.height() == row.platform }
+}
+
+spec fn judged_height(row: Row) -> Int { row.platform else row.needed }
+
 spec fn front_edge(venue: Venue, index: Int) -> Int {
   venue.seating.first + index * venue.seating.depth
 }

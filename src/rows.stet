@@ -35,6 +35,7 @@ pub fn Row.is_kept(self) -> Bool { @height() is not none }
 pub fn raise(venue: Venue) -> List<Row> {
   claim result.size == venue.seating.count
   claim every i, row in result { follows_rules(venue, result[..i], row) }
+  claim every i, row in result { is_described_truly(venue, result[..i], row) }
 
   // The harms: nobody who has a seat misses the subtitles, casts a shadow or hits the ceiling, and
   // no platform is needed that can't be rented.
@@ -50,6 +51,7 @@ pub fn raise(venue: Venue) -> List<Row> {
   for index in 0..venue.seating.count {
     invariant rows.size == index and is_within_stock(venue, rows)
     invariant every i, row in rows { follows_rules(venue, rows[..i], row) }
+    invariant every i, row in rows { is_described_truly(venue, rows[..i], row) }
 
     rows.push(next_row(venue, rows))
   }
@@ -59,6 +61,7 @@ pub fn raise(venue: Venue) -> List<Row> {
 
 fn next_row(venue: Venue, ahead: [Row]) -> Row {
   claim follows_rules(venue, ahead, result)
+  claim is_described_truly(venue, ahead, result)
 
   number = ahead.size + 1
   front = venue.seating.front_of(number)
@@ -126,6 +129,10 @@ fn lowest_available(venue: Venue, ahead: [Row], needed: Size) -> Length? {
 // straight, which makes it lowest at one end.
 fn beam_margin(venue: Venue, front: PositiveLength, level: Size) -> Int? {
   claim (result is some(margin) and margin < 0) == not clears_beam(venue, front, level)
+  claim (result is none) == (front >= venue.projector.distance)
+  claim if result is some(margin) {
+    clears_beam(venue, front, level + margin) and not clears_beam(venue, front, level + margin + 1)
+  }
 
   lens = venue.projector
   if front >= lens.distance { return none }
