@@ -20,7 +20,26 @@ pub type Plan {
     }
   }
 
-  // It never exceeds the stock.
+  // Each line names just the kept rows that stand on its height, from the front.
+  claim every line in @order {
+    line.row_numbers == @rows.filter(row => row.height() == line.height).map(row => row.number)
+  }
+
+  // A crew that follows a line never builds a row at the wrong height, or one that was removed.
+  claim every line in @order {
+    every number in line.row_numbers {
+      1 <= number <= @rows.size and @rows[number - 1].height() == line.height
+    }
+  }
+
+  // What a line says is in stock is what the organizer listed for its height.
+  claim every line in @order {
+    any stock in @venue.platforms.stock {
+      stock.height == line.height and stock.count == line.in_stock
+    }
+  }
+
+  // The order never exceeds the stock.
   claim every line in @order {
     any stock in @venue.platforms.stock {
       stock.height == line.height and line.count <= stock.count
@@ -29,7 +48,9 @@ pub type Plan {
 
 spec fn is_right_line(venue: Venue, rows: [Row], line: OrderLine) -> Bool {
   per_row = venue.seating.platforms_across * venue.seating.platforms_deep
-  line.count > 0 and line.count == rows.count(row => row.height() == line.height) * per_row
+  line.count > 0
+    and line.count == rows.count(row => row.height() == line.height) * per_row
+    and line.count == line.row_numbers.size * per_row
 }
 
 pub fn Plan.new(take venue: Venue) -> Plan {

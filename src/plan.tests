@@ -1,4 +1,5 @@
 import ./samples { studio }
+import ./venue { Stock }
 
 test "the order leaves out the floor, and heights that aren't used" {
   plan = Plan(studio())
@@ -9,6 +10,14 @@ test "the order leaves out the floor, and heights that aren't used" {
   ]
   expect plan.rows.map(row => plan.platforms_under(row)) == [0, 2, 2, 2]
   expect plan.platform_count() == 6
+}
+
+// Rows 3 and 4 would need 260 and 170 to see over row 2, but row 5 is far enough back to need 80.
+test "a line names all the kept rows on its height, and may take the last of the stock" {
+  var venue = studio([("1100", "1900"), ("1320", "1400"), (`"count": 4`, `"count": 5`)])
+  venue.platforms.stock = [Stock { height: 150, count: 4 }]
+  expect Plan(venue).order
+    == [OrderLine { height: 150, count: 4, in_stock: 4, row_numbers: [2, 5] }]
 }
 
 test "nothing is rented for a removed row" {
