@@ -1,6 +1,6 @@
 // The one answer that the report, the drawings and the platform list are all made from.
 import ./rows { Row, platforms_used, raise }
-import ./units { PositiveLength }
+import ./units { PositiveLength, max_length }
 import ./venue { Venue }
 
 pub data OrderLine { height: PositiveLength, count: Int, in_stock: Size, row_numbers: List<Int> }
@@ -79,10 +79,62 @@ pub fn Plan.new(take venue: Venue) -> Plan {
   Plan { venue, rows, order }
 }
 
-pub fn Plan.platform_count(self) -> Int { @order.sum(line => line.count) }
+pub fn Plan.platform_count(self) -> Int {
+  // The list's total is what a crew gets by adding up the platforms under each row of the drawing.
+  claim result == @rows.sum(row => @platforms_under(row))
+
+  proof order_adds_up(@order, @rows, @venue.seating.platforms_per_row(), max_length)
+  @order.sum(line => line.count)
+}
 
 pub fn Plan.kept_count(self) -> Int { @rows.count(row => row.is_kept()) }
 
 pub fn Plan.platforms_under(self, row: Row) -> Int {
+  claim if row.height() is none or row.height() == 0 {
+    result == 0
+  } else {
+    result == @venue.seating.platforms_across * @venue.seating.platforms_deep
+  }
+
   if row.height() is some(height) and height > 0 { @venue.seating.platforms_per_row() } else { 0 }
+}
+
+spec fn is_raised_up_to(row: Row, limit: Int) -> Bool {
+  row.height() is some(height) and 0 < height <= limit
+}
+
+spec fn platforms_up_to(rows: [Row], per_row: Int, limit: Int) -> Int {
+  rows.sum(row => if is_raised_up_to(row, limit) { per_row } else { 0 })
+}
+
+// Counting platforms height by height gives the same total as counting them row by row.
+proof fn order_adds_up(order: [OrderLine], rows: [Row], per_row: Int, limit: Int) {
+  require every i in 1..order.size { order[i - 1].height < order[i].height }
+  require every line in order {
+    line.height <= limit and line.count == rows.count(row => row.height() == line.height) * per_row
+  }
+
+  require every row in rows {
+    if is_raised_up_to(row, limit) {
+      any line in order { row.height() == line.height }
+    }
+  }
+
+  claim order.sum(line => line.count) == platforms_up_to(rows, per_row, limit)
+
+  if order.last() is some(highest) {
+    order_adds_up(order[..order.size - 1], rows, per_row, highest.height - 1)
+    split_off_height(rows, per_row, highest.height, limit)
+  }
+}
+
+proof fn split_off_height(rows: [Row], per_row: Int, highest: PositiveLength, limit: Int) {
+  require every row in rows { is_raised_up_to(row, limit) == is_raised_up_to(row, highest) }
+  claim platforms_up_to(rows, per_row, limit)
+    == platforms_up_to(rows, per_row, highest - 1)
+      + rows.count(row => row.height() == highest) * per_row
+
+  if rows.size > 0 {
+    split_off_height(rows[..rows.size - 1], per_row, highest, limit)
+  }
 }
