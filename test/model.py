@@ -3,11 +3,12 @@
 slow model of the spec. The model works in fractions, and tries every height in turn."""
 import csv
 import json
+import math
 import os
 import random
 import re
 import subprocess
-from collections import Counter
+from collections import Counter, namedtuple
 from fractions import Fraction
 from xml.etree import ElementTree
 
@@ -41,53 +42,145 @@ def picture_levels(screen, picture):
     return bottom, bottom + height * picture["subtitle_percent"] // 100
 
 
-def model(venue):
-    """Returns the kept rows' distances and heights, the causes of each removal, and the order."""
-    rows, people, lens = venue["rows"], venue["people"], venue["projector"]
+# `platform` is the lowest available height with a view, and `height` is the same if the row is kept.
+# Either may be None. `level` is the height that the margins are for, and `count` is of platforms.
+Row = namedtuple("Row", "number front distance needs platform level beam headroom height count")
+OrderLine = namedtuple("OrderLine", "height count in_stock rows")
+
+
+def plan_rows(venue):
+    layout, people, lens = venue["rows"], venue["people"], venue["projector"]
     levels = [picture_levels(venue["screen"], picture) for picture in venue["pictures"]]
-    per_row = len(range(0, rows["width"], 2000)) * len(range(0, rows["depth"], 500))
-    kept, removed, order = [], {}, Counter()
+    per_row = len(range(0, layout["width"], 2000)) * len(range(0, layout["depth"], 500))
+    rows, used = [], Counter()
 
     def sees(distance, height):
         return all(
             Fraction(height + people["eye_height"] - subtitles, distance)
-            >= Fraction(their_height + people["head_height"] - subtitles, their_distance)
-            for _, subtitles in levels for their_distance, their_height in kept)
+            >= Fraction(row.height + people["head_height"] - subtitles, row.distance)
+            for _, subtitles in levels for row in kept(rows))
 
-    def breaks_beam(front, height):
-        return front < lens["distance"] and any(
-            height + people["head_height"] + lens["clearance"]
-            > bottom + Fraction(lens["height"] - bottom, lens["distance"]) * edge
+    def least_height(distance):
+        too_low, enough = -1, 2 ** 20
+        while enough - too_low > 1:
+            middle = (too_low + enough) // 2
+            too_low, enough = (too_low, middle) if sees(distance, middle) else (middle, enough)
+        return enough
+
+    def beam_margin(front, height):
+        if front >= lens["distance"]:
+            return None
+        underside = min(
+            bottom + Fraction(lens["height"] - bottom, lens["distance"]) * edge
             for bottom, _ in levels
-            for edge in (front, min(front + rows["depth"], lens["distance"])))
+            for edge in (front, min(front + layout["depth"], lens["distance"])))
+        return math.floor(underside - height - people["head_height"] - lens["clearance"])
 
-    for index in range(rows["count"]):
-        front = rows["first"] + index * rows["depth"]
-        distance = front + rows["depth"] // 2
+    for index in range(layout["count"]):
+        front = layout["first"] + index * layout["depth"]
+        distance = front + layout["depth"] // 2
         available = [0] + [stock["height"] for stock in venue["platforms"]["stock"]
-                           if order[stock["height"]] + per_row <= stock["count"]]
-        height = min((height for height in available if sees(distance, height)), default=None)
-        if height is None:
-            causes = ["platforms left"]
-        else:
-            causes = ["beam"] if breaks_beam(front, height) else []
-            if height + people["headroom"] > venue["room"]["height"]:
-                causes.append("headroom")
+                           if used[stock["height"]] + per_row <= stock["count"]]
+        platform = min((height for height in available if sees(distance, height)), default=None)
+        needs = least_height(distance)
+        level = needs if platform is None else platform
+        beam = beam_margin(front, level)
+        headroom = venue["room"]["height"] - level - people["headroom"]
+        height = platform if (beam is None or beam >= 0) and headroom >= 0 else None
+        count = per_row if height else 0
+        used[height] += count
+        rows.append(Row(index + 1, front, distance, needs, platform, level, beam, headroom, height, count))
 
-        if causes:
-            removed[index + 1] = causes
-        else:
-            kept.append((distance, height))
-            if height > 0:
-                order[height] += per_row
-
-    return kept, removed, order
+    return rows
 
 
-def reported_causes(sentence):
-    if "platforms left" in sentence:
-        return ["platforms left"]
-    return [cause for cause in ("beam", "headroom") if cause in sentence]
+def kept(rows):
+    return [row for row in rows if row.height is not None]
+
+
+def order(venue, rows):
+    stock = {each["height"]: each["count"] for each in venue["platforms"]["stock"]}
+    return [OrderLine(height, sum(row.count for row in rows if row.height == height), stock[height],
+                      [str(row.number) for row in rows if row.height == height])
+            for height in sorted({row.height for row in rows if row.height})]
+
+
+def causes(row):
+    faults = {"platforms left": row.platform is None, "beam": row.beam is not None and row.beam < 0,
+              "headroom": row.headroom < 0}
+    return [cause for cause, is_at_fault in faults.items() if is_at_fault]
+
+
+def removal(venue, row):
+    faults = []
+    if "beam" in causes(row):
+        how = "too near" if venue["projector"]["clearance"] else "into"
+        faults.append(f"heads would be {-row.beam} mm {how} the beam")
+    if "headroom" in causes(row):
+        faults.append(f"headroom would be {-row.headroom} mm short")
+
+    if row.platform is not None:
+        opening = f"on {row.platform} mm platforms, " if row.platform else "on the floor, "
+    else:
+        opening = f"no height of {row.needs} mm or more has enough platforms left"
+        if faults:
+            opening += ". Even with them, "
+    return f"Row {row.number} is removed: {opening}{' and '.join(faults)}."
+
+
+def notes(venue, rows):
+    past_lens = [row for row in kept(rows)
+                 if row.front + venue["rows"]["depth"] > venue["projector"]["distance"]]
+    return [removal(venue, row) for row in rows if row.height is None] + [
+        f"From row {row.number} on, seats are past the lens. "
+        "Check that the projector is clear of their view and headroom." for row in past_lens[:1]]
+
+
+def counted(count, noun):
+    return f"{count} {noun}{'' if count == 1 else 's'}"
+
+
+def summary(venue, rows):
+    total, platforms = sum(row.count for row in rows), venue["platforms"]
+    return (f"{len(kept(rows))} of {counted(len(rows), 'row')} kept, on {counted(total, 'platform')} "
+            f"of {platforms['width']} x {platforms['depth']}. All lengths are in mm.")
+
+
+def height_label(row):
+    return {None: "removed", 0: "floor"}.get(row.height, row.height)
+
+
+def order_table(venue, rows):
+    lines = [[line.height, line.count, line.in_stock, ", ".join(line.rows)] for line in order(venue, rows)]
+    return [["Height", "To rent", "In stock", "Rows"]] + lines if lines else []
+
+
+def as_text(table):
+    return [[str(cell) for cell in line] for line in table]
+
+
+def expect(actual, expected):
+    assert actual == expected, f"\n     got {actual}\nexpected {expected}"
+
+
+def check_report(report, venue, rows):
+    expect([re.split("  +", line.strip()) for line in report.splitlines() if line], as_text([
+        [venue["name"]],
+        [summary(venue, rows)],
+        ["Row", "Distance", "Needs", "Height", "Platforms", "Beam margin", "Headroom margin"],
+        *([row.number, row.distance, row.needs, height_label(row), row.count,
+           "-" if row.beam is None else row.beam, row.headroom] for row in rows),
+        *([note] for note in notes(venue, rows)),
+        *order_table(venue, rows)]))
+
+
+def check_list(path, venue, rows):
+    platforms = venue["platforms"]
+    with open(path) as file:
+        expect(list(csv.reader(file)), as_text([
+            ["height_mm", "width_mm", "depth_mm", "count", "in_stock", "rows"],
+            *([line.height, platforms["width"], platforms["depth"], line.count, line.in_stock,
+               " ".join(line.rows)] for line in order(venue, rows))]))
 
 
 def of_class(svg, name):
@@ -102,34 +195,31 @@ def check(venue):
     with open("venue.json", "w") as file:
         json.dump(venue, file)
     report = subprocess.check_output([os.environ["PROGRAM"], "venue.json", "-o", "plan"], text=True)
-    kept, removed, order = model(venue)
-
-    removals = re.findall(r"^Row (\d+) is removed: (.*)", report, re.MULTILINE)
-    assert {int(row): reported_causes(sentence) for row, sentence in removals} == removed, venue
+    rows = plan_rows(venue)
+    check_report(report, venue, rows)
+    check_list("plan/platforms.csv", venue, rows)
 
     section = ElementTree.parse("plan/section.svg")
     eye_height = venue["people"]["eye_height"]
     levels = [picture_levels(venue["screen"], picture) for picture in venue["pictures"]]
     lowest = min(subtitles for _, subtitles in levels)
     assert numbers(section, "sightline", "y1", "x2", "y2") == [
-        (lowest, distance, height + eye_height) for distance, height in kept], venue
+        (lowest, row.distance, row.height + eye_height) for row in kept(rows)], venue
     drawn = numbers(section, "platform", "x", "width", "height")
     assert [(x + width // 2, height) for x, width, height in drawn] == [
-        (distance, height) for distance, height in kept if height > 0], venue
+        (row.distance, row.height) for row in rows if row.height], venue
 
     labelled = Counter()
     for height, count in zip(of_class(section, "row-height"), of_class(section, "row-count")):
         if count.text != "0":
             labelled[int(height.text)] += int(count.text)
-    with open("plan/platforms.csv") as file:
-        listed = [(int(line["height_mm"]), int(line["count"])) for line in csv.DictReader(file)]
-    assert listed == sorted(labelled.items()) == sorted(order.items()), venue
+    assert sorted(labelled.items()) == [(line.height, line.count) for line in order(venue, rows)], venue
 
     masking = ElementTree.parse("plan/masking.svg")
     assert numbers(masking, "picture", "y") == [
         (bottom - venue["screen"]["bottom"],) for bottom, _ in levels], venue
 
-    return [cause for causes in removed.values() for cause in causes] + ["raised"] * len(drawn)
+    return [cause for row in rows for cause in causes(row)] + ["raised"] * len(drawn)
 
 
 seen = Counter(outcome for seed in range(300) for outcome in check(random_venue(random.Random(seed))))
