@@ -15,3 +15,12 @@ test "the rows, the list and the notes agree" {
   expect words_of(plan, "alert")
     == ["Row 4 is removed: on 900 mm platforms, headroom would be 1 mm short."]
 }
+
+test "each row has its front edge and the height that it needs" {
+  expect words_of(Plan(studio()), "quiet middle")
+    == ["3500", "0", "4500", "150", "5500", "324", "6500", "607"]
+}
+
+test "the total is of platforms" {
+  expect words_of(Plan(studio()), "strong end") == ["Total", "6"]
+}

@@ -12,6 +12,8 @@ from collections import Counter, namedtuple
 from fractions import Fraction
 from xml.etree import ElementTree
 
+from drawing import Drawing, numbers_in, outline
+
 
 def random_venue(rng):
     screen = dict(width=rng.randint(3000, 7000), height=rng.randint(1500, 3000),
@@ -34,12 +36,25 @@ def random_venue(rng):
             for height in rng.sample(range(100, 2100, 100), rng.randint(0, 20))]))
 
 
-def picture_levels(screen, picture):
-    """Returns the heights of a picture's lower edge and of its subtitles."""
+# `bottom` and `subtitles` are heights above the floor.
+Picture = namedtuple("Picture", "name shape width height bottom subtitles")
+
+
+def fit(screen, picture):
     across, up = map(Fraction, picture["shape"].split(":"))
-    height = min(screen["height"], int(screen["width"] * up / across))
+    scale = min(screen["width"] / across, screen["height"] / up)
+    width, height = int(across * scale), int(up * scale)
     bottom = screen["bottom"] + (screen["height"] - height) // 2
-    return bottom, bottom + height * picture["subtitle_percent"] // 100
+    subtitles = bottom + height * picture["subtitle_percent"] // 100
+    return Picture(picture["name"], picture["shape"], width, height, bottom, subtitles)
+
+
+def pictures(venue):
+    return [fit(venue["screen"], picture) for picture in venue["pictures"]]
+
+
+def lowest_subtitles(venue):
+    return min(pictures(venue), key=lambda picture: picture.subtitles)
 
 
 # `platform` is the lowest available height with a view, and `height` is the same if the row is kept.
@@ -50,7 +65,7 @@ OrderLine = namedtuple("OrderLine", "height count in_stock rows")
 
 def plan_rows(venue):
     layout, people, lens = venue["rows"], venue["people"], venue["projector"]
-    levels = [picture_levels(venue["screen"], picture) for picture in venue["pictures"]]
+    levels = [(picture.bottom, picture.subtitles) for picture in pictures(venue)]
     per_row = len(range(0, layout["width"], 2000)) * len(range(0, layout["depth"], 500))
     rows, used = [], Counter()
 
@@ -183,6 +198,96 @@ def check_list(path, venue, rows):
                " ".join(line.rows)] for line in order(venue, rows))]))
 
 
+def expect_pixels(actual, exact):
+    """A position on the sheet is rounded to the nearest pixel."""
+    assert len(actual) == len(exact) and all(abs(a - b) < 0.501 for a, b in zip(actual, exact)), (actual, exact)
+
+
+def check_dimensions(view, chains):
+    """Each of `chains` has a direction, the point that it starts at, and each span's prefix and length."""
+    expect(len(view.chains), len(chains))
+    for drawn, (direction, start, spans) in zip(view.chains, chains):
+        labels, ends, covered = [], [], 0
+        for prefix, length in spans:
+            if length:
+                labels.append(f"{prefix} {length}".strip())
+                ends += [covered * view.scale, (covered + length) * view.scale]
+                covered += length
+        expect((drawn.direction, drawn.labels), (direction, labels))
+        expect_pixels(drawn.origin, view.pixel(*start))
+        expect_pixels(drawn.ends, ends)
+
+
+def check_on_sheet(drawing):
+    width, height = drawing.size
+    expect([words for x, y, words in drawing.texts if not (0 < x < width and 0 < y < height)], [])
+
+
+def check_section(drawing, venue, rows):
+    room, screen, lens, layout = venue["room"], venue["screen"], venue["projector"], venue["rows"]
+    eye, head = venue["people"]["eye_height"], venue["people"]["head_height"]
+    subtitles = lowest_subtitles(venue).subtitles
+    [view] = drawing.views
+
+    expect(sorted(view.objects), sorted([
+        ("screen", 0, screen["bottom"], 0, screen["bottom"] + screen["height"]),
+        ("beam", 0, min(picture.bottom for picture in pictures(venue)), lens["distance"], lens["height"],
+         0, max(picture.bottom + picture.height for picture in pictures(venue))),
+        *(("platform", row.front, 0, layout["depth"], row.height) for row in rows if row.height),
+        *(("person", row.distance, row.height, row.height + head) for row in kept(rows)),
+        *(("sightline", 0, subtitles, row.distance, row.height + eye) for row in kept(rows)),
+        *(("removed", row.distance, row.level, row.level + head)
+          for row in rows if row.height is None and row.level + head <= room["height"])]))
+
+    _, left, top, width, height = outline(drawing.only("room"))
+    expect_pixels([left, top], view.pixel(0, room["height"]))
+    expect_pixels([left + width, top + height], view.pixel(room["length"], 0))
+    expect_pixels(numbers_in(drawing.only("projector").get("d"))[:2], view.pixel(lens["distance"], lens["height"]))
+    expect_pixels([int(drawing.only("subtitle-mark").get(axis)) for axis in ("cx", "cy")], view.pixel(0, subtitles))
+
+    back = rows[-1].front + layout["depth"]
+    highest = sorted(kept(rows), key=lambda row: row.height)[-1:]
+    check_dimensions(view, [
+        ("across", (0, room["height"]), [("Room", room["length"])]),
+        ("across", (0, room["height"]), [("Throw", lens["distance"])]),
+        ("across", (0, 0), [("", rows[0].front),
+                            (f"{counted(len(rows), 'row')} of {layout['depth']} =", back - rows[0].front),
+                            ("", room["length"] - back)]),
+        ("up", (0, 0), [("Subtitles", subtitles)]),
+        ("up", (0, 0), [("", screen["bottom"]), ("Screen", screen["height"])]),
+        ("up", (room["length"], 0), [("Lens", lens["height"])]),
+        ("up", (room["length"], 0), [("Ceiling", room["height"])]),
+        *(("up", (row.front + layout["depth"], row.height), [("Headroom", room["height"] - row.height)])
+          for row in highest)])
+
+    check_section_words(drawing, venue, rows)
+    check_on_sheet(drawing)
+
+
+def check_section_words(drawing, venue, rows):
+    row_table = [
+        ["Row", *(row.number for row in rows)],
+        ["Front edge", *(row.front for row in rows)],
+        ["Needs", *(row.needs for row in rows)],
+        ["Height", *(height_label(row) for row in rows)],
+        ["Platforms", *(row.count for row in rows)]]
+    header = [[f"{venue['name']}: sightline section"], [summary(venue, rows)], ["Subtitles"]]
+    expected = header + row_table
+    if order(venue, rows):
+        expected += order_table(venue, rows) + [["Total", sum(row.count for row in rows)]]
+    expected += [[note] for note in notes(venue, rows)]
+    if kept(rows) != rows:
+        expected.append(["A dashed figure shows where a removed row would have sat."])
+    expected.append(["Sightlines run to the lower edge of the lowest subtitles, "
+                     f"which are in the {lowest_subtitles(venue).shape} picture."])
+    lines = drawing.lines()
+    expect([[words for _, words in line] for line in lines], as_text(expected))
+
+    # Each row's numbers are directly below it.
+    for _heading, *cells in lines[len(header):][:len(row_table)]:
+        expect_pixels([x for x, _ in cells], [drawing.views[0].pixel(row.distance, 0)[0] for row in rows])
+
+
 def of_class(svg, name):
     return [element for element in svg.iter() if name in element.get("class", "").split()]
 
@@ -198,28 +303,14 @@ def check(venue):
     rows = plan_rows(venue)
     check_report(report, venue, rows)
     check_list("plan/platforms.csv", venue, rows)
+    check_section(Drawing("plan/section.svg"), venue, rows)
 
-    section = ElementTree.parse("plan/section.svg")
-    eye_height = venue["people"]["eye_height"]
-    levels = [picture_levels(venue["screen"], picture) for picture in venue["pictures"]]
-    lowest = min(subtitles for _, subtitles in levels)
-    assert numbers(section, "sightline", "y1", "x2", "y2") == [
-        (lowest, row.distance, row.height + eye_height) for row in kept(rows)], venue
-    drawn = numbers(section, "platform", "x", "width", "height")
-    assert [(x + width // 2, height) for x, width, height in drawn] == [
-        (row.distance, row.height) for row in rows if row.height], venue
-
-    labelled = Counter()
-    for height, count in zip(of_class(section, "row-height"), of_class(section, "row-count")):
-        if count.text != "0":
-            labelled[int(height.text)] += int(count.text)
-    assert sorted(labelled.items()) == [(line.height, line.count) for line in order(venue, rows)], venue
-
+    levels = [(picture.bottom, picture.subtitles) for picture in pictures(venue)]
     masking = ElementTree.parse("plan/masking.svg")
     assert numbers(masking, "picture", "y") == [
         (bottom - venue["screen"]["bottom"],) for bottom, _ in levels], venue
 
-    return [cause for row in rows for cause in causes(row)] + ["raised"] * len(drawn)
+    return [cause for row in rows for cause in causes(row)] + ["raised" for row in rows if row.height]
 
 
 seen = Counter(outcome for seed in range(300) for outcome in check(random_venue(random.Random(seed))))
