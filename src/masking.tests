@@ -9,6 +9,28 @@ test "each shape is drawn in its place on the screen" {
   expect svg.contains("Mask 1000 at the left and 1000 at the right.")
 }
 
+// The dimensions across the screen from the left, and then up it from the bottom.
+fn measures(svg: Str) -> List<Text> {
+  svg.lines()
+    .filter(part => part.starts_with("<text class='measure'"))
+    .filter_map(part => "{(try part.cut('>').1).cut('<').0}")
+}
+
+// The screen is 4000 x 2000, and 1100 above the floor.
+test "a wide picture and its subtitles are measured from above the bottom masking" {
+  svg = draw(studio([("2:1", "3:1")]))
+  expect measures(svg) == ["4000", "333", "1333", "334"]
+  expect svg.contains("<line class='subtitle-line' x1='0' y1='399' x2='4000' y2='399'/>")
+  expect svg.contains(">Above the floor: picture 1433 to 2766, subtitles from 1499.<")
+}
+
+test "a narrow picture and its subtitles are measured between the side masking" {
+  svg = draw(studio([("2:1", "2:3")]))
+  expect measures(svg) == ["1333", "1333", "1334", "2000"]
+  expect svg.contains("<line class='subtitle-line' x1='1333' y1='100' x2='2666' y2='100'/>")
+  expect svg.contains(">Mask 1333 at the left and 1334 at the right.<")
+}
+
 test "a picture that fills the screen has no masking to dimension" {
   svg = draw(studio())
   expect svg.contains("No masking is needed.")
@@ -19,4 +41,9 @@ test "names can't become markup" {
   svg = draw(studio([("Studio", "Q&A </title>"), ("Wide", "<script>")]))
   expect svg.contains("<title>Q&amp;A &lt;/title&gt;: screen masking</title>")
   expect not svg.contains("<script>")
+}
+
+test "a long name is shortened, and keeps its ratio" {
+  expect draw(studio([("Wide", "W".repeat(48))])).contains(">{"W".repeat(48)} (2:1)<")
+  expect draw(studio([("Wide", "W".repeat(49))])).contains(">{"W".repeat(47)}… (2:1)<")
 }

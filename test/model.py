@@ -2,6 +2,7 @@
 """Plans random venues with the built program, and compares what it draws, lists and reports with a
 slow model of the spec. The model works in fractions, and tries every height in turn."""
 import csv
+import itertools
 import json
 import math
 import os
@@ -10,7 +11,6 @@ import re
 import subprocess
 from collections import Counter, namedtuple
 from fractions import Fraction
-from xml.etree import ElementTree
 
 from drawing import Drawing, numbers_in, outline
 
@@ -288,27 +288,60 @@ def check_section_words(drawing, venue, rows):
         expect_pixels([x for x, _ in cells], [drawing.views[0].pixel(row.distance, 0)[0] for row in rows])
 
 
-def of_class(svg, name):
-    return [element for element in svg.iter() if name in element.get("class", "").split()]
+def check_masking(drawing, venue):
+    screen = venue["screen"]
+    expect(len(drawing.views), len(venue["pictures"]))
+    expect(len(drawing.texts), 2 + 4 * len(venue["pictures"]))
+    expect([words for _, _, words in drawing.texts[:2]], [
+        f"{venue['name']}: screen masking",
+        f"The screen is {screen['width']} x {screen['height']}, and {screen['bottom']} above the floor. "
+        "Masking is black. All lengths are in mm."])
+    for index, picture in enumerate(pictures(venue)):
+        check_panel(drawing.views[index], drawing.texts[2 + 4 * index:][:4], screen, picture)
+
+    for earlier, later in itertools.combinations(drawing.views, 2):
+        is_beside = later.left > earlier.pixel(screen["width"], 0)[0]
+        is_below = later.pixel(0, screen["height"])[1] > earlier.base
+        assert is_beside or is_below, "one panel covers another"
+    check_on_sheet(drawing)
 
 
-def numbers(svg, name, *attributes):
-    return [tuple(int(element.get(each)) for each in attributes) for element in of_class(svg, name)]
+def check_panel(view, texts, screen, picture):
+    left, bottom = (screen["width"] - picture.width) // 2, picture.bottom - screen["bottom"]
+    right, top = screen["width"] - picture.width - left, screen["height"] - picture.height - bottom
+    subtitles = picture.subtitles - screen["bottom"]
+    expect(view.objects, [
+        ("masking", 0, 0, screen["width"], screen["height"]),
+        ("picture", left, bottom, picture.width, picture.height),
+        ("subtitle-line", left, subtitles, left + picture.width, subtitles)])
+    check_dimensions(view, [
+        ("across", (0, screen["height"]), [("", left), ("", picture.width), ("", right)]),
+        ("up", (screen["width"], 0), [("", bottom), ("", picture.height), ("", top)])])
+
+    edges = dict(left=left, right=right, top=top, bottom=bottom)
+    masks = " and ".join(f"{size} at the {edge}" for edge, size in edges.items() if size)
+    expect([words for _, _, words in texts], [
+        f"{picture.name} ({picture.shape})",
+        "Subtitles",
+        f"Mask {masks}." if masks else "No masking is needed.",
+        f"Above the floor: picture {picture.bottom} to {picture.bottom + picture.height}, "
+        f"subtitles from {picture.subtitles}."])
 
 
 def check(venue):
+    """Returns the outcomes that this venue reached."""
     with open("venue.json", "w") as file:
         json.dump(venue, file)
-    report = subprocess.check_output([os.environ["PROGRAM"], "venue.json", "-o", "plan"], text=True)
     rows = plan_rows(venue)
-    check_report(report, venue, rows)
-    check_list("plan/platforms.csv", venue, rows)
-    check_section(Drawing("plan/section.svg"), venue, rows)
-
-    levels = [(picture.bottom, picture.subtitles) for picture in pictures(venue)]
-    masking = ElementTree.parse("plan/masking.svg")
-    assert numbers(masking, "picture", "y") == [
-        (bottom - venue["screen"]["bottom"],) for bottom, _ in levels], venue
+    try:
+        report = subprocess.check_output([os.environ["PROGRAM"], "venue.json", "-o", "plan"], text=True)
+        check_report(report, venue, rows)
+        check_list("plan/platforms.csv", venue, rows)
+        check_section(Drawing("plan/section.svg"), venue, rows)
+        check_masking(Drawing("plan/masking.svg"), venue)
+    except Exception:
+        print(f"This venue failed: {json.dumps(venue)}")
+        raise
 
     return [cause for row in rows for cause in causes(row)] + ["raised" for row in rows if row.height]
 
