@@ -36,6 +36,42 @@ def random_venue(rng):
             for height in rng.sample(range(100, 2100, 100), rng.randint(0, 20))]))
 
 
+def round_venue(rng):
+    """Round numbers make ties, such as headroom that's exactly enough. Optional fields may be left out."""
+    def some_of(**fields):
+        return {name: value for name, value in fields.items() if rng.random() < 0.6}
+
+    screen = dict(width=rng.choice([2000, 4000]), height=2000, bottom=rng.randrange(1000, 2100, 100))
+    room = dict(length=rng.choice([14000, 16000]), width=9000,
+                height=screen["bottom"] + screen["height"] + rng.choice([0, 500]))
+    platforms = some_of(width=rng.choice([1000, 2440]), depth=rng.choice([500, 915]))
+    platforms["stock"] = [dict(height=height, count=rng.choice([0, 2, 4, 8, 12, 24]))
+                          for height in rng.sample(range(100, 1600, 100), rng.choice([1, 2, 8, 15]))]
+    return dict(
+        **some_of(name="Hall"), room=room, screen=screen, platforms=platforms,
+        rows=some_of(first=rng.choice([1500, 3000]), depth=platforms.get("depth", 1000) * rng.randint(1, 2),
+                     width=rng.choice([2000, 4001]), count=rng.randint(1, 5)),
+        projector=dict(distance=rng.choice([5000, 10000, room["length"]]),
+                       height=rng.choice([screen["bottom"], 2000, room["height"]]), **some_of(clearance=100)),
+        people=dict(eye_height=1200, head_height=rng.choice([1300, 1400]), **some_of(headroom=2600)),
+        pictures=[dict(name=f"Film {number}", shape=rng.choice(["2:1", "4:1", "1:1", "9:16"]),
+                       **some_of(subtitle_percent=rng.choice([0, 0, 10, 50, 100])))
+                  for number in range(rng.randint(1, 5))])
+
+
+def with_defaults(given):
+    """Fills in what a file leaves out, as README.md's table says."""
+    screen = given["screen"]
+    platforms = {"width": 2000, "depth": 1000, **given["platforms"]}
+    rows = {"first": screen["width"], "depth": platforms["depth"], **given["rows"]}
+    rows.setdefault("width", max(screen["width"] - screen["width"] % platforms["width"], platforms["width"]))
+    rows.setdefault("count", (given["room"]["length"] - rows["first"]) // rows["depth"])
+    return {"name": "Screening room", **given, "rows": rows, "platforms": platforms,
+            "projector": {"clearance": 0, **given["projector"]},
+            "people": {"headroom": 2100, **given["people"]},
+            "pictures": [{"subtitle_percent": 5, **picture} for picture in given["pictures"]]}
+
+
 # `bottom` and `subtitles` are heights above the floor.
 Picture = namedtuple("Picture", "name shape width height bottom subtitles")
 
@@ -66,7 +102,7 @@ OrderLine = namedtuple("OrderLine", "height count in_stock rows")
 def plan_rows(venue):
     layout, people, lens = venue["rows"], venue["people"], venue["projector"]
     levels = [(picture.bottom, picture.subtitles) for picture in pictures(venue)]
-    per_row = len(range(0, layout["width"], 2000)) * len(range(0, layout["depth"], 500))
+    per_row = math.prod(len(range(0, layout[side], venue["platforms"][side])) for side in ("width", "depth"))
     rows, used = [], Counter()
 
     def sees(distance, height):
@@ -328,10 +364,33 @@ def check_panel(view, texts, screen, picture):
         f"subtitles from {picture.subtitles}."])
 
 
-def check(venue):
+def outcomes(venue, rows):
+    """Names the cases that a plan reaches."""
+    for row in rows:
+        yield from causes(row)
+        if len(causes(row)) == 3:
+            yield "every cause"
+    for row in kept(rows):
+        cases = {"raised": row.height > 0, "just sees": row.height == row.needs > 0,
+                 "touches the beam": row.beam == 0, "just has headroom": row.headroom == 0,
+                 "starts at the lens": row.front == venue["projector"]["distance"]}
+        yield from (case for case, is_reached in cases.items() if is_reached)
+    for line in order(venue, rows):
+        if line.count == line.in_stock:
+            yield "last of the stock"
+        if len(line.rows) > 1:
+            yield "rows share a height"
+    if not kept(rows):
+        yield "no row is kept"
+    if lowest_subtitles(venue).bottom > min(picture.bottom for picture in pictures(venue)):
+        yield "beam and subtitles of different pictures"
+
+
+def check(given):
     """Returns the outcomes that this venue reached."""
     with open("venue.json", "w") as file:
-        json.dump(venue, file)
+        json.dump(given, file)
+    venue = with_defaults(given)
     rows = plan_rows(venue)
     try:
         report = subprocess.check_output([os.environ["PROGRAM"], "venue.json", "-o", "plan"], text=True)
@@ -340,13 +399,19 @@ def check(venue):
         check_section(Drawing("plan/section.svg"), venue, rows)
         check_masking(Drawing("plan/masking.svg"), venue)
     except Exception:
-        print(f"This venue failed: {json.dumps(venue)}")
+        print(f"This venue failed: {json.dumps(given)}")
         raise
 
-    return [cause for row in rows for cause in causes(row)] + ["raised" for row in rows if row.height]
+    return outcomes(venue, rows)
 
 
 seen = Counter(outcome for seed in range(300) for outcome in check(random_venue(random.Random(seed))))
 
 # The comparison shows little unless the venues reach every outcome.
 assert all(seen[outcome] > 50 for outcome in ("raised", "beam", "headroom", "platforms left")), seen
+
+seen += Counter(outcome for seed in range(300) for outcome in check(round_venue(random.Random(seed))))
+assert all(seen[outcome] >= 5 for outcome in (
+    "every cause", "just sees", "touches the beam", "just has headroom", "starts at the lens",
+    "last of the stock", "rows share a height", "no row is kept",
+    "beam and subtitles of different pictures")), seen
