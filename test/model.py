@@ -367,7 +367,7 @@ def check_panel(view, texts, screen, picture):
 def outcomes(venue, rows):
     """Names the cases that a plan reaches."""
     for row in rows:
-        yield from causes(row)
+        yield from ["platforms left"] if row.platform is None else causes(row)
         if len(causes(row)) == 3:
             yield "every cause"
     for row in kept(rows):
