@@ -5,6 +5,8 @@ import ./pictures { Percent, Picture, Ratio, Screen, Shape }
 import ./units { PositiveLength }
 import ./venue { Count, People, Platforms, Projector, Room, Seating, Venue, has_rising_heights }
 
+part venue_rules
+
 pub data Invalid { message: Text }
 
 type Name = Text
@@ -32,6 +34,17 @@ data RowsEntry {
 
 pub fn parse(source: [u8]) -> Venue {
   file = json.decode_strict<VenueFile>(source) catch e { fail Invalid { message: "{e}" } }
+  venue_from(file)
+}
+
+fn venue_from(file: VenueFile) -> Venue {
+  claim if succeeds { has_possible_sizes(file) and describes(file, result) }
+  claim if succeeds {
+    result.pictures.size == file.pictures.size and every i, picture in result.pictures {
+      picture == fit_picture(file.screen, file.pictures[i])
+    }
+  }
+
   check_sizes(file)
 
   pictures = file.pictures.map(entry => fit_picture(file.screen, entry))
@@ -65,6 +78,8 @@ fn check_fits(part: Str, size: Int, whole: Str, limit: Int) {
 }
 
 fn check_sizes(file: VenueFile) {
+  claim succeeds == has_possible_sizes(file)
+
   VenueFile { room, screen, projector, people, .. } = file
   check_fits("screen.width", screen.width, "room.width", room.width)
   check_fits("the top of the screen", screen.top(), "room.height", room.height)
@@ -75,6 +90,13 @@ fn check_sizes(file: VenueFile) {
 }
 
 fn fit_picture(screen: Screen, entry: PictureEntry) -> Picture {
+  claim if succeeds {
+    result == screen.fit(result.shape)
+      and result.shape.name == entry.name
+      and Ratio.read(entry.shape) == result.shape.ratio
+      and result.shape.subtitle_percent == entry.subtitle_percent
+  }
+
   ratio = Ratio.read(entry.shape) else fail Invalid {
     message: "the shape of {entry.name} must be a ratio such as 16:9 or 2.39:1, with at most 3 decimals",
   }
@@ -88,6 +110,11 @@ fn fit_picture(screen: Screen, entry: PictureEntry) -> Picture {
 }
 
 fn lay_out_rows(file: VenueFile) -> Seating {
+  claim if succeeds { is_laid_out(file, result) }
+  claim if succeeds {
+    result.first + result.count * result.depth <= file.room.length
+  }
+
   VenueFile { room, screen, rows, platforms, .. } = file
 
   // Otherwise the platforms of two rows would overlap, or leave a hole between them.

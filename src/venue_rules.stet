@@ -1,0 +1,45 @@
+// What a venue file means, in the terms that the claims in venue_file.stet use. None of this runs.
+part of venue_file
+
+// Nothing that the organizer gave is lost or changed on its way to the plan.
+spec fn describes(file: VenueFile, venue: Venue) -> Bool {
+  venue.name == file.name
+    and venue.room == file.room
+    and venue.screen == file.screen
+    and venue.projector == file.projector
+    and venue.people == file.people
+    and venue.platforms.width == file.platforms.width
+    and venue.platforms.depth == file.platforms.depth
+    and is_permutation(venue.platforms.stock, file.platforms.stock)
+    and is_laid_out(file, venue.seating)
+}
+
+spec fn is_laid_out(file: VenueFile, seating: Seating) -> Bool {
+  seating.first == (file.rows.first else file.screen.width)
+    and seating.depth == (file.rows.depth else file.platforms.depth)
+    and match file.rows.count {
+      some(count) => seating.count == count
+      none => seating.first + (seating.count + 1) * seating.depth > file.room.length
+    }
+    and has_enough_platforms(file, seating)
+}
+
+// A row's platforms cover it with none to spare, and fit between the walls.
+spec fn has_enough_platforms(file: VenueFile, seating: Seating) -> Bool {
+  one = file.platforms.width
+  covered = seating.platforms_across * one
+  seating.platforms_deep * file.platforms.depth == seating.depth
+    and covered <= file.room.width
+    and match file.rows.width {
+      some(width) => covered - one < width <= covered
+      none => covered <= max(file.screen.width, one) < covered + one
+    }
+}
+
+spec fn has_possible_sizes(file: VenueFile) -> Bool {
+  file.screen.width <= file.room.width
+    and file.screen.bottom + file.screen.height <= file.room.height
+    and file.projector.distance <= file.room.length
+    and file.projector.height <= file.room.height
+    and file.people.eye_height <= file.people.head_height <= file.people.headroom
+}
