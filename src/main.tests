@@ -80,14 +80,17 @@ test "a venue that's refused leaves the last plan alone" with scenarios {
 }
 
 test "the venue file is never replaced" with scenarios {
+  name = each("section.svg", "masking.svg", "platforms.csv")
   with_tool(() => {
-    write_file("platforms.csv", studio_file())
-    expect run_command("platforms.csv -o .") == CommandResult {
+    write_file(name, studio_file())
+    before = files_in(".")
+    expect run_command("{name} -o .") == CommandResult {
       exit_code: 3,
       stderr: "sightline: the output would replace the venue file\n",
     }
 
-    expect read_file("platforms.csv") == studio_file()
+    expect read_file(name) == studio_file()
+    expect files_in(".") == before
   })
 }
 
