@@ -54,6 +54,9 @@ spec fn is_right_line(venue: Venue, rows: [Row], line: OrderLine) -> Bool {
 }
 
 pub fn Plan.new(take venue: Venue) -> Plan {
+  // Every venue gets a plan, so the rules never hold just because planning gave up.
+  claim never panics
+  claim terminates
   claim result.venue == old venue and result.rows == raise(old venue)
 
   rows = raise(venue)

@@ -33,6 +33,7 @@ pub fn Row.is_kept(self) -> Bool { @height() is not none }
 
 // Returns all the rows from the front, including those that are removed.
 pub fn raise(venue: Venue) -> List<Row> {
+  claim never panics
   claim result.size == venue.seating.count
   claim every i, row in result { follows_rules(venue, result[..i], row) }
   claim every i, row in result { is_described_truly(venue, result[..i], row) }
@@ -50,6 +51,7 @@ pub fn raise(venue: Venue) -> List<Row> {
   var rows = List<Row>()
   for index in 0..venue.seating.count {
     invariant rows.size == index and is_within_stock(venue, rows)
+    invariant every row in rows { row.distance < front_edge(venue, index) }
     invariant every i, row in rows { follows_rules(venue, rows[..i], row) }
     invariant every i, row in rows { is_described_truly(venue, rows[..i], row) }
 
@@ -60,6 +62,8 @@ pub fn raise(venue: Venue) -> List<Row> {
 }
 
 fn next_row(venue: Venue, ahead: [Row]) -> Row {
+  proved require ahead.size < venue.seating.count
+  proved require every row in ahead { row.distance < front_edge(venue, ahead.size) }
   claim follows_rules(venue, ahead, result)
   claim is_described_truly(venue, ahead, result)
 
