@@ -24,3 +24,8 @@ test "each row has its front edge and the height that it needs" {
 test "the total is of platforms" {
   expect words_of(Plan(studio()), "strong end") == ["Total", "6"]
 }
+
+test "only a removed row's column is red" {
+  plan = Plan(studio([("1320", `1320, "headroom": 3101`)]))
+  expect words_of(plan, "strong middle alert") == ["4"]
+}

@@ -363,6 +363,12 @@ def check_panel(view, texts, screen, picture):
         f"Above the floor: picture {picture.bottom} to {picture.bottom + picture.height}, "
         f"subtitles from {picture.subtitles}."])
 
+    # The words are with the panel that they describe, and "Subtitles" sits just above its line.
+    heading, label, instruction, heights = texts
+    expect([x for x, _, _ in (heading, instruction, heights)], [view.left] * 3)
+    assert heading[1] < view.pixel(0, screen["height"])[1] and view.base < instruction[1] < heights[1]
+    expect_pixels([label[0], label[1] + 3], view.pixel(screen["width"] // 2, subtitles))
+
 
 def outcomes(venue, rows):
     """Names the cases that a plan reaches."""
