@@ -47,6 +47,12 @@ test "what doesn't fit in the room is refused" {
     == "a row's width in whole platforms (8000) exceeds room.width (6000)"
 }
 
+test "rows that just reach the walls are accepted" {
+  expect refusal(`"first": 3500`, `"first": 6000`) == "accepted"
+  expect refusal(`"first": 3500, "count": 4`, `"first": 9000`) == "accepted"
+  expect refusal(`"count": 4`, `"width": 6000`) == "accepted"
+}
+
 test "what contradicts itself is refused" {
   expect refusal("1320", "1100") == "people.eye_height (1200) exceeds people.head_height (1100)"
   expect refusal("1320", "2200") == "people.head_height (2200) exceeds people.headroom (2100)"
@@ -60,6 +66,7 @@ test "there has to be a picture to show" {
   expect refusal("2:1", "scope")
     == "the shape of Wide must be a ratio such as 16:9 or 2.39:1, with at most 3 decimals"
   expect refusal("2:1", "9000:1") == "Wide would be less than 1 mm across on this screen"
+  expect refusal("2:1", "1:9000") == "Wide would be less than 1 mm across on this screen"
 }
 
 test "a wrong field is named" {
@@ -67,4 +74,5 @@ test "a wrong field is named" {
   expect refusal("1100", "-1").starts_with(`"screen.bottom": `)
   expect refusal(`"first"`, `"frist"`).contains("frist")
   expect refusal("Studio", `\u001b[2J`) == `"name": can't have control characters`
+  expect refusal("Wide", `\u001b[2J`) == `"pictures[0].name": can't have control characters`
 }
