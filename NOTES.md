@@ -20,6 +20,8 @@
 - A sightline that just touches a head is clear. So is a head that just touches the beam, and headroom that's exactly enough.
 - A picture's size and its subtitle line are rounded down to a millimetre. An odd millimetre of masking goes to the top or the right.
 - A venue is refused if it has an unknown field, lists a stock height twice, has a screen, lens or row outside the room, or has eyes above heads or heads above the headroom. Nothing is saved then.
+- A name with control characters is refused, and so is a picture that would be less than a millimetre wide or high.
 - A ratio's terms have at most three decimals.
 - If saving is cut off, the folder may be left without platforms.csv until the next run. The venue file is never replaced.
 - The masking drawing shortens a picture's name to 48 characters.
+- The section dimensions the headroom at the back of the highest kept row, or the rearmost if several tie. It leaves out a removed row's dashed figure if that would go through the ceiling.

@@ -40,20 +40,25 @@ From the front, each row gets the lowest available height from which it sees the
 
 A row is removed if no available height is enough, if it lacks headroom, or if a seated head would reach the beam anywhere in the row's depth. It then uses no platforms and blocks nobody, and the rows behind it stay where they are.
 
-In the report, *Distance* is from the screen to the eyes, and *Needs* is the exact height that would do. The margins are what's to spare under the beam and the ceiling, after the clearance and the headroom.
+In the report, *Distance* is from the screen to the eyes, and *Needs* is the exact height that would do. The margins are what's to spare under the beam and the ceiling, after the clearance and the headroom. They're for the lowest available height that gives the view, or for *Needs* if there's none. A row that's wholly behind the lens has no beam margin.
 
 The projector's own bulk, aisles, steps and guard rails aren't planned.
 
 ## What's proved and what's tested
-Proved, for every plan that's made, from the venue as it was read:
+Proved, for every venue that's accepted:
+- The plan is for the room, screen, projector, people, pictures and stock that were read. Its rows are laid out as the table above says, on just enough whole platforms to cover them, and fit between the walls.
+- Each picture is as large as the screen allows and centered, to a millimetre, and its masking covers exactly the rest. Its subtitle line is `subtitle_percent` of the way up it, rounded down to a millimetre.
 - Every kept row sees every picture's subtitle line over every kept head in front, stays under every picture's beam, and has its headroom.
 - No lower available height would give it that view.
-- A row is removed only if no available height gives it the view, or the lowest that does would break the beam or lack headroom.
-- The platform count for each height is exactly what the kept rows stand on, and never exceeds the stock.
-- Each picture is as large as the screen allows and centered, to a millimetre, and its masking covers exactly the rest.
+- A row is removed only if no available height gives it the view, or the lowest that does would break the beam or lack headroom. The plan blames the stock, the beam and the ceiling each exactly when it's at fault.
+- Every row's *Needs* is the least height that gives it the view. Each margin is exactly how far it could rise, or would have to drop, in whole millimetres.
+- Each line of the platform list names just the kept rows on its height, and counts exactly what they stand on. Its *In stock* is the organizer's number, which the count never exceeds. No raised row is left off the list, and the total is the sum of the platforms under the rows.
+- Working out the rows and the list always finishes, with no overflow or crash, given enough memory.
 
-Only tested:
-- Reading the venue file, and where in its picture a subtitle line falls.
-- That the report, the drawings and the CSV show the plan faithfully. test/model.py reads them back for 300 random venues, and compares them with a separate model.
-- That a saved `platforms.csv` belongs to the drawings beside it, even after a crash, a full disk or two runs at once.
-- That no input makes the program crash. Arithmetic that isn't proved to fit is checked at run time.
+The proofs begin with the file's decoded fields, and end with the plan's numbers. What comes before and after is only tested:
+- Decoding the JSON and the ratios, the defaults outside `rows`, the wording of a refusal, and that a valid venue is accepted.
+- That the report, the drawings and the CSV show the plan faithfully, with a sentence for each removed row that gives its causes. test/model.py reads them back for 600 random venues, half of them in round numbers that make ties. It compares every word and number, each object that's drawn to scale and the ends of each dimension with a separate model. It doesn't render the drawings, so it wouldn't notice labels that overlap.
+- That a saved `platforms.csv` belongs to the drawings beside it, even after a crash, a full disk or two runs at once, and that the venue file is never replaced.
+- That no input makes reading or drawing crash. There, arithmetic that isn't proved to fit is checked at run time.
+
+The proofs about a plan rely on its venue having a picture, stock in rising order of height, and rows inside the room. That's checked at run time, as the venue is made.
