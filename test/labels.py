@@ -1,0 +1,101 @@
+#!/usr/bin/env python3
+"""Draws venues with the built program, and checks that every label can be read."""
+import itertools
+import json
+import os
+import re
+import subprocess
+from collections import namedtuple
+
+from drawing import Drawing, numbers_in
+
+# In thousandths of the font's size, for Helvetica Bold, which is no narrower than the regular
+# weight. Any other character counts as a whole square.
+LETTER_WIDTHS = {letter: width for width, letters in {
+    278: " ,.Iijl", 333: "():-ft", 389: "r", 500: "z", 556: "0123456789Jaceksvxy", 584: "=",
+    611: "FLTZbdghnopqu", 667: "EPSVXY", 722: "ABCDHKNRU", 778: "GOQw", 833: "M", 889: "m", 944: "W",
+}.items() for letter in letters}
+
+
+class Box(namedtuple("Box", "left top right bottom")):
+    """Part of a sheet, in pixels."""
+
+    def overlaps(self, other):
+        return (self.left < other.right and other.left < self.right
+                and self.top < other.bottom and other.top < self.bottom)
+
+    def contains(self, other):
+        return (self.left <= other.left and other.right <= self.right
+                and self.top <= other.top and other.bottom <= self.bottom)
+
+
+def read_style(drawing):
+    rules = re.findall(r"([\w-]+) \{(.*?)\}", drawing.root.find("{*}style").text)
+    return {selector: dict(re.findall(r"([\w-]+): ([\w-]+)", body)) for selector, body in rules}
+
+
+def box_around(text, style):
+    look = dict(style["text"])
+    for name in text.get("class").split():
+        look.update(style.get(name, {}))
+    [size] = numbers_in(look["font-size"])
+    width = size * sum(LETTER_WIDTHS.get(letter, 1000) for letter in text.text) / 1000
+    left = int(text.get("x")) - width * dict(start=0, middle=0.5, end=1)[look.get("text-anchor", "start")]
+    baseline = int(text.get("y"))
+    return Box(left, baseline - 0.75 * size, left + width, baseline + 0.22 * size)
+
+
+def place(box, transform):
+    x, y = numbers_in(transform)[:2]
+    if transform.endswith(" rotate(-90)"):
+        box = Box(box.top, -box.right, box.bottom, -box.left)
+    return Box(x + box.left, y + box.top, x + box.right, y + box.bottom)
+
+
+def read_labels(drawing):
+    """Returns each text's words, and the part of the sheet that they cover."""
+    style = read_style(drawing)
+    return [(text.text, place(box_around(text, style), parent.get("transform", "translate(0 0)")))
+            for parent in [drawing.root, *drawing.root.findall("{*}g")]
+            for text in parent.findall("{*}text") if text.text]
+
+
+def faults(drawing):
+    labels = read_labels(drawing)
+    for words, box in labels:
+        if not Box(0, 0, *drawing.size).contains(box):
+            yield f"{words!r} runs off the sheet"
+    for (words, box), (other_words, other_box) in itertools.combinations(labels, 2):
+        if box.overlaps(other_box):
+            yield f"{words!r} overlaps {other_words!r}"
+
+
+def is_legible(venue):
+    with open("labels.json", "w") as file:
+        json.dump(venue, file)
+    subprocess.check_output([os.environ["PROGRAM"], "labels.json", "-o", "labels"])
+    found = [f"{name}: {fault}" for name in ("section.svg", "masking.svg")
+             for fault in faults(Drawing(f"labels/{name}"))]
+    if found:
+        print(*found, f"in this venue: {json.dumps(venue)}", sep="\n")
+    return not found
+
+
+def hall(**changes):
+    return dict(
+        room=dict(length=20000, width=12000, height=6000), screen=dict(width=4000, height=2000, bottom=1200),
+        projector=dict(distance=18000, height=4000), people=dict(eye_height=1150, head_height=1270),
+        pictures=[dict(name="Flat", shape="1.85:1")],
+        platforms=dict(stock=[dict(height=height, count=8) for height in range(200, 1600, 200)])) | changes
+
+
+venues = [
+    # A single row's dimension is much shorter than its label.
+    hall(rows=dict(first=1000, count=1)),
+    hall(rows=dict(first=18000, count=1)),
+    # Names in the widest letters.
+    hall(name="W" * 70, pictures=[dict(name="W" * 48, shape="2.39:1")] * 2),
+]
+
+illegible = [venue for venue in venues if not is_legible(venue)]
+assert not illegible, f"{len(illegible)} of {len(venues)} venues have a label that can't be read"
