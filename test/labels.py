@@ -3,6 +3,7 @@
 import itertools
 import json
 import os
+import random
 import re
 import subprocess
 from collections import namedtuple
@@ -89,12 +90,37 @@ def hall(**changes):
         platforms=dict(stock=[dict(height=height, count=8) for height in range(200, 1600, 200)])) | changes
 
 
+def random_hall(rng):
+    """Favours what crowds a drawing: few rows, small gaps, thin masking and long names."""
+    def gap():
+        return rng.choice([0, rng.randint(1, 300), rng.randint(1, 3000), rng.randint(1, 30000)])
+
+    def name():
+        return "".join(rng.choices(rng.choice(["Short films", "WOMEN", "W", "東京"]), k=rng.randint(1, 90)))
+
+    shapes = ["4:1", "2.39:1", "1.85:1", "16:9", "1.375:1", "1:1", "9:16"]
+    across, up = map(float, rng.choice(shapes).split(":"))
+    width = rng.randint(2000, 12000)
+    screen = dict(width=width, height=int(width * up / across) + rng.choice([0, rng.randint(1, 400)]),
+                  bottom=gap() // 10)
+    rows = dict(first=1 + gap(), depth=rng.choice([750, 1000, 2000]), count=rng.choice([1, 2, 3, 20]))
+    room = dict(length=rows["first"] + rows["count"] * rows["depth"] + gap(), width=12000,
+                height=max(2000, screen["bottom"] + screen["height"]) + gap() // 10)
+    return hall(
+        name=name(), room=room, screen=screen, rows=rows,
+        projector=dict(distance=rng.randint(1, room["length"]), height=rng.randint(0, room["height"])),
+        pictures=[dict(name=name(), shape=shape, subtitle_percent=rng.choice([0, 5, rng.randint(0, 100), 100]))
+                  for shape in rng.sample(shapes, rng.randint(1, 4))],
+        platforms=dict(hall()["platforms"], depth=rows["depth"]))
+
+
 venues = [
     # A single row's dimension is much shorter than its label.
     hall(rows=dict(first=1000, count=1)),
     hall(rows=dict(first=18000, count=1)),
     # Names in the widest letters.
     hall(name="W" * 70, pictures=[dict(name="W" * 48, shape="2.39:1")] * 2),
+    *(random_hall(random.Random(seed)) for seed in range(500)),
 ]
 
 illegible = [venue for venue in venues if not is_legible(venue)]
