@@ -53,11 +53,12 @@ fn panel(view: View, screen: Screen, picture: Picture) -> List<Html> {
       Span(masking.right),
     ]),
     view.dimensions_up(screen.width, 28, [Span(masking.bottom), Span(height), Span(masking.top)]),
-    text("", view.left, view.base + line_height + 8, instruction(picture)),
+    // A line is left empty, since the label of thin masking hangs below the screen.
+    text("", view.left, view.base + 2 * line_height, instruction(picture)),
     text(
       "quiet",
       view.left,
-      view.base + 2 * line_height + 8,
+      view.base + 3 * line_height,
       "Above the floor: picture {picture.bottom} to {picture.top()}, subtitles from {picture.subtitle_line}.",
     ),
   ]

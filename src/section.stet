@@ -17,6 +17,9 @@ const above_room = 72
 const below_room = 56
 const wall_thickness = 7
 
+// A dimension that's nearer to the screen than this would cover the subtitles' label.
+const clear_of_subtitles = 88
+
 pub fn draw(plan: Plan) -> Text {
   venue = plan.venue
   view = view_of(venue)
@@ -150,7 +153,9 @@ fn dimensions(view: View, plan: Plan) -> List<Html> {
   levels = plan.rows.filter_map(row => (try row.height(), row.number))
   if levels.max() is some((height, number)) {
     headroom = Span(room.height - height, "Headroom")
-    parts.push(view.dimensions_up(seating.back_of(number), 0, [headroom], start: height))
+    back = seating.back_of(number)
+    offset = max(0, view.left + clear_of_subtitles - view.x(back))
+    parts.push(view.dimensions_up(back, offset, [headroom], start: height))
   }
 
   parts

@@ -66,32 +66,49 @@ pub fn View.dimensions_up(self, distance: Int, offset: Int, spans: [Span], start
 }
 
 fn chain(spans: [Span], scale: F64, y: Int) -> List<Html> {
-  var parts: List<Html> = [tick(0, y)], covered = 0
+  var parts: List<Html> = [tick(0, y)], labels = List<Label>(), covered = 0
   for index, span in spans {
     if span.length == 0 { continue }
     start = pixels(covered, scale)
     covered += span.length
     end = pixels(covered, scale)
+    parts += [line("dimension", start, y, end, y), tick(end, y)]
 
-    // At either end of the chain, a label that's wider than its span moves outward, clear of the
-    // next.
-    label = "{span.prefix} {span.length}"
-    half_label = 3 * label.size + 4
-    var middle = (start + end) / 2
+    // At either end of the chain, a label that's wider than its span moves outward.
+    var label = Label { words: "{span.prefix} {span.length}", middle: (start + end) / 2 }
     if index == spans.size - 1 {
-      middle = max(middle, start + half_label)
+      label.keep_after(start)
     } else if index == 0 {
-      middle = min(middle, end - half_label)
+      label.keep_before(end)
     }
 
-    parts += [
-      line("dimension", start, y, end, y),
-      tick(end, y),
-      text("measure", middle, y - 6, label.trim()),
-    ]
+    labels.push(label)
   }
 
-  parts
+  spread_out(edit labels)
+  parts + labels.map(label => text("measure", label.middle, y - 6, label.words.trim()))
+}
+
+// A dimension's words, and how far along the chain they're centered.
+type Label { words: Text, middle: Int }
+
+// This includes a gap before the next label.
+fn Label.half_width(self) -> Int { 3 * @words.size + 4 }
+
+fn Label.keep_after(edit self, x: Int) { @middle = max(@middle, x + @half_width()) }
+
+fn Label.keep_before(edit self, x: Int) { @middle = min(@middle, x - @half_width()) }
+
+// The central label stays where it is, and the others make room for it.
+fn spread_out(edit labels: [Label]) {
+  central = labels.size / 2
+  for i in reverse 0..central {
+    labels[i].keep_before(labels[i + 1].middle - labels[i + 1].half_width())
+  }
+
+  for i in central + 1..labels.size {
+    labels[i].keep_after(labels[i - 1].middle + labels[i - 1].half_width())
+  }
 }
 
 // The slash at the end of a dimension, and the line that leads to it from the object.
