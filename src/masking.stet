@@ -1,7 +1,7 @@
 // Draws the screen from the seats, once for each picture shape.
 import markup
 import unicode
-import ./pictures { Picture, Screen }
+import ./pictures { Picture, Screen, Shape }
 import ./sheet { Span, View, line, line_height, margin, rect, text }
 import ./venue { Venue }
 
@@ -10,7 +10,7 @@ const columns = 2
 // These are in pixels. A panel has the screen, with room around it for its words and dimensions.
 const max_screen_width = 480.0
 const max_screen_height = 320.0
-const panel_width = 590
+const usual_panel_width = 590
 const above_screen = 70
 const below_screen = 80
 
@@ -18,6 +18,8 @@ pub fn draw(venue: Venue) -> Text {
   screen = venue.screen
   scale = min(max_screen_width / F64(screen.width), max_screen_height / F64(screen.height))
   panel_height = above_screen + sheet.pixels(screen.height, scale) + below_screen
+  widths = venue.pictures.map(picture => sheet.room_for(heading(picture.shape), sheet.font_size))
+  panel_width = max(usual_panel_width, widths.max() else never)
 
   var body = List<Html>()
   for index, picture in venue.pictures {
@@ -38,9 +40,8 @@ pub fn draw(venue: Venue) -> Text {
 fn panel(view: View, screen: Screen, picture: Picture) -> List<Html> {
   Picture { shape, width, height, masking, .. } = picture
   subtitles = picture.subtitle_line - screen.bottom
-  heading = "{unicode.truncate(shape.name, 48)} ({shape.ratio.label()})"
   [
-    text("strong", view.left, view.y(screen.height) - 44, heading),
+    text("strong", view.left, view.y(screen.height) - 44, heading(shape)),
     view.to_scale([
       rect("masking", 0, 0, screen.width, screen.height),
       rect("picture", masking.left, masking.bottom, width, height),
@@ -63,6 +64,8 @@ fn panel(view: View, screen: Screen, picture: Picture) -> List<Html> {
     ),
   ]
 }
+
+fn heading(shape: Shape) -> Text { "{unicode.truncate(shape.name, 48)} ({shape.ratio.label()})" }
 
 fn instruction(picture: Picture) -> Text {
   masking = picture.masking

@@ -9,11 +9,15 @@ pub const margin = 36
 pub const header_height = 84
 pub const line_height = 21
 
-// Enough for a wide letter of the title's type.
-const title_letter_width = 18
+// These are the sizes in style.html.
+pub const font_size = 13
+const title_font_size = 24
+
+// Enough pixels for these words whatever their letters, since a W is about as wide as it's high.
+pub fn room_for(words: Str, size: Int) -> Int { unicode.display_width(words) * size }
 
 pub fn document(title: Str, caption: Str, body_width: Int, height: Int, body: [Html]) -> Text {
-  width = max(body_width, 2 * margin + unicode.display_width(title) * title_letter_width)
+  width = max(body_width, 2 * margin + room_for(title, title_font_size))
   svg: Html = """
     <svg xmlns="http://www.w3.org/2000/svg" width="{width}" height="{height}" viewBox="0 0 {width} {height}">
     <title>{title}</title>
