@@ -47,3 +47,15 @@ test "a long name is shortened, and keeps its ratio" {
   expect draw(studio([("Wide", "W".repeat(48))])).contains(">{"W".repeat(48)} (2:1)<")
   expect draw(studio([("Wide", "W".repeat(49))])).contains(">{"W".repeat(47)}… (2:1)<")
 }
+
+// The baseline of the word "Subtitles", in pixels below the top of the screen, which is 240 high.
+fn subtitles_label_depth(percent: Int) -> Int? {
+  svg = draw(studio([(`"2:1"`, `"4:1", "subtitle_percent": ` + "{percent}")]))
+  label = try svg.lines().first_where(part => part.ends_with(">Subtitles</text>"))
+  (try (try label.cut_text("y='").1).cut('\'').0.to_int()) - sheet.header_height - above_screen
+}
+
+// The picture is from 60 to 180 pixels down, and the letters are 10 high.
+test "subtitles at the top of the picture aren't labelled in black on the masking" {
+  expect subtitles_label_depth(each(0, 85, 95, 100)) is some(depth) and 70 <= depth <= 180
+}
