@@ -61,11 +61,25 @@ def read_labels(drawing):
             for text in parent.findall("{*}text") if text.text]
 
 
+def masked_parts(drawing):
+    """Yields the parts of the sheet that are black, which are the strips around each picture."""
+    for view in drawing.views:
+        shapes = {name: numbers for name, *numbers in view.objects}
+        if "masking" in shapes:
+            screen, picture = (Box(*view.pixel(x, y + height), *view.pixel(x + width, y))
+                               for x, y, width, height in (shapes["masking"], shapes["picture"]))
+            strips = [screen._replace(right=picture.left), screen._replace(left=picture.right),
+                      screen._replace(bottom=picture.top), screen._replace(top=picture.bottom)]
+            yield from (strip for strip in strips if strip.left < strip.right and strip.top < strip.bottom)
+
+
 def faults(drawing):
     labels = read_labels(drawing)
     for words, box in labels:
         if not Box(0, 0, *drawing.size).contains(box):
             yield f"{words!r} runs off the sheet"
+        if any(box.overlaps(part) for part in masked_parts(drawing)):
+            yield f"{words!r} is on the masking"
     for (words, box), (other_words, other_box) in itertools.combinations(labels, 2):
         if box.overlaps(other_box):
             yield f"{words!r} overlaps {other_words!r}"
