@@ -12,7 +12,7 @@ const max_screen_width = 480.0
 const max_screen_height = 320.0
 const usual_panel_width = 590
 const above_screen = 70
-const below_screen = 80
+const below_screen = 93
 
 pub fn draw(venue: Venue) -> Text {
   screen = venue.screen
@@ -47,7 +47,12 @@ fn panel(view: View, screen: Screen, picture: Picture) -> List<Html> {
       rect("picture", masking.left, masking.bottom, width, height),
       line("subtitle-line", masking.left, subtitles, masking.left + width, subtitles),
     ]),
-    text("middle", view.x(screen.width / 2), view.y(subtitles) - 3, "Subtitles"),
+    text(
+      "middle",
+      view.x(screen.width / 2),
+      subtitles_baseline(view, screen, picture),
+      "Subtitles",
+    ),
     view.dimensions_across(screen.height, -16, [
       Span(masking.left),
       Span(width),
@@ -66,6 +71,13 @@ fn panel(view: View, screen: Screen, picture: Picture) -> List<Html> {
 }
 
 fn heading(shape: Shape) -> Text { "{unicode.truncate(shape.name, 48)} ({shape.ratio.label()})" }
+
+// The word goes above its line, unless it would leave the picture and be lost on the masking.
+fn subtitles_baseline(view: View, screen: Screen, picture: Picture) -> Int {
+  y = view.y(picture.subtitle_line - screen.bottom)
+  room_above = y - view.y(picture.top() - screen.bottom)
+  if room_above > sheet.font_size { y - 3 } else { y + sheet.font_size }
+}
 
 fn instruction(picture: Picture) -> Text {
   masking = picture.masking

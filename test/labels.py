@@ -43,7 +43,8 @@ def box_around(text, style):
     width = size * sum(LETTER_WIDTHS.get(letter, 1000) for letter in text.text) / 1000
     left = int(text.get("x")) - width * dict(start=0, middle=0.5, end=1)[look.get("text-anchor", "start")]
     baseline = int(text.get("y"))
-    return Box(left, baseline - 0.75 * size, left + width, baseline + 0.22 * size)
+    descent = 0.22 if re.search("[gjpqyQ,()]|[^ -~]", text.text) else 0
+    return Box(left, baseline - 0.75 * size, left + width, baseline + descent * size)
 
 
 def place(box, transform):

@@ -363,11 +363,14 @@ def check_panel(view, texts, screen, picture):
         f"Above the floor: picture {picture.bottom} to {picture.bottom + picture.height}, "
         f"subtitles from {picture.subtitles}."])
 
-    # The words are with the panel that they describe, and "Subtitles" sits just above its line.
+    # The words are with the panel that they describe. "Subtitles" sits just above its line, or
+    # just below if there are no more than 13 pixels of the picture above it.
     heading, label, instruction, heights = texts
     expect([x for x, _, _ in (heading, instruction, heights)], [view.left] * 3)
     assert heading[1] < view.pixel(0, screen["height"])[1] and view.base < instruction[1] < heights[1]
-    expect_pixels([label[0], label[1] + 3], view.pixel(screen["width"] // 2, subtitles))
+    line_at, top_at = (math.floor(height * view.scale + 0.5) for height in (subtitles, bottom + picture.height))
+    above_line = 3 if top_at - line_at > 13 else -13
+    expect_pixels([label[0], label[1] + above_line], view.pixel(screen["width"] // 2, subtitles))
 
 
 def outcomes(venue, rows):
