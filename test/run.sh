@@ -42,6 +42,12 @@ END
 expect_exit 0 "$PROGRAM" hangar.json --out plans/hangar
 expect_text out 'of 4,960 rows kept'
 
+# The same, with a lower screen and rows half as deep, when no height has enough for a row.
+sed 's/"count": 8/"count": 3/g; s/"bottom": 2000/"bottom": 500/; s/"depth": 200/"depth": 100/' \
+  hangar.json > sold-out.json
+expect_exit 0 timeout 10 "$PROGRAM" sold-out.json
+expect_text out '1 of 9,920 rows kept'
+
 expect_exit 3 "$PROGRAM" "$examples/warehouse.json" --out hangar.json
 expect_text err "isn't a folder"
 
