@@ -128,3 +128,25 @@ spec fn is_under_beam(venue: Venue, on_screen: Int, distance: Int, height: Int) 
     height + venue.people.head_height + lens.clearance,
   )
 }
+
+// Whoever sees the lowest subtitles over the tally's head sees them over every head, and vice
+// versa.
+spec fn has_true_head(venue: Venue, rows: [Row], tally: Tally) -> Bool {
+  subtitles = venue.lowest_subtitles().subtitle_line
+  match tally.highest_head {
+    some(head) => head.on_screen == subtitles and every distance: PositiveLength, height: Int {
+      sees_level(venue, rows, distance, height, subtitles) == passes_over(
+        subtitles,
+        distance,
+        height + venue.people.eye_height,
+        head.distance,
+        head.height,
+      )
+    }
+    none => every row in rows { row.height() is none }
+  }
+}
+
+spec fn has_true_counts(rows: [Row], tally: Tally) -> Bool {
+  every height: Int { tally.rows_on(height) == rows_at(rows, height) }
+}

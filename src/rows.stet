@@ -48,30 +48,60 @@ pub fn raise(venue: Venue) -> List<Row> {
 
   claim is_within_stock(venue, result)
 
-  var rows = List<Row>()
+  var rows = List<Row>(), tally = Tally { highest_head: none, rows_by_height: Map() }
   for index in 0..venue.seating.count {
     invariant rows.size == index and is_within_stock(venue, rows)
     invariant every row in rows { row.distance < front_edge(venue, index) }
     invariant every i, row in rows { follows_rules(venue, rows[..i], row) }
     invariant every i, row in rows { is_described_truly(venue, rows[..i], row) }
+    invariant has_true_head(venue, rows, tally) and has_true_counts(rows, tally)
 
-    rows.push(next_row(venue, rows))
+    row = next_row(venue, rows, tally)
+    tally.add(venue, rows, row)
+    rows.push(row)
   }
 
   rows
 }
 
-fn next_row(venue: Venue, ahead: [Row]) -> Row {
+// What a row needs to know of those in front of it, so that it doesn't have to go through them all.
+// Below, `ahead` is those rows, and the claims use it to show that the tally is true of them.
+type Tally {
+  // From the lowest subtitles to the top of the head that's hardest to see over.
+  highest_head: Line?,
+  rows_by_height: Map<Int, Size>,
+}
+
+fn Tally.rows_on(self, height: Int) -> Size { @rows_by_height.get(height) else 0 }
+
+// A kept row sees over every head in front, so whoever sees over its heads sees over those too.
+fn Tally.add(edit self, venue: Venue, ahead: [Row], row: Row) {
+  proved require has_true_head(venue, ahead, self) and has_true_counts(ahead, self)
+  proved require follows_rules(venue, ahead, row)
+  proved require ahead.size < venue.seating.count
+  claim has_true_head(venue, ahead + [row], self) and has_true_counts(ahead + [row], self)
+
+  height = row.height() else return
+  @rows_by_height[height] = @rows_on(height) + 1
+  @highest_head = Line {
+    on_screen: venue.lowest_subtitles().subtitle_line,
+    distance: row.distance,
+    height: height + venue.people.head_height,
+  }
+}
+
+fn next_row(venue: Venue, ahead: [Row], tally: Tally) -> Row {
   proved require ahead.size < venue.seating.count
   proved require every row in ahead { row.distance < front_edge(venue, ahead.size) }
+  proved require has_true_head(venue, ahead, tally) and has_true_counts(ahead, tally)
   claim follows_rules(venue, ahead, result)
   claim is_described_truly(venue, ahead, result)
 
   number = ahead.size + 1
   front = venue.seating.front_of(number)
   distance = front + venue.seating.depth / 2
-  needed = needed_height(venue, ahead, distance)
-  platform = lowest_available(venue, ahead, needed)
+  needed = needed_height(venue, ahead, tally, distance)
+  platform = lowest_available(venue, ahead, tally, needed)
   level = platform else needed
   Row {
     number,
@@ -83,26 +113,15 @@ fn next_row(venue: Venue, ahead: [Row]) -> Row {
   }
 }
 
-fn needed_height(venue: Venue, ahead: [Row], distance: PositiveLength) -> Size {
-  require every row in ahead { row.distance < distance }
+fn needed_height(venue: Venue, ahead: [Row], tally: Tally, distance: PositiveLength) -> Size {
+  proved require every row in ahead { row.distance < distance }
+  proved require has_true_head(venue, ahead, tally)
   claim every height: Size {
     sees_subtitles(venue, ahead, distance, height) == (height >= result)
   }
 
-  on_screen = venue.lowest_subtitles().subtitle_line
-  var needed = 0
-  for row in ahead {
-    height = row.height() else continue
-    over_head = Line {
-      on_screen,
-      distance: row.distance,
-      height: height + venue.people.head_height,
-    }
-
-    needed = max(needed, over_head.lowest_above(distance) - venue.people.eye_height)
-  }
-
-  needed
+  over_head = tally.highest_head else return 0
+  max(0, over_head.lowest_above(distance) - venue.people.eye_height)
 }
 
 // How many platforms of this height the rows stand on.
@@ -110,7 +129,8 @@ pub fn platforms_used(venue: Venue, rows: [Row], height: PositiveLength) -> Int 
   rows.count(row => row.height() == height) * venue.seating.platforms_per_row()
 }
 
-fn lowest_available(venue: Venue, ahead: [Row], needed: Size) -> Length? {
+fn lowest_available(venue: Venue, ahead: [Row], tally: Tally, needed: Size) -> Length? {
+  proved require ahead.size < venue.seating.count and has_true_counts(ahead, tally)
   claim if result is some(height) { height >= needed and is_available(venue, ahead, height) }
   claim every height: Size {
     if height >= needed and is_available(venue, ahead, height) {
@@ -122,7 +142,7 @@ fn lowest_available(venue: Venue, ahead: [Row], needed: Size) -> Length? {
 
   for stock in venue.platforms.stock {
     if stock.height < needed { continue }
-    left = stock.count - platforms_used(venue, ahead, stock.height)
+    left = stock.count - tally.rows_on(stock.height) * venue.seating.platforms_per_row()
     if left >= venue.seating.platforms_per_row() { return stock.height }
   }
 

@@ -59,6 +59,7 @@ pub data Venue {
   platforms: Platforms,
 }
   where pictures.size > 0
+    and people.eye_height <= people.head_height
     and has_rising_heights(platforms.stock)
     and seating.first + seating.count * seating.depth <= room.length
 
