@@ -11,6 +11,8 @@ pub type Plan {
   // The platforms to rent, lowest first.
   pub readonly order: List<OrderLine>,
 }
+  claim @rows.size == @venue.seating.count
+
   // The order has just the platforms that the kept rows stand on, and each height once.
   claim every line in @order { is_right_line(@venue, @rows, line) }
   claim every i in 1..@order.size { @order[i - 1].height < @order[i].height }
@@ -83,10 +85,14 @@ pub fn Plan.new(take venue: Venue) -> Plan {
 }
 
 pub fn Plan.platform_count(self) -> Int {
+  claim never panics
+
   // The list's total is what a crew gets by adding up the platforms under each row of the drawing.
   claim result == @rows.sum(row => @platforms_under(row))
 
   proof order_adds_up(@order, @rows, @venue.seating.platforms_per_row(), max_length)
+  prove platforms_up_to(@rows, @venue.seating.platforms_per_row(), max_length)
+    <= @rows.size * max_length * max_length
   @order.sum(line => line.count)
 }
 

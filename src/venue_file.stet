@@ -38,6 +38,7 @@ pub fn parse(source: [u8]) -> Venue {
 }
 
 fn venue_from(file: VenueFile) -> Venue {
+  claim never panics
   claim if succeeds { has_possible_sizes(file) and describes(file, result) }
   claim if succeeds {
     result.pictures.size == file.pictures.size and every i, picture in result.pictures {
@@ -110,9 +111,13 @@ fn fit_picture(screen: Screen, entry: PictureEntry) -> Picture {
 }
 
 fn lay_out_rows(file: VenueFile) -> Seating {
-  claim if succeeds { is_laid_out(file, result) }
-  claim if succeeds {
-    result.first + result.count * result.depth <= file.room.length
+  claim if succeeds { is_laid_out(file, result) and is_in_room(file, result) }
+
+  // Rows are refused only if they can't be laid out in the room as the file asks.
+  claim if fails {
+    every seating: Seating {
+      not (is_laid_out(file, seating) and is_in_room(file, seating))
+    }
   }
 
   VenueFile { room, screen, rows, platforms, .. } = file

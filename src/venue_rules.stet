@@ -24,6 +24,10 @@ spec fn is_laid_out(file: VenueFile, seating: Seating) -> Bool {
     and has_enough_platforms(file, seating)
 }
 
+spec fn is_in_room(file: VenueFile, seating: Seating) -> Bool {
+  seating.first + seating.count * seating.depth <= file.room.length
+}
+
 // A row's platforms cover it with none to spare, and fit between the walls.
 spec fn has_enough_platforms(file: VenueFile, seating: Seating) -> Bool {
   one = file.platforms.width
