@@ -46,6 +46,8 @@ fn venue_from(file: VenueFile) -> Venue {
     }
   }
 
+  claim if is_valid(file) { succeeds }
+
   check_sizes(file)
 
   pictures = file.pictures.map(entry => fit_picture(file.screen, entry))
@@ -97,6 +99,8 @@ fn fit_picture(screen: Screen, entry: PictureEntry) -> Picture {
       and Ratio.read(entry.shape) == result.shape.ratio
       and result.shape.subtitle_percent == entry.subtitle_percent
   }
+
+  claim succeeds == can_be_shown(screen, entry)
 
   ratio = Ratio.read(entry.shape) else fail Invalid {
     message: "the shape of {entry.name} must be a ratio such as 16:9 or 2.39:1, with at most 3 decimals",

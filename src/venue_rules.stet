@@ -47,3 +47,19 @@ spec fn has_possible_sizes(file: VenueFile) -> Bool {
     and file.projector.height <= file.room.height
     and file.people.eye_height <= file.people.head_height <= file.people.headroom
 }
+
+spec fn is_valid(file: VenueFile) -> Bool {
+  stock = file.platforms.stock
+  has_possible_sizes(file)
+    and file.pictures.size > 0
+    and (every entry in file.pictures { can_be_shown(file.screen, entry) })
+    and (every i in 0..stock.size, j in 0..i { stock[i].height != stock[j].height })
+    and any seating: Seating { is_laid_out(file, seating) and is_in_room(file, seating) }
+}
+
+// The shape is a ratio, and its picture is at least a millimetre each way.
+spec fn can_be_shown(screen: Screen, entry: PictureEntry) -> Bool {
+  Ratio.read(entry.shape) is some(ratio)
+    and screen.width * ratio.height >= ratio.width
+    and screen.height * ratio.width >= ratio.height
+}
