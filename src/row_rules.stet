@@ -150,3 +150,13 @@ spec fn has_true_head(venue: Venue, rows: [Row], tally: Tally) -> Bool {
 spec fn has_true_counts(rows: [Row], tally: Tally) -> Bool {
   every height: Int { tally.rows_on(height) == rows_at(rows, height) }
 }
+
+// Heads clear every beam all along a row exactly if they clear the lowest one at both of its ends.
+proof fn ends_decide_beam(venue: Venue, bottom: Int, front: Int, back: Int, height: Int) {
+  require 0 < front < venue.projector.distance
+  require back == min(front + venue.seating.depth, venue.projector.distance)
+  require any picture in venue.pictures { picture.bottom == bottom }
+  require every picture in venue.pictures { picture.bottom >= bottom }
+  claim clears_beam(venue, front, height)
+    == (is_under_beam(venue, bottom, front, height) and is_under_beam(venue, bottom, back, height))
+}

@@ -164,5 +164,8 @@ fn beam_margin(venue: Venue, front: PositiveLength, level: Size) -> Int? {
   underside = Line { on_screen: venue.beam_bottom(), distance: lens.distance, height: lens.height }
   back = min(front + venue.seating.depth, lens.distance)
   lowest = min(underside.highest_below(front), underside.highest_below(back))
-  lowest - lens.clearance - level - venue.people.head_height
+  spare = lowest - lens.clearance - level - venue.people.head_height
+  proof ends_decide_beam(venue, underside.on_screen, front, back, level)
+  proof ends_decide_beam(venue, underside.on_screen, front, back, level + spare + 1)
+  spare
 }
