@@ -45,20 +45,22 @@ In the report, *Distance* is from the screen to the eyes, and *Needs* is the exa
 The projector's own bulk, aisles, steps and guard rails aren't planned.
 
 ## What's proved and what's tested
+It's proved that a file's fields are accepted if the screen, the lens and the rows fit in the room, rows are a whole number of platforms deep, eyes are no higher than heads nor heads than the headroom, there's at least one picture, each has a ratio and is at least a millimetre each way, and no stock height is listed twice.
+
 Proved, for every venue that's accepted:
 - The plan is for the room, screen, projector, people, pictures and stock that were read. Its rows are laid out as the table above says, on just enough whole platforms to cover them, and fit between the walls.
 - Each picture is as large as the screen allows and centered, to a millimetre, and its masking covers exactly the rest. Its subtitle line is `subtitle_percent` of the way up it, rounded down to a millimetre.
-- Every kept row sees every picture's subtitle line over every kept head in front, stays under every picture's beam, and has its headroom.
+- Every kept row sees every picture's subtitle line over every kept head in front, stays under every picture's beam, and has its headroom under the ceiling. The projector and the platforms aren't counted as obstacles.
 - No lower available height would give it that view.
 - A row is removed only if no available height gives it the view, or the lowest that does would break the beam or lack headroom. The plan blames the stock, the beam and the ceiling each exactly when it's at fault.
 - Every row's *Needs* is the least height that gives it the view. Each margin is exactly how far it could rise, or would have to drop, in whole millimetres.
 - Each line of the platform list names just the kept rows on its height, and counts exactly what they stand on. Its *In stock* is the organizer's number, which the count never exceeds. No raised row is left off the list, and the total is the sum of the platforms under the rows.
-- Working out the rows and the list always finishes, with no overflow or crash, given enough memory.
+- Working out the rows and the list always finishes. Neither that, nor checking the fields, nor adding up the list can overflow or crash, given enough memory.
 
 The proofs begin with the file's decoded fields, and end with the plan's numbers. What comes before and after is only tested:
-- Decoding the JSON and the ratios, the defaults outside `rows`, the wording of a refusal, and that a valid venue is accepted.
-- That the report, the drawings and the CSV show the plan faithfully, with a sentence for each removed row that gives its causes. test/model.py reads them back for 600 random venues, half of them in round numbers that make ties. It compares every word and number, each object that's drawn to scale and the ends of each dimension with a separate model. It doesn't render the drawings, so it wouldn't notice labels that overlap.
+- Decoding the JSON and the ratios, the defaults outside `rows`, and the wording of a refusal.
+- That the report, the drawings and the CSV show the plan faithfully, with a sentence for each removed row that gives its causes. test/model.py reads them back for 600 random venues, half of them in round numbers that make ties. It compares every word and number, each object that's drawn to scale and the ends of each dimension with a separate model.
+- That labels can be read. For 500 crowded venues, test/labels.py checks that none covers another, leaves the sheet or lies on the masking. It works from Helvetica's letter widths and doesn't render the drawings. It allows a label to cross a line, and tries shapes only from 9:16 to 4:1.
+- That planning takes no longer for a row because there are many in front of it. test/largest.py plans 300,000 rows.
 - That a saved `platforms.csv` belongs to the drawings beside it, even after a crash, a full disk or two runs at once, and that the venue file is never replaced.
 - That no input makes reading or drawing crash. There, arithmetic that isn't proved to fit is checked at run time.
-
-The proofs about a plan rely on its venue having a picture, stock in rising order of height, and rows inside the room. That's checked at run time, as the venue is made.
