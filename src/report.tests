@@ -1,4 +1,4 @@
-import ./samples { studio }
+import ./samples { school_hall, studio }
 
 fn notes_for(changes: [(Str, Str)]) -> List<Text> { notes(Plan(studio(changes))) }
 
@@ -30,4 +30,58 @@ test "rows under or behind the projector get a warning" {
   expect notes_for([(`"distance": 10000`, lens)]) == [
     "From row 3 on, seats are past the lens. Check that the projector is clear of their view and headroom.",
   ]
+}
+
+test "a row with no room to stand under the lens is removed" {
+  hall = school_hall(`"distance": 5900, "height": 1700`, rows: 9)
+  expect text(Plan(hall)) == """
+    School Hall
+    7 of 9 rows kept, on 12 platforms of 2000 x 1000. All lengths are in mm.
+
+    Row  Distance  Needs   Height  Platforms  Beam margin  Headroom margin
+      1      4500      0    floor          0          337             1300
+      2      5500     56  removed          0          196             -600
+      3      6500     12      200          2            -             1100
+      4      7500    300      400          2            -              900
+      5      8500    527      600          2            -              700
+      6      9500    748      800          2            -              500
+      7     10500    964     1000          2            -              300
+      8     11500   1177     1200          2            -              100
+      9     12500   1387  removed          0            -             -100
+
+    Row 2 is removed: on 200 mm platforms, headroom under the projector would be 600 mm short.
+    Row 9 is removed: on 1400 mm platforms, headroom would be 100 mm short.
+    From row 3 on, seats are past the lens. Check that the projector is clear of their view and headroom.
+
+    Height  To rent  In stock  Rows
+       200        2         4  3
+       400        2         4  4
+       600        2         4  5
+       800        2         2  6
+      1000        2         2  7
+      1200        2         2  8
+
+    """
+}
+
+test "a lens between two rows takes headroom from the one behind" {
+  hall = school_hall(`"distance": 6000, "height": 3200`, rows: 4)
+  expect text(Plan(hall)) == """
+    School Hall
+    4 of 4 rows kept, on 6 platforms of 2000 x 1000. All lengths are in mm.
+
+    Row  Distance  Needs  Height  Platforms  Beam margin  Headroom margin
+      1      4500      0   floor          0         1333             1300
+      2      5500     56     200          2         1441             1100
+      3      6500    300     400          2            -              700
+      4      7500    531     600          2            -              700
+
+    From row 3 on, seats are past the lens. Check that the projector is clear of their view and headroom.
+
+    Height  To rent  In stock  Rows
+       200        2         4  2
+       400        2         4  3
+       600        2         4  4
+
+    """
 }

@@ -22,9 +22,9 @@ const studio_json = """
   }
   """
 
-// The studio's file, with each piece of text replaced by the one that it's paired with.
-pub fn studio_file(changes: [(Str, Str)] = []) -> Text {
-  var source: Text = studio_json
+// Replaces each piece of text by the one that it's paired with.
+fn changed(original: Str, changes: [(Str, Str)]) -> Text {
+  var source: Text = original
   for (before, after) in changes {
     if source.count(before) != 1 { panic("a change has to match exactly once") }
     source = source.replace(before, after)
@@ -33,8 +33,21 @@ pub fn studio_file(changes: [(Str, Str)] = []) -> Text {
   source
 }
 
+pub fn studio_file(changes: [(Str, Str)] = []) -> Text { changed(studio_json, changes) }
+
 pub fn studio(changes: [(Str, Str)] = []) -> Venue { venue_file.parse(studio_file(changes)) }
 
 const warehouse_json: [u8] = embed "../examples/warehouse.json"
 
 pub fn warehouse() -> Venue { venue_file.parse(warehouse_json) }
+
+const school_hall_json: Str = embed "../examples/school-hall.json"
+
+// The example with other fields for its projector. Its rows are 1000 deep, and start at 4000.
+pub fn school_hall(projector: Str, rows: Int) -> Venue {
+  with_rows = "\"rows\": \{\"count\": {rows}}, \"people\""
+  venue_file.parse(changed(school_hall_json, [
+    (`"distance": 6000, "height": 3200`, projector),
+    (`"people"`, with_rows),
+  ]))
+}
