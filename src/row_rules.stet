@@ -36,7 +36,8 @@ spec fn has_true_need(venue: Venue, ahead: [Row], row: Row) -> Bool {
 spec fn has_true_margins(venue: Venue, index: Int, row: Row) -> Bool {
   front = front_edge(venue, index)
   level = judged_height(row)
-  level + row.headroom_margin + venue.people.headroom == venue.room.height
+  can_stand(venue, front, level + row.headroom_margin)
+    and not can_stand(venue, front, level + row.headroom_margin + 1)
     and match row.beam_margin {
       some(margin) => clears_beam(venue, front, level + margin)
         and not clears_beam(venue, front, level + margin + 1)
@@ -44,12 +45,13 @@ spec fn has_true_margins(venue: Venue, index: Int, row: Row) -> Bool {
     }
 }
 
-// The beam, the ceiling and the stock are each blamed exactly when they're at fault. A row with no
+// The beam, the headroom and the stock are each blamed exactly when they're at fault. A row with no
 // fault is built on the platform that it was judged on.
 spec fn has_true_causes(venue: Venue, ahead: [Row], row: Row) -> Bool {
   level = judged_height(row)
-  in_beam = not clears_beam(venue, front_edge(venue, ahead.size), level)
-  cramped = level + venue.people.headroom > venue.room.height
+  front = front_edge(venue, ahead.size)
+  in_beam = not clears_beam(venue, front, level)
+  cramped = not can_stand(venue, front, level)
   sold_out = every height: Size { not is_usable(venue, ahead, row.distance, height) }
   row.breaks_beam() == in_beam
     and row.lacks_headroom() == cramped
@@ -106,8 +108,21 @@ spec fn is_within_stock(venue: Venue, rows: [Row]) -> Bool {
 }
 
 spec fn fits_room(venue: Venue, index: Int, height: Int) -> Bool {
-  height + venue.people.headroom <= venue.room.height
-    and clears_beam(venue, front_edge(venue, index), height)
+  front = front_edge(venue, index)
+  can_stand(venue, front, height) and clears_beam(venue, front, height)
+}
+
+spec fn can_stand(venue: Venue, front: Int, height: Int) -> Bool {
+  height + venue.people.headroom <= venue.room.height and not hits_projector(venue, front, height)
+}
+
+// Whether someone who stands up on any millimetre of the row's depth reaches the projector. Each
+// millimetre is named by its end that's nearer the screen.
+spec fn hits_projector(venue: Venue, front: Int, height: Int) -> Bool {
+  lens = venue.projector
+  any distance in front..front + venue.seating.depth {
+    distance == lens.distance and height + venue.people.headroom > lens.height
+  }
 }
 
 spec fn clears_beam(venue: Venue, front: Int, height: Int) -> Bool {

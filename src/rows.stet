@@ -38,7 +38,7 @@ pub fn raise(venue: Venue) -> List<Row> {
   claim every i, row in result { follows_rules(venue, result[..i], row) }
   claim every i, row in result { is_described_truly(venue, result[..i], row) }
 
-  // The harms: nobody who has a seat misses the subtitles, casts a shadow or hits the ceiling, and
+  // The harms: nobody who has a seat misses the subtitles, casts a shadow or hits their head, and
   // no platform is needed that can't be rented.
   claim every i, row in result {
     if row.height() is some(height) {
