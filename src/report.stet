@@ -44,7 +44,8 @@ fn removal(plan: Plan, row: Row) -> Text {
   }
 
   if row.lacks_headroom() {
-    faults.push("headroom would be {-row.headroom_margin} mm short")
+    what = if row.blames_projector() { "headroom under the projector" } else { "headroom" }
+    faults.push("{what} would be {-row.headroom_margin} mm short")
   }
 
   cause = match row.platform {

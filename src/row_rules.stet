@@ -45,8 +45,8 @@ spec fn has_true_margins(venue: Venue, index: Int, row: Row) -> Bool {
     }
 }
 
-// The beam, the headroom and the stock are each blamed exactly when they're at fault. A row with no
-// fault is built on the platform that it was judged on.
+// The beam, the headroom, the projector and the stock are each blamed exactly when they're at
+// fault. A row with no fault is built on the platform that it was judged on.
 spec fn has_true_causes(venue: Venue, ahead: [Row], row: Row) -> Bool {
   level = judged_height(row)
   front = front_edge(venue, ahead.size)
@@ -55,6 +55,7 @@ spec fn has_true_causes(venue: Venue, ahead: [Row], row: Row) -> Bool {
   sold_out = every height: Size { not is_usable(venue, ahead, row.distance, height) }
   row.breaks_beam() == in_beam
     and row.lacks_headroom() == cramped
+    and row.blames_projector() == hits_projector(venue, front, level)
     and (row.platform is none) == sold_out
     and if in_beam or cramped { row.height() is none } else { row.height() == row.platform }
 }

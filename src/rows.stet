@@ -13,7 +13,9 @@ pub data Row {
   needed: Size,
   // The lowest available height that does. It's 0 for the floor, and none if there isn't one.
   platform: Length?,
-  // What's to spare under the beam and the ceiling, which is negative if there's too little.
+  // If it is, its headroom is measured to the projector in place of the ceiling.
+  is_under_projector: Bool,
+  // What's to spare under the beam and for standing up, which is negative if there's too little.
   // Without a platform they're for the needed height, which shows whether finding one would save
   // the row. A row behind the lens has no beam above it.
   beam_margin: Int?,
@@ -23,6 +25,8 @@ pub data Row {
 pub fn Row.breaks_beam(self) -> Bool { @beam_margin is some(margin) and margin < 0 }
 
 pub fn Row.lacks_headroom(self) -> Bool { @headroom_margin < 0 }
+
+pub fn Row.blames_projector(self) -> Bool { @is_under_projector and @lacks_headroom() }
 
 // The height that the row is built at, or none if it's removed.
 pub fn Row.height(self) -> Length? {
@@ -103,13 +107,16 @@ fn next_row(venue: Venue, ahead: [Row], tally: Tally) -> Row {
   needed = needed_height(venue, ahead, tally, distance)
   platform = lowest_available(venue, ahead, tally, needed)
   level = platform else needed
+  is_under_projector = venue.projector.is_over(front, front + venue.seating.depth)
+  overhead = if is_under_projector { venue.projector.height } else { venue.room.height }
   Row {
     number,
     distance,
     needed,
     platform,
+    is_under_projector,
     beam_margin: beam_margin(venue, front, level),
-    headroom_margin: venue.room.height - level - venue.people.headroom,
+    headroom_margin: overhead - level - venue.people.headroom,
   }
 }
 

@@ -51,10 +51,25 @@ test "a removed row blocks nobody's view" {
 }
 
 test "rows behind the lens can't break the beam, and get the platforms of a removed row" {
-  rows = raise(studio([(`10000, "height": 3500`, `5500, "height": 1460`)]))
+  rows = raise(studio([(`10000, "height": 3500`, `5499, "height": 1460`)]))
   expect heights(rows) == [0, none, 400, 900]
   expect rows.map(row => row.beam_margin) == [9, -76, none, none]
 
-  few = raise(studio([(`10000, "height": 3500`, `5500, "height": 1460`), ("150", "180")]))
+  few = raise(studio([(`10000, "height": 3500`, `5499, "height": 1460`), ("150", "180")]))
   expect (few[1].platform, few[1].height(), few[2].height()) == (180, none, 180)
+}
+
+// Row 3 starts at 5500.
+test "a row that starts at the lens is clear of the beam, but under the projector" {
+  rows = raise(studio([(`10000, "height": 3500`, `5500, "height": 1460`)]))
+  expect heights(rows) == [0, none, none, 400]
+  expect rows.map(row => row.beam_margin) == [9, -76, none, none]
+  expect rows.map(row => row.blames_projector()) == [false, false, true, false]
+}
+
+test "a row is removed if it lacks a millimetre under the lens" {
+  lens = `10000, "height": 3500`
+  expect heights(raise(studio([(lens, `7499, "height": 3000`)]))) == [0, 150, 400, 900]
+  expect heights(raise(studio([(lens, `7499, "height": 2999`)]))) == [0, 150, 400, none]
+  expect heights(raise(studio([(lens, `7500, "height": 2999`)]))) == [0, 150, 400, 900]
 }

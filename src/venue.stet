@@ -9,6 +9,9 @@ pub data Room is Json { length: PositiveLength, width: PositiveLength, height: P
 // Where the lens is, and the gap to keep between its beam and a seated head.
 pub data Projector is Json { distance: PositiveLength, height: Length, clearance: Length = 0 }
 
+// A lens that's over the edge between two rows is over the one behind.
+pub fn Projector.is_over(self, front: Int, back: Int) -> Bool { front <= @distance < back }
+
 // Heights above a row's platform: seated eyes, the top of a seated head, and the room to stand up.
 pub data People is Json {
   eye_height: PositiveLength,
@@ -59,6 +62,7 @@ pub data Venue {
   platforms: Platforms,
 }
   where pictures.size > 0
+    and projector.height <= room.height
     and people.eye_height <= people.head_height
     and has_rising_heights(platforms.stock)
     and seating.first + seating.count * seating.depth <= room.length

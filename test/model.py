@@ -99,6 +99,15 @@ Row = namedtuple("Row", "number front distance needs platform level beam headroo
 OrderLine = namedtuple("OrderLine", "height count in_stock rows")
 
 
+def is_under_projector(venue, front):
+    return venue["projector"]["distance"] in range(front, front + venue["rows"]["depth"])
+
+
+def overhead(venue, front):
+    """The height of whatever limits a row's headroom."""
+    return venue["projector"]["height"] if is_under_projector(venue, front) else venue["room"]["height"]
+
+
 def plan_rows(venue):
     layout, people, lens = venue["rows"], venue["people"], venue["projector"]
     levels = [(picture.bottom, picture.subtitles) for picture in pictures(venue)]
@@ -136,7 +145,7 @@ def plan_rows(venue):
         needs = least_height(distance)
         level = needs if platform is None else platform
         beam = beam_margin(front, level)
-        headroom = venue["room"]["height"] - level - people["headroom"]
+        headroom = overhead(venue, front) - level - people["headroom"]
         height = platform if (beam is None or beam >= 0) and headroom >= 0 else None
         count = per_row if height else 0
         used[height] += count
@@ -168,7 +177,8 @@ def removal(venue, row):
         how = "too near" if venue["projector"]["clearance"] else "into"
         faults.append(f"heads would be {-row.beam} mm {how} the beam")
     if "headroom" in causes(row):
-        faults.append(f"headroom would be {-row.headroom} mm short")
+        where = " under the projector" if is_under_projector(venue, row.front) else ""
+        faults.append(f"headroom{where} would be {-row.headroom} mm short")
 
     if row.platform is not None:
         opening = f"on {row.platform} mm platforms, " if row.platform else "on the floor, "
@@ -379,6 +389,8 @@ def outcomes(venue, rows):
         yield from ["platforms left"] if row.platform is None else causes(row)
         if len(causes(row)) == 3:
             yield "every cause"
+        if is_under_projector(venue, row.front):
+            yield "hits the projector" if row.headroom < 0 else "stands under the projector"
     for row in kept(rows):
         cases = {"raised": row.height > 0, "just sees": row.height == row.needs > 0,
                  "touches the beam": row.beam == 0, "just has headroom": row.headroom == 0,
@@ -417,7 +429,8 @@ def check(given):
 seen = Counter(outcome for seed in range(300) for outcome in check(random_venue(random.Random(seed))))
 
 # The comparison shows little unless the venues reach every outcome.
-assert all(seen[outcome] > 50 for outcome in ("raised", "beam", "headroom", "platforms left")), seen
+assert all(seen[outcome] > 50 for outcome in (
+    "raised", "beam", "headroom", "platforms left", "hits the projector", "stands under the projector")), seen
 
 seen += Counter(outcome for seed in range(300) for outcome in check(round_venue(random.Random(seed))))
 assert all(seen[outcome] >= 5 for outcome in (
