@@ -149,14 +149,17 @@ fn dimensions(view: View, plan: Plan) -> List<Html> {
     view.dimensions_up(room.length, 78, [Span(room.height, "Ceiling")]),
   ]
 
-  // The highest row has the least headroom.
-  levels = plan.rows.filter_map(row => (try row.height(), row.number))
-  if levels.max() is some((height, number)) {
-    headroom = Span(room.height - height, "Headroom")
-    back = seating.back_of(number)
-    offset = max(0, view.left + clear_of_subtitles - view.x(back))
-    parts.push(view.dimensions_up(back, offset, [headroom], start: height))
-  }
-
+  if headroom_dimension(view, plan) is some(dimension) { parts.push(dimension) }
   parts
+}
+
+// It's for the kept row with the least headroom, or the rearmost if several tie.
+fn headroom_dimension(view: View, plan: Plan) -> Html? {
+  kept = plan.rows.filter(row => row.is_kept())
+  tightest = try kept.min_by(row => (row.headroom_margin, -row.number))
+  height = tightest.height() else panic("a kept row has a height")
+  headroom = Span(plan.venue.people.headroom + tightest.headroom_margin, "Headroom")
+  back = plan.venue.seating.back_of(tightest.number)
+  offset = max(0, view.left + clear_of_subtitles - view.x(back))
+  view.dimensions_up(back, offset, [headroom], start: height)
 }

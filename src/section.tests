@@ -1,4 +1,4 @@
-import ./samples { studio }
+import ./samples { school_hall, studio }
 
 test "a raised row has a platform, a person and a sightline" {
   svg = draw(Plan(studio()))
@@ -35,4 +35,17 @@ test "the room is dimensioned" {
     "Headroom 3100",
   )
   expect draw(Plan(studio())).contains(">{label}</text>")
+}
+
+// Row 3 is 400 up and under the lens. Row 4 is 600 up, which is 2800 below the ceiling.
+test "the headroom is dimensioned where it's least" {
+  (lens, label) = each((3199, "Headroom 2799"), (3201, "Headroom 2800"))
+  hall = school_hall("\"distance\": 6000, \"height\": {lens}", rows: 4)
+  expect draw(Plan(hall)).contains(">{label}</text>")
+}
+
+test "of two rows with the same headroom, the rear one is dimensioned" {
+  hall = school_hall(`"distance": 6000, "height": 3200`, rows: 4)
+  at_row_4 = view_of(hall).dimensions_up(8000, 0, [Span(2800, "Headroom")], start: 600)
+  expect draw(Plan(hall)).contains(at_row_4.text())
 }

@@ -158,6 +158,12 @@ def kept(rows):
     return [row for row in rows if row.height is not None]
 
 
+def tightest(venue, rows):
+    """The kept rows that have the least headroom, from the front."""
+    space = {row: overhead(venue, row.front) - row.height for row in kept(rows)}
+    return [row for row in space if space[row] == min(space.values())]
+
+
 def order(venue, rows):
     stock = {each["height"]: each["count"] for each in venue["platforms"]["stock"]}
     return [OrderLine(height, sum(row.count for row in rows if row.height == height), stock[height],
@@ -292,7 +298,6 @@ def check_section(drawing, venue, rows):
     expect_pixels([int(drawing.only("subtitle-mark").get(axis)) for axis in ("cx", "cy")], view.pixel(0, subtitles))
 
     back = rows[-1].front + layout["depth"]
-    highest = sorted(kept(rows), key=lambda row: row.height)[-1:]
     check_dimensions(view, [
         ("across", (0, room["height"]), [("Room", room["length"])]),
         ("across", (0, room["height"]), [("Throw", lens["distance"])]),
@@ -303,8 +308,8 @@ def check_section(drawing, venue, rows):
         ("up", (0, 0), [("", screen["bottom"]), ("Screen", screen["height"])]),
         ("up", (room["length"], 0), [("Lens", lens["height"])]),
         ("up", (room["length"], 0), [("Ceiling", room["height"])]),
-        *(("up", (row.front + layout["depth"], row.height), [("Headroom", room["height"] - row.height)])
-          for row in highest)])
+        *(("up", (row.front + layout["depth"], row.height), [("Headroom", overhead(venue, row.front) - row.height)])
+          for row in tightest(venue, rows)[-1:])])
 
     check_section_words(drawing, venue, rows)
     check_on_sheet(drawing)
@@ -401,6 +406,8 @@ def outcomes(venue, rows):
             yield "last of the stock"
         if len(line.rows) > 1:
             yield "rows share a height"
+    if any(row.height < other.height for row in tightest(venue, rows) for other in kept(rows)):
+        yield "least headroom on a lower row"
     if not kept(rows):
         yield "no row is kept"
     if lowest_subtitles(venue).bottom > min(picture.bottom for picture in pictures(venue)):
@@ -435,5 +442,5 @@ assert all(seen[outcome] > 50 for outcome in (
 seen += Counter(outcome for seed in range(300) for outcome in check(round_venue(random.Random(seed))))
 assert all(seen[outcome] >= 5 for outcome in (
     "every cause", "just sees", "touches the beam", "just has headroom", "starts at the lens",
-    "last of the stock", "rows share a height", "no row is kept",
+    "last of the stock", "rows share a height", "no row is kept", "least headroom on a lower row",
     "beam and subtitles of different pictures")), seen
