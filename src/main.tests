@@ -51,6 +51,18 @@ test "a venue that's invalid or missing is refused" with scenarios {
   })
 }
 
+test "a projector that reaches below the floor is refused" with scenarios {
+  with_tool(() => {
+    write_file("sunk.json", studio_file([
+      (`10000, "height": 3500`, `5900, "height": 1700, "drop": 1701`),
+    ]))
+    expect run_command("sunk.json") == CommandResult {
+      exit_code: 1,
+      stderr: "sightline: sunk.json: projector.drop (1701) exceeds projector.height (1700)\n",
+    }
+  })
+}
+
 fn files_in(folder: Str) -> List<Text?> {
   ["section.svg", "masking.svg", "platforms.csv"].map(name => read_file("{folder}/{name}"))
 }
@@ -137,11 +149,12 @@ test "lengths at the ends of their range are planned and drawn" {
   bottom = each(0, 1_000_000 - screen)
   (eye, head) = each((1, 1), (1, 500_000), (1_000_000, 1_000_000))
   (throw, lens) = (each(1, 1_000_000), each(0, 1_000_000))
+  (length, drop) = each((0, 0), (1, 0), (1_000_000, lens))
   source = """
     \{
       "room": \{"length": 1000000, "width": 1000000, "height": 1000000},
       "screen": \{"width": {screen}, "height": {screen}, "bottom": {bottom}},
-      "projector": \{"distance": {throw}, "height": {lens}},
+      "projector": \{"distance": {throw}, "height": {lens}, "length": {length}, "drop": {drop}},
       "people": \{"eye_height": {eye}, "head_height": {head}, "headroom": {head}},
       "pictures": [\{"name": "Square", "shape": "1000000:1000000"}],
       "rows": \{"first": {first}, "depth": {depth}, "width": 1000000, "count": 3},

@@ -22,14 +22,16 @@ pub fn summary(plan: Plan) -> Text {
 pub fn notes(plan: Plan) -> List<Text> {
   var sentences = plan.rows.filter(row => not row.is_kept()).map(row => removal(plan, row))
 
-  // The projector's size isn't known, so the organizer has to judge whether it's in the way.
+  // The organizer has to judge whether the projector blocks a view, and if its length isn't given,
+  // whether it's over more rows than its lens is.
   venue = plan.venue
   past_lens = plan.rows.first_where(
     row => row.is_kept() and venue.seating.back_of(row.number) > venue.projector.distance
   )
   if past_lens is some(row) {
+    unchecked = if venue.projector.length > 0 { "view" } else { "view and headroom" }
     sentences.push(
-      "From row {row.number} on, seats are past the lens. Check that the projector is clear of their view and headroom."
+      "From row {row.number} on, seats are past the lens. Check that the projector is clear of their {unchecked}."
     )
   }
 

@@ -85,3 +85,106 @@ test "a lens between two rows takes headroom from the one behind" {
 
     """
 }
+
+test "every row under the body is measured to its underside" {
+  hall = school_hall(`"distance": 5800, "height": 2450, "length": 500, "drop": 150`, rows: 5)
+  expect text(Plan(hall)) == """
+    School Hall
+    4 of 5 rows kept, on 6 platforms of 2000 x 1000. All lengths are in mm.
+
+    Row  Distance  Needs   Height  Platforms  Beam margin  Headroom margin
+      1      4500      0    floor          0          858             1300
+      2      5500     56      200          2          848                0
+      3      6500    300  removed          0            -             -200
+      4      7500    300      400          2            -              900
+      5      8500    527      600          2            -              700
+
+    Row 3 is removed: on 400 mm platforms, headroom under the projector would be 200 mm short.
+    From row 2 on, seats are past the lens. Check that the projector is clear of their view.
+
+    Height  To rent  In stock  Rows
+       200        2         4  2
+       400        2         4  4
+       600        2         4  5
+
+    """
+}
+
+test "a projector on a stand spares the rows that only touch its ends" {
+  hall = school_hall(`"distance": 6000, "height": 1700, "length": 1000, "drop": 1700`, rows: 4)
+  expect text(Plan(hall)) == """
+    School Hall
+    3 of 4 rows kept, on 4 platforms of 2000 x 1000. All lengths are in mm.
+
+    Row  Distance  Needs   Height  Platforms  Beam margin  Headroom margin
+      1      4500      0    floor          0          333             1300
+      2      5500     56      200          2          191             1100
+      3      6500    300  removed          0            -            -2500
+      4      7500    300      400          2            -              900
+
+    Row 3 is removed: on 400 mm platforms, headroom under the projector would be 2500 mm short.
+    From row 4 on, seats are past the lens. Check that the projector is clear of their view.
+
+    Height  To rent  In stock  Rows
+       200        2         4  2
+       400        2         4  4
+
+    """
+}
+
+test "a millimetre under the body counts, and the beam may be at fault too" {
+  hall = school_hall(`"distance": 5900, "height": 1400, "length": 101`, rows: 4)
+  expect text(Plan(hall)) == """
+    School Hall
+    2 of 4 rows kept, on 0 platforms of 2000 x 1000. All lengths are in mm.
+
+    Row  Distance  Needs   Height  Platforms  Beam margin  Headroom margin
+      1      4500      0    floor          0          133             1300
+      2      5500     56  removed          0          -58             -900
+      3      6500     12  removed          0            -             -900
+      4      7500      0    floor          0            -             1300
+
+    Row 2 is removed: on 200 mm platforms, heads would be 58 mm into the beam and headroom under the projector would be 900 mm short.
+    Row 3 is removed: on 200 mm platforms, headroom under the projector would be 900 mm short.
+    From row 4 on, seats are past the lens. Check that the projector is clear of their view.
+
+    """
+}
+
+test "a body may run past the back wall, over a row that has no platform" {
+  hall = school_hall(`"distance": 12600, "height": 3200, "length": 900, "drop": 200`, rows: 9)
+  expect text(Plan(hall)) == """
+    School Hall
+    7 of 9 rows kept, on 12 platforms of 2000 x 1000. All lengths are in mm.
+
+    Row  Distance  Needs   Height  Platforms  Beam margin  Headroom margin
+      1      4500      0    floor          0          687             1300
+      2      5500     56      200          2          634             1100
+      3      6500    300      400          2          580              900
+      4      7500    531      600          2          527              700
+      5      8500    754      800          2          474              500
+      6      9500    971     1000          2          421              300
+      7     10500   1185     1200          2          368              100
+      8     11500   1396  removed          0          315             -100
+      9     12500   1491  removed          0          370             -591
+
+    Row 8 is removed: on 1400 mm platforms, headroom would be 100 mm short.
+    Row 9 is removed: no height of 1491 mm or more has enough platforms left. Even with them, headroom under the projector would be 591 mm short.
+
+    Height  To rent  In stock  Rows
+       200        2         4  2
+       400        2         4  3
+       600        2         4  4
+       800        2         2  5
+      1000        2         2  6
+      1200        2         2  7
+
+    """
+}
+
+test "a drop counts even with no length" {
+  expect notes(Plan(school_hall(`"distance": 6000, "height": 3200, "drop": 701`, rows: 4))) == [
+    "Row 3 is removed: on 400 mm platforms, headroom under the projector would be 1 mm short.",
+    "From row 4 on, seats are past the lens. Check that the projector is clear of their view and headroom.",
+  ]
+}

@@ -118,11 +118,13 @@ spec fn can_stand(venue: Venue, front: Int, height: Int) -> Bool {
 }
 
 // Whether someone who stands up on any millimetre of the row's depth reaches the projector. Each
-// millimetre is named by its end that's nearer the screen.
+// millimetre is named by its end that's nearer the screen, and a projector with no length takes up
+// one.
 spec fn hits_projector(venue: Venue, front: Int, height: Int) -> Bool {
   lens = venue.projector
   any distance in front..front + venue.seating.depth {
-    distance == lens.distance and height + venue.people.headroom > lens.height
+    lens.distance <= distance < lens.distance + max(lens.length, 1)
+      and height + venue.people.headroom > lens.height - lens.drop
   }
 }
 

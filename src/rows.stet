@@ -108,7 +108,7 @@ fn next_row(venue: Venue, ahead: [Row], tally: Tally) -> Row {
   platform = lowest_available(venue, ahead, tally, needed)
   level = platform else needed
   is_under_projector = venue.projector.is_over(front, front + venue.seating.depth)
-  overhead = if is_under_projector { venue.projector.height } else { venue.room.height }
+  overhead = if is_under_projector { venue.projector.underside() } else { venue.room.height }
   Row {
     number,
     distance,

@@ -7,10 +7,23 @@ import ./units { Length, PositiveLength }
 pub data Room is Json { length: PositiveLength, width: PositiveLength, height: PositiveLength }
 
 // Where the lens is, and the gap to keep between its beam and a seated head.
-pub data Projector is Json { distance: PositiveLength, height: Length, clearance: Length = 0 }
+pub data Projector is Json {
+  distance: PositiveLength,
+  height: Length,
+  clearance: Length = 0,
+  // How far the body runs back from the lens, which may be past the back wall.
+  length: Length = 0,
+  // How far the body's underside is below the lens.
+  drop: Length = 0,
+}
 
-// A lens that's over the edge between two rows is over the one behind.
-pub fn Projector.is_over(self, front: Int, back: Int) -> Bool { front <= @distance < back }
+pub fn Projector.underside(self) -> Int { @height - @drop }
+
+// Touching an end of the body doesn't count. But with no length, a lens that's over the edge
+// between two rows is over the one behind.
+pub fn Projector.is_over(self, front: Int, back: Int) -> Bool {
+  @distance < back and (front < @distance + @length or front == @distance)
+}
 
 // Heights above a row's platform: seated eyes, the top of a seated head, and the room to stand up.
 pub data People is Json {

@@ -88,6 +88,7 @@ fn check_sizes(file: VenueFile) {
   check_fits("the top of the screen", screen.top(), "room.height", room.height)
   check_fits("projector.distance", projector.distance, "room.length", room.length)
   check_fits("projector.height", projector.height, "room.height", room.height)
+  check_fits("projector.drop", projector.drop, "projector.height", projector.height)
   check_fits("people.eye_height", people.eye_height, "people.head_height", people.head_height)
   check_fits("people.head_height", people.head_height, "people.headroom", people.headroom)
 }

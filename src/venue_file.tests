@@ -61,6 +61,10 @@ test "what contradicts itself is refused" {
     == "rows.depth (900) must be a multiple of platforms.depth (1000)"
 }
 
+test "the projector may reach the floor and run past the back wall" {
+  expect refusal(`"height": 3500`, `"height": 1700, "drop": 1700, "length": 1000000`) == "accepted"
+}
+
 test "there has to be a picture to show" {
   expect refusal(`{"name": "Wide", "shape": "2:1"}`, "") == "pictures needs at least one shape"
   expect refusal("2:1", "scope")

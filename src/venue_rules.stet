@@ -44,7 +44,7 @@ spec fn has_possible_sizes(file: VenueFile) -> Bool {
   file.screen.width <= file.room.width
     and file.screen.bottom + file.screen.height <= file.room.height
     and file.projector.distance <= file.room.length
-    and file.projector.height <= file.room.height
+    and file.projector.drop <= file.projector.height <= file.room.height
     and file.people.eye_height <= file.people.head_height <= file.people.headroom
 }
 

@@ -59,6 +59,16 @@ def round_venue(rng):
                   for number in range(rng.randint(1, 5))])
 
 
+def venue_with_body(rng):
+    """Either kind of venue, with a projector that has a size. Half hang high, so that rows fit under them."""
+    venue = rng.choice([random_venue, round_venue])(rng)
+    lens = venue["projector"]
+    lens["height"] = rng.choice([lens["height"], venue["room"]["height"] - 300])
+    lens["length"] = rng.choice([0, 1, 500, 1000, 2000, rng.randint(1, 8000)])
+    lens["drop"] = rng.choice([0, 100, 400, rng.randint(0, lens["height"]), lens["height"]])
+    return venue
+
+
 def with_defaults(given):
     """Fills in what a file leaves out, as README.md's table says."""
     screen = given["screen"]
@@ -67,7 +77,7 @@ def with_defaults(given):
     rows.setdefault("width", max(screen["width"] - screen["width"] % platforms["width"], platforms["width"]))
     rows.setdefault("count", (given["room"]["length"] - rows["first"]) // rows["depth"])
     return {"name": "Screening room", **given, "rows": rows, "platforms": platforms,
-            "projector": {"clearance": 0, **given["projector"]},
+            "projector": {"clearance": 0, "length": 0, "drop": 0, **given["projector"]},
             "people": {"headroom": 2100, **given["people"]},
             "pictures": [{"subtitle_percent": 5, **picture} for picture in given["pictures"]]}
 
@@ -100,12 +110,20 @@ OrderLine = namedtuple("OrderLine", "height count in_stock rows")
 
 
 def is_under_projector(venue, front):
-    return venue["projector"]["distance"] in range(front, front + venue["rows"]["depth"])
+    lens, length = venue["projector"]["distance"], venue["projector"]["length"]
+    back = front + venue["rows"]["depth"]
+    if length == 0:
+        return lens in range(front, back)
+    return min(back, lens + length) - max(front, lens) > 0
+
+
+def underside_height(venue):
+    return venue["projector"]["height"] - venue["projector"]["drop"]
 
 
 def overhead(venue, front):
     """The height of whatever limits a row's headroom."""
-    return venue["projector"]["height"] if is_under_projector(venue, front) else venue["room"]["height"]
+    return underside_height(venue) if is_under_projector(venue, front) else venue["room"]["height"]
 
 
 def plan_rows(venue):
@@ -198,9 +216,10 @@ def removal(venue, row):
 def notes(venue, rows):
     past_lens = [row for row in kept(rows)
                  if row.front + venue["rows"]["depth"] > venue["projector"]["distance"]]
+    ending = "." if venue["projector"]["length"] else " and headroom."
     return [removal(venue, row) for row in rows if row.height is None] + [
         f"From row {row.number} on, seats are past the lens. "
-        "Check that the projector is clear of their view and headroom." for row in past_lens[:1]]
+        f"Check that the projector is clear of their view{ending}" for row in past_lens[:1]]
 
 
 def counted(count, noun):
@@ -390,16 +409,21 @@ def check_panel(view, texts, screen, picture):
 
 def outcomes(venue, rows):
     """Names the cases that a plan reaches."""
+    lens, length = venue["projector"]["distance"], venue["projector"]["length"]
     for row in rows:
         yield from ["platforms left"] if row.platform is None else causes(row)
         if len(causes(row)) == 3:
             yield "every cause"
         if is_under_projector(venue, row.front):
             yield "hits the projector" if row.headroom < 0 else "stands under the projector"
+        if length and row.front + venue["rows"]["depth"] == lens:
+            yield "touches the body's front"
+        if length and row.front == lens + length:
+            yield "touches the body's back"
     for row in kept(rows):
         cases = {"raised": row.height > 0, "just sees": row.height == row.needs > 0,
                  "touches the beam": row.beam == 0, "just has headroom": row.headroom == 0,
-                 "starts at the lens": row.front == venue["projector"]["distance"]}
+                 "starts at the lens": row.front == lens}
         yield from (case for case, is_reached in cases.items() if is_reached)
     for line in order(venue, rows):
         if line.count == line.in_stock:
@@ -408,6 +432,8 @@ def outcomes(venue, rows):
             yield "rows share a height"
     if any(row.height < other.height for row in tightest(venue, rows) for other in kept(rows)):
         yield "least headroom on a lower row"
+    if lens < venue["room"]["length"] < lens + length:
+        yield "body through the wall"
     if not kept(rows):
         yield "no row is kept"
     if lowest_subtitles(venue).bottom > min(picture.bottom for picture in pictures(venue)):
@@ -444,3 +470,8 @@ assert all(seen[outcome] >= 5 for outcome in (
     "every cause", "just sees", "touches the beam", "just has headroom", "starts at the lens",
     "last of the stock", "rows share a height", "no row is kept", "least headroom on a lower row",
     "beam and subtitles of different pictures")), seen
+
+seen = Counter(outcome for seed in range(300) for outcome in check(venue_with_body(random.Random(seed))))
+assert all(seen[outcome] >= 5 for outcome in (
+    "hits the projector", "stands under the projector", "touches the body's front", "touches the body's back",
+    "body through the wall", "least headroom on a lower row")), seen
