@@ -5,17 +5,21 @@ import ./report
 import ./rows { Row }
 import ./schedule { Schedule }
 import ./sheet { Span, View, line, margin, rect, text }
-import ./venue { Venue }
+import ./venue { Projector, Venue }
 
 // These are in pixels. The room grows past its usual size if its rows need that for their labels.
 const usual_width = 1200
 const usual_height = 640.0
 const min_row_width = 58.0
 const room_left = 150
-const room_right = 110
 const above_room = 72
 const below_room = 56
 const wall_thickness = 7
+
+// Heights are dimensioned side by side behind the back wall.
+const first_height_offset = 48
+const height_spacing = 30
+const after_heights = 32
 
 // A dimension that's nearer to the screen than this would cover the subtitles' label.
 const clear_of_subtitles = 88
@@ -29,6 +33,7 @@ pub fn draw(plan: Plan) -> Text {
     + symbols(view, venue)
     + dimensions(view, plan)
     + schedule.parts
+  room_right = height_offset(heights_behind(venue).size - 1) + after_heights
   sheet.document(
     "{venue.name}: sightline section",
     report.summary(plan),
@@ -68,6 +73,7 @@ fn walls(view: View, venue: Venue) -> List<Html> {
 fn objects(plan: Plan) -> List<Html> {
   venue = plan.venue
   var parts: List<Html> = [beam(venue)], sightlines = List<Html>()
+  if venue.projector.length > 0 { parts.push(projector_body(venue)) }
   subtitle_line = venue.lowest_subtitles().subtitle_line
   for row in plan.rows {
     height = row.height() else {
@@ -97,6 +103,15 @@ fn beam(venue: Venue) -> Html {
   "<polygon class='beam' points='0,{venue.beam_bottom()} {lens.distance},{lens.height} 0,{top}'/>\n"
 }
 
+// Its top isn't known, so it's drawn up to the lens. Unlike a rect, a polygon still shows as a line
+// if there's no drop, or the lens is at the back wall.
+fn projector_body(venue: Venue) -> Html {
+  lens = venue.projector
+  (front, back) = (lens.distance, min(lens.distance + lens.length, venue.room.length))
+  (bottom, top) = (lens.underside(), lens.height)
+  "<polygon class='projector-body' points='{front},{bottom} {back},{bottom} {back},{top} {front},{top}'/>\n"
+}
+
 // Shows where a removed row's people would have sat, unless that's through the ceiling.
 fn removed_row(venue: Venue, row: Row) -> Html? {
   level = row.platform else row.needed
@@ -123,13 +138,22 @@ fn person(class: Str, venue: Venue, distance: Int, level: Int) -> Html {
 
 // The projector and the subtitles' mark, whose sizes aren't to scale.
 fn symbols(view: View, venue: Venue) -> List<Html> {
-  lens = venue.projector
   subtitles = view.y(venue.lowest_subtitles().subtitle_line)
   [
-    "<path class='projector' d='M{view.x(lens.distance)} {view.y(lens.height)}v-4h6v-4h20v16h-20v-4h-6z'/>\n",
+    projector_symbol(view, venue.projector),
     "<circle class='subtitle-mark' cx='{view.left}' cy='{subtitles}' r='4'/>\n",
     text("sight", view.left + 10, subtitles - 12, "Subtitles"),
   ]
+}
+
+// If the body is drawn to scale, this marks just the lens.
+fn projector_symbol(view: View, projector: Projector) -> Html {
+  (x, y) = (view.x(projector.distance), view.y(projector.height))
+  if projector.length > 0 {
+    return "<circle class='projector' cx='{x}' cy='{y}' r='4'/>\n"
+  }
+
+  "<path class='projector' d='M{x} {y}v-4h6v-4h20v16h-20v-4h-6z'/>\n"
 }
 
 fn dimensions(view: View, plan: Plan) -> List<Html> {
@@ -145,13 +169,26 @@ fn dimensions(view: View, plan: Plan) -> List<Html> {
     view.dimensions_across(0, 38, [Span(seating.first), rows, Span(behind)]),
     view.dimensions_up(0, -28, [Span(plan.venue.lowest_subtitles().subtitle_line, "Subtitles")]),
     view.dimensions_up(0, -60, [Span(screen.bottom), Span(screen.height, "Screen")]),
-    view.dimensions_up(room.length, 48, [Span(projector.height, "Lens")]),
-    view.dimensions_up(room.length, 78, [Span(room.height, "Ceiling")]),
   ]
+  for index, height in heights_behind(plan.venue) {
+    parts.push(view.dimensions_up(room.length, height_offset(index), [height]))
+  }
 
   if headroom_dimension(view, plan) is some(dimension) { parts.push(dimension) }
   parts
 }
+
+fn heights_behind(venue: Venue) -> List<Span> {
+  projector = venue.projector
+  var heights: List<Span> = [Span(projector.height, "Lens"), Span(venue.room.height, "Ceiling")]
+  if projector.length > 0 {
+    heights.insert(0, Span { length: projector.underside(), prefix: "Underside", shows_zero: true })
+  }
+
+  heights
+}
+
+fn height_offset(index: Int) -> Int { first_height_offset + index * height_spacing }
 
 // It's for the kept row with the least headroom, or the rearmost if several tie.
 fn headroom_dimension(view: View, plan: Plan) -> Html? {

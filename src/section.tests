@@ -49,3 +49,21 @@ test "of two rows with the same headroom, the rear one is dimensioned" {
   at_row_4 = view_of(hall).dimensions_up(8000, 0, [Span(2800, "Headroom")], start: 600)
   expect draw(Plan(hall)).contains(at_row_4.text())
 }
+
+test "the projector's body is drawn to scale, as far as the back wall" {
+  hall = school_hall(`"distance": 12600, "height": 3200, "length": 900, "drop": 200`, rows: 9)
+  svg = draw(Plan(hall))
+  expect svg.contains("class='projector-body' points='12600,3000 13000,3000 13000,3200 12600,3200'")
+  expect svg.contains(">Underside 3000</text>")
+}
+
+test "an underside that's on the floor is dimensioned too" {
+  hall = school_hall(`"distance": 6000, "height": 1700, "length": 1000, "drop": 1700`, rows: 4)
+  expect draw(Plan(hall)).contains(">Underside 0</text>")
+}
+
+test "a projector with no length is only a symbol" {
+  svg = draw(Plan(school_hall(`"distance": 6000, "height": 3200, "drop": 300`, rows: 4)))
+  expect not svg.contains("class='projector-body'") and not svg.contains("Underside")
+  expect svg.contains(">Headroom 2500</text>")
+}

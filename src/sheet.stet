@@ -55,7 +55,8 @@ pub fn View.to_scale(self, objects: [Html]) -> Html {
 }
 
 // One link in a chain of dimensions. `prefix` goes before its length, as in "Throw 19200".
-pub data Span { length: Int, prefix: Text }
+// A length of 0 is left out, unless `shows_zero` is set.
+pub data Span { length: Int, prefix: Text, shows_zero: Bool = false }
 
 pub fn Span.new(length: Int, prefix: Str = "") -> Span { Span { length, prefix } }
 
@@ -72,7 +73,7 @@ pub fn View.dimensions_up(self, distance: Int, offset: Int, spans: [Span], start
 fn chain(spans: [Span], scale: F64, y: Int) -> List<Html> {
   var parts: List<Html> = [tick(0, y)], labels = List<Label>(), covered = 0
   for index, span in spans {
-    if span.length == 0 { continue }
+    if span.length == 0 and not span.shows_zero { continue }
     start = pixels(covered, scale)
     covered += span.length
     end = pixels(covered, scale)

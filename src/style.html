@@ -20,6 +20,7 @@
   .room { fill: #fafaf7 }
   .screen { stroke: #22272e; stroke-width: 7 }
   .projector { fill: #22272e }
+  .projector-body { fill: #c9cfd6; stroke: #22272e; stroke-width: 2 }
   .beam { fill: #ffd84d; fill-opacity: 0.3; stroke: #d9a400 }
   .platform { fill: #e0b988; stroke: #6b4a22 }
   .person { fill: #3d4a5c; stroke: #3d4a5c }

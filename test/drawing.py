@@ -18,6 +18,10 @@ def numbers_in(text):
     return [float(number) for number in re.findall(r"-?[\d.]+(?:e-?\d+)?", text)]
 
 
+def centre(circle):
+    return [int(circle.get(axis)) for axis in ("cx", "cy")]
+
+
 def outline(element):
     """Returns an object's class and coordinates. A figure's are where it sits and the top of its head."""
     if tag(element) == "g":

@@ -12,7 +12,7 @@ import subprocess
 from collections import Counter, namedtuple
 from fractions import Fraction
 
-from drawing import Drawing, numbers_in, outline
+from drawing import Drawing, centre, numbers_in, outline
 
 
 def random_venue(rng):
@@ -280,7 +280,7 @@ def check_dimensions(view, chains):
     for drawn, (direction, start, spans) in zip(view.chains, chains):
         labels, ends, covered = [], [], 0
         for prefix, length in spans:
-            if length:
+            if length or prefix == "Underside":
                 labels.append(f"{prefix} {length}".strip())
                 ends += [covered * view.scale, (covered + length) * view.scale]
                 covered += length
@@ -299,11 +299,16 @@ def check_section(drawing, venue, rows):
     eye, head = venue["people"]["eye_height"], venue["people"]["head_height"]
     subtitles = lowest_subtitles(venue).subtitles
     [view] = drawing.views
+    has_body, underside = lens["length"] > 0, underside_height(venue)
+    body_end = min(lens["distance"] + lens["length"], room["length"])
+    body = ("projector-body", lens["distance"], underside, body_end, underside,
+            body_end, lens["height"], lens["distance"], lens["height"])
 
     expect(sorted(view.objects), sorted([
         ("screen", 0, screen["bottom"], 0, screen["bottom"] + screen["height"]),
         ("beam", 0, min(picture.bottom for picture in pictures(venue)), lens["distance"], lens["height"],
          0, max(picture.bottom + picture.height for picture in pictures(venue))),
+        *([body] if has_body else []),
         *(("platform", row.front, 0, layout["depth"], row.height) for row in rows if row.height),
         *(("person", row.distance, row.height, row.height + head) for row in kept(rows)),
         *(("sightline", 0, subtitles, row.distance, row.height + eye) for row in kept(rows)),
@@ -313,8 +318,10 @@ def check_section(drawing, venue, rows):
     _, left, top, width, height = outline(drawing.only("room"))
     expect_pixels([left, top], view.pixel(0, room["height"]))
     expect_pixels([left + width, top + height], view.pixel(room["length"], 0))
-    expect_pixels(numbers_in(drawing.only("projector").get("d"))[:2], view.pixel(lens["distance"], lens["height"]))
-    expect_pixels([int(drawing.only("subtitle-mark").get(axis)) for axis in ("cx", "cy")], view.pixel(0, subtitles))
+    symbol = drawing.only("projector")
+    expect_pixels(centre(symbol) if has_body else numbers_in(symbol.get("d"))[:2],
+                  view.pixel(lens["distance"], lens["height"]))
+    expect_pixels(centre(drawing.only("subtitle-mark")), view.pixel(0, subtitles))
 
     back = rows[-1].front + layout["depth"]
     check_dimensions(view, [
@@ -325,6 +332,7 @@ def check_section(drawing, venue, rows):
                             ("", room["length"] - back)]),
         ("up", (0, 0), [("Subtitles", subtitles)]),
         ("up", (0, 0), [("", screen["bottom"]), ("Screen", screen["height"])]),
+        *([("up", (room["length"], 0), [("Underside", underside)])] if has_body else []),
         ("up", (room["length"], 0), [("Lens", lens["height"])]),
         ("up", (room["length"], 0), [("Ceiling", room["height"])]),
         *(("up", (row.front + layout["depth"], row.height), [("Headroom", overhead(venue, row.front) - row.height)])
