@@ -8,7 +8,7 @@ import re
 import subprocess
 from collections import namedtuple
 
-from drawing import Drawing, numbers_in
+from drawing import Drawing, centre, numbers_in
 
 # In thousandths of the font's size, for Helvetica Bold, which is no narrower than the regular
 # weight. Any other character counts as a whole square.
@@ -74,6 +74,17 @@ def masked_parts(drawing):
             yield from (strip for strip in strips if strip.left < strip.right and strip.top < strip.bottom)
 
 
+def projector_symbols(drawing):
+    for dot in drawing.root.findall("{*}circle[@class='projector']"):
+        (x, y), radius = centre(dot), int(dot.get("r"))
+        yield Box(x - radius, y - radius, x + radius, y + radius)
+    for symbol in drawing.root.findall("{*}path[@class='projector']"):
+        path = symbol.get("d")
+        xs, ys = (list(itertools.accumulate(map(int, re.findall(rf"{step}(-?\d+)", path)), initial=start))
+                  for step, start in zip("hv", numbers_in(path)))
+        yield Box(min(xs), min(ys), max(xs), max(ys))
+
+
 def faults(drawing):
     labels = read_labels(drawing)
     for words, box in labels:
@@ -81,6 +92,8 @@ def faults(drawing):
             yield f"{words!r} runs off the sheet"
         if any(box.overlaps(part) for part in masked_parts(drawing)):
             yield f"{words!r} is on the masking"
+        if any(box.overlaps(symbol) for symbol in projector_symbols(drawing)):
+            yield f"{words!r} is on the projector"
     for (words, box), (other_words, other_box) in itertools.combinations(labels, 2):
         if box.overlaps(other_box):
             yield f"{words!r} overlaps {other_words!r}"
@@ -103,6 +116,11 @@ def hall(**changes):
         projector=dict(distance=18000, height=4000), people=dict(eye_height=1150, head_height=1270),
         pictures=[dict(name="Flat", shape="1.85:1")],
         platforms=dict(stock=[dict(height=height, count=8) for height in range(200, 1600, 200)])) | changes
+
+
+def long_hall(depth, projector):
+    return hall(room=dict(length=80000, width=12000, height=2800), screen=dict(width=2000, height=1000, bottom=1800),
+                rows=dict(first=8000, depth=depth, count=2), projector=projector)
 
 
 def random_hall(rng):
@@ -135,6 +153,11 @@ venues = [
     hall(rows=dict(first=18000, count=1)),
     # Names in the widest letters.
     hall(name="W" * 70, pictures=[dict(name="W" * 48, shape="2.39:1")] * 2),
+    # In a long room with deep rows, "Headroom" is longer than its dimension, and reaches what's above.
+    long_hall(depth=2000, projector=dict(distance=9400, height=2500)),
+    long_hall(depth=4000, projector=dict(distance=32000, height=2800)),
+    # The projector is where "Subtitles" usually goes.
+    hall(projector=dict(distance=500, height=1600)),
     *(random_hall(random.Random(seed)) for seed in range(500)),
 ]
 
