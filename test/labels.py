@@ -85,6 +85,18 @@ def projector_symbols(drawing):
         yield Box(min(xs), min(ys), max(xs), max(ys))
 
 
+def bodies(drawing):
+    """Yields the projector's body, and each seated person from their toes to their back."""
+    for view in drawing.views:
+        for name, *numbers in view.objects:
+            if name == "projector-body":
+                xs, ys = numbers[0::2], numbers[1::2]
+                yield Box(*view.pixel(min(xs), max(ys)), *view.pixel(max(xs), min(ys)))
+        for figure in drawing.root.findall("{*}g/{*}g[@class='person']"):
+            x, y, wide, tall = numbers_in(figure.get("transform"))
+            yield Box(*view.pixel(x - 470 * wide, y + 1270 * tall), *view.pixel(x + 205 * wide, y))
+
+
 def faults(drawing):
     labels = read_labels(drawing)
     for words, box in labels:
@@ -94,6 +106,8 @@ def faults(drawing):
             yield f"{words!r} is on the masking"
         if any(box.overlaps(symbol) for symbol in projector_symbols(drawing)):
             yield f"{words!r} is on the projector"
+        if words.startswith("Headroom ") and any(box.overlaps(body) for body in bodies(drawing)):
+            yield f"{words!r} is on a person or the projector's body"
     for (words, box), (other_words, other_box) in itertools.combinations(labels, 2):
         if box.overlaps(other_box):
             yield f"{words!r} overlaps {other_words!r}"
@@ -147,6 +161,21 @@ def random_hall(rng):
         platforms=dict(hall()["platforms"], depth=rows["depth"]))
 
 
+def hall_with_projector_in_the_way(rng):
+    """Its projector may have a body, and is often near the screen or just over a standing head."""
+    venue = random_hall(rng)
+    room, rows = venue["room"], venue["rows"]
+    deeper = rows["depth"] * rng.randint(0, 2)
+    rows["depth"] += deeper
+    room["length"] += deeper * rows["count"]
+    height = min(room["height"], rng.choice([rng.randint(2100, 2800), rng.randint(0, room["height"])]))
+    reach = rng.choice([2000, rows["first"] + rows["depth"], room["length"]])
+    venue["projector"] = dict(
+        distance=min(room["length"], rng.randint(1, reach)), height=height,
+        length=rng.choice([0, 1, 600, rng.randint(1, room["length"])]), drop=rng.choice([0, height // 10, height]))
+    return venue
+
+
 venues = [
     # A single row's dimension is much shorter than its label.
     hall(rows=dict(first=1000, count=1)),
@@ -159,6 +188,7 @@ venues = [
     # The projector is where "Subtitles" usually goes.
     hall(projector=dict(distance=500, height=1600)),
     *(random_hall(random.Random(seed)) for seed in range(500)),
+    *(hall_with_projector_in_the_way(random.Random(seed)) for seed in range(500, 1000)),
 ]
 
 illegible = [venue for venue in venues if not is_legible(venue)]
