@@ -4,7 +4,7 @@ import ./plan { Plan }
 import ./report
 import ./rows { Row }
 import ./schedule { Schedule }
-import ./sheet { Span, View, line, margin, rect, text }
+import ./sheet { Area, Span, View, line, margin, rect, text }
 import ./venue { Projector, Venue }
 
 // These are in pixels. The room grows past its usual size if its rows need that for their labels.
@@ -15,14 +15,17 @@ const room_left = 150
 const above_room = 72
 const below_room = 56
 const wall_thickness = 7
+const room_offset = -52
+const throw_offset = -24
+const lens_radius = 4
 
 // Heights are dimensioned side by side behind the back wall.
 const first_height_offset = 48
 const height_spacing = 30
 const after_heights = 32
 
-// A dimension that's nearer to the screen than this would cover the subtitles' label.
-const clear_of_subtitles = 88
+// Words that are this near to the screen could cover the subtitles' label.
+const clear_of_subtitles = 71
 
 pub fn draw(plan: Plan) -> Text {
   venue = plan.venue
@@ -107,9 +110,13 @@ fn beam(venue: Venue) -> Html {
 // if there's no drop, or the lens is at the back wall.
 fn projector_body(venue: Venue) -> Html {
   lens = venue.projector
-  (front, back) = (lens.distance, min(lens.distance + lens.length, venue.room.length))
+  (front, back) = (lens.distance, body_end(venue))
   (bottom, top) = (lens.underside(), lens.height)
   "<polygon class='projector-body' points='{front},{bottom} {back},{bottom} {back},{top} {front},{top}'/>\n"
+}
+
+fn body_end(venue: Venue) -> Int {
+  min(venue.projector.distance + venue.projector.length, venue.room.length)
 }
 
 // Shows where a removed row's people would have sat, unless that's through the ceiling.
@@ -139,10 +146,25 @@ fn person(class: Str, venue: Venue, distance: Int, level: Int) -> Html {
 // The projector and the subtitles' mark, whose sizes aren't to scale.
 fn symbols(view: View, venue: Venue) -> List<Html> {
   subtitles = view.y(venue.lowest_subtitles().subtitle_line)
+
+  // The label goes above the mark, unless the projector is there.
+  above = Area {
+    left: view.left + 10,
+    top: subtitles - 22,
+    right: view.left + 66,
+    bottom: subtitles - 12,
+  }
+
+  baseline = if above.overlaps(symbol_area(view, venue.projector)) {
+    subtitles + 21
+  } else {
+    above.bottom
+  }
+
   [
     projector_symbol(view, venue.projector),
     "<circle class='subtitle-mark' cx='{view.left}' cy='{subtitles}' r='4'/>\n",
-    text("sight", view.left + 10, subtitles - 12, "Subtitles"),
+    text("sight", above.left, baseline, "Subtitles"),
   ]
 }
 
@@ -150,10 +172,24 @@ fn symbols(view: View, venue: Venue) -> List<Html> {
 fn projector_symbol(view: View, projector: Projector) -> Html {
   (x, y) = (view.x(projector.distance), view.y(projector.height))
   if projector.length > 0 {
-    return "<circle class='projector' cx='{x}' cy='{y}' r='4'/>\n"
+    return "<circle class='projector' cx='{x}' cy='{y}' r='{lens_radius}'/>\n"
   }
 
   "<path class='projector' d='M{x} {y}v-4h6v-4h20v16h-20v-4h-6z'/>\n"
+}
+
+fn symbol_area(view: View, projector: Projector) -> Area {
+  (x, y) = (view.x(projector.distance), view.y(projector.height))
+  if projector.length == 0 {
+    return Area { left: x, top: y - 8, right: x + 26, bottom: y + 8 }
+  }
+
+  Area {
+    left: x - lens_radius,
+    top: y - lens_radius,
+    right: x + lens_radius,
+    bottom: y + lens_radius,
+  }
 }
 
 fn dimensions(view: View, plan: Plan) -> List<Html> {
@@ -164,8 +200,8 @@ fn dimensions(view: View, plan: Plan) -> List<Html> {
   )
   behind = room.length - seating.first - rows.length
   var parts: List<Html> = [
-    view.dimensions_across(room.height, -52, [Span(room.length, "Room")]),
-    view.dimensions_across(room.height, -24, [Span(projector.distance, "Throw")]),
+    view.dimensions_across(room.height, room_offset, [Span(room.length, "Room")]),
+    view.dimensions_across(room.height, throw_offset, [Span(projector.distance, "Throw")]),
     view.dimensions_across(0, 38, [Span(seating.first), rows, Span(behind)]),
     view.dimensions_up(0, -28, [Span(plan.venue.lowest_subtitles().subtitle_line, "Subtitles")]),
     view.dimensions_up(0, -60, [Span(screen.bottom), Span(screen.height, "Screen")]),
@@ -197,6 +233,48 @@ fn headroom_dimension(view: View, plan: Plan) -> Html? {
   height = tightest.height() else panic("a kept row has a height")
   headroom = Span(plan.venue.people.headroom + tightest.headroom_margin, "Headroom")
   back = plan.venue.seating.back_of(tightest.number)
-  offset = max(0, view.left + clear_of_subtitles - view.x(back))
-  view.dimensions_up(back, offset, [headroom], start: height)
+  label = view.label_up(back, headroom, start: height)
+  view.dimensions_up(back, clear_offset(view, plan, tightest, label), [headroom], start: height)
+}
+
+// How far right of the row's back edge a dimension has to go for its label to be clear. Among the
+// kept rows it stays on an edge, where nobody sits, and it tries the row's own edges first.
+fn clear_offset(view: View, plan: Plan, row: Row, label: Area) -> Int {
+  seating = plan.venue.seating
+  taken = obstacles(view, plan.venue)
+  last_kept = plan.rows.last_where(other => other.is_kept()) else panic("the row itself is kept")
+  var edges: List<Int> = [row.number, row.number - 1]
+  for number in row.number + 1..=last_kept.number { edges.push(number) }
+
+  back = view.x(seating.back_of(row.number))
+  for number in edges {
+    to_edge = view.x(seating.back_of(number)) - back
+    if label.moved_right(to_edge).is_clear_of(taken) { return to_edge }
+  }
+
+  var offset = view.x(seating.back_of(last_kept.number)) - back
+  while not label.moved_right(offset).is_clear_of(taken) { offset += 1 }
+  offset
+}
+
+// What the headroom's label has to avoid. If it's longer than its span, it may reach the projector
+// or go through the ceiling.
+fn obstacles(view: View, venue: Venue) -> List<Area> {
+  Venue { room, projector, .. } = venue
+  var areas: List<Area> = [
+    Area { left: 0, top: 0, right: view.left + clear_of_subtitles, bottom: view.base },
+    view.label_across(room.height, room_offset, Span(room.length, "Room")),
+    view.label_across(room.height, throw_offset, Span(projector.distance, "Throw")),
+    symbol_area(view, projector),
+  ]
+  if projector.length > 0 {
+    areas.push(Area {
+      left: view.x(projector.distance),
+      top: view.y(projector.height),
+      right: view.x(body_end(venue)),
+      bottom: view.y(projector.underside()),
+    })
+  }
+
+  areas
 }

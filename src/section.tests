@@ -67,3 +67,15 @@ test "a projector with no length is only a symbol" {
   expect not svg.contains("class='projector-body'") and not svg.contains("Underside")
   expect svg.contains(">Headroom 2500</text>")
 }
+
+// Row 1 runs from 3500 to 5500, and its label would reach the projector from its back edge.
+test "the headroom's dimension moves to the row's front edge to avoid the projector" {
+  venue = studio([
+    (`"length": 10000`, `"length": 80000`),
+    (`10000, "height": 3500`, `4900, "height": 2200`),
+    (`"count": 4`, `"count": 1, "depth": 2000`),
+  ])
+  view = view_of(venue)
+  at_front = view.dimensions_up(5500, view.x(3500) - view.x(5500), [Span(2200, "Headroom")])
+  expect draw(Plan(venue)).contains(at_front.text())
+}

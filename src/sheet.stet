@@ -70,6 +70,47 @@ pub fn View.dimensions_up(self, distance: Int, offset: Int, spans: [Span], start
   "<g transform='translate({@x(distance)} {@y(start)}) rotate(-90)'>\n{chain(spans, @scale, offset)}</g>\n"
 }
 
+// Part of the sheet, in pixels.
+pub data Area { left: Int, top: Int, right: Int, bottom: Int }
+
+// Areas that touch count too.
+pub fn Area.overlaps(self, other: Area) -> Bool {
+  @left <= other.right and other.left <= @right and @top <= other.bottom and other.top <= @bottom
+}
+
+pub fn Area.is_clear_of(self, others: [Area]) -> Bool { not others.any(other => @overlaps(other)) }
+
+pub fn Area.moved_right(self, offset: Int) -> Area {
+  Area { ..self, left: @left + offset, right: @right + offset }
+}
+
+// How far a label's baseline, and the top of its letters, are from its dimension's line.
+const label_baseline = 6
+const label_top = 16
+
+// Where `dimensions_across` puts the label of a single span.
+pub fn View.label_across(self, height: Int, offset: Int, span: Span) -> Area {
+  (from, to) = label_ends(span, @scale)
+  y = @y(height) + offset
+  Area { left: @left + from, top: y - label_top, right: @left + to, bottom: y - label_baseline }
+}
+
+// Where `dimensions_up` puts the label of a single span, with no offset.
+pub fn View.label_up(self, distance: Int, span: Span, start: Int) -> Area {
+  (from, to) = label_ends(span, @scale)
+  (x, y) = (@x(distance), @y(start))
+  Area { left: x - label_top, top: y - to, right: x - label_baseline, bottom: y - from }
+}
+
+fn label_ends(span: Span, scale: F64) -> (Int, Int) {
+  var label = span.label(0, pixels(span.length, scale))
+  label.keep_after(0)
+
+  // Letters are wider than the digits that `half_width` allows for.
+  reach = label.half_width() + 3
+  (label.middle - reach, label.middle + reach)
+}
+
 fn chain(spans: [Span], scale: F64, y: Int) -> List<Html> {
   var parts: List<Html> = [tick(0, y)], labels = List<Label>(), covered = 0
   for index, span in spans {
@@ -80,7 +121,7 @@ fn chain(spans: [Span], scale: F64, y: Int) -> List<Html> {
     parts += [line("dimension", start, y, end, y), tick(end, y)]
 
     // At either end of the chain, a label that's wider than its span moves outward.
-    var label = Label { words: "{span.prefix} {span.length}", middle: (start + end) / 2 }
+    var label = span.label(start, end)
     if index == spans.size - 1 {
       label.keep_after(start)
     } else if index == 0 {
@@ -91,11 +132,15 @@ fn chain(spans: [Span], scale: F64, y: Int) -> List<Html> {
   }
 
   spread_out(edit labels)
-  parts + labels.map(label => text("measure", label.middle, y - 6, label.words.trim()))
+  parts + labels.map(label => text("measure", label.middle, y - label_baseline, label.words.trim()))
 }
 
 // A dimension's words, and how far along the chain they're centered.
 type Label { words: Text, middle: Int }
+
+fn Span.label(self, start: Int, end: Int) -> Label {
+  Label { words: "{@prefix} {@length}", middle: (start + end) / 2 }
+}
 
 // This includes a gap before the next label.
 fn Label.half_width(self) -> Int { 3 * @words.size + 4 }
