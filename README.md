@@ -8,7 +8,7 @@ Works out how high each row of a temporary cinema must be for everyone to read t
 
 It prints each row's height, the rows that had to go and why, and the platforms to rent. With `--out`, it also saves these in that folder, replacing any earlier ones:
 
-- `section.svg`: the dimensioned section, with the beam, the sightlines and the platform list.
+- `section.svg`: the dimensioned section, with the projector, the beam, the sightlines and the platform list.
 - `masking.svg`: the screen's masking for each picture shape.
 - `platforms.csv`: how many platforms of each height to rent, and for which rows.
 
@@ -23,9 +23,11 @@ It's JSON, like those in examples/. Lengths are whole millimetres, up to a kilom
 | `room.length`, `.width`, `.height` | From the screen to the back wall, across, and up to the ceiling or its lowest truss | |
 | `screen.width`, `.height`, `.bottom` | Its size, and the height of its lower edge | |
 | `projector.distance`, `.height` | Where the lens is | |
+| `projector.length` | How far its body runs from the lens towards the back wall. It may run past that wall, as in a booth | 0 |
+| `projector.drop` | How far its underside is below the lens. For one on a stand this is `projector.height`, which it can't exceed | 0 |
 | `projector.clearance` | The gap to keep between a seated head and the beam | 0 |
 | `people.eye_height`, `.head_height` | A seated person's eyes and the top of their head, above their platform | |
-| `people.headroom` | The space needed from a platform to the ceiling | 2100 |
+| `people.headroom` | The space needed to stand up, from a platform to the ceiling or the projector | 2100 |
 | `pictures[].name`, `.shape` | A picture shape, such as `"2.39:1"` or `"16:9"` | |
 | `pictures[].subtitle_percent` | How far up the picture the subtitles' lower edge is, as a whole percentage | 5 |
 | `platforms.stock[].height`, `.count` | A height that can be rented, and how many there are | |
@@ -40,27 +42,31 @@ From the front, each row gets the lowest available height from which it sees the
 
 A row is removed if no available height is enough, if it lacks headroom, or if a seated head would reach the beam anywhere in the row's depth. It then uses no platforms and blocks nobody, and the rows behind it stay where they are.
 
-In the report, *Distance* is from the screen to the eyes, and *Needs* is the exact height that would do. The margins are what's to spare under the beam and the ceiling, after the clearance and the headroom. They're for the lowest available height that gives the view, or for *Needs* if there's none. A row that's wholly behind the lens has no beam margin.
+A row is under the projector if any of its depth is under the body. Merely touching either end doesn't count. With a length of 0, it's under the projector if the lens is over its depth or its front edge, but not its back edge. Such a row's headroom is measured to the underside, and any other row's to the ceiling.
 
-The projector's own bulk, aisles, steps and guard rails aren't planned.
+In the report, *Distance* is from the screen to the eyes, and *Needs* is the exact height that would do. *Beam margin* is what's to spare under the beam, after the clearance. *Headroom margin* is what's to spare after `people.headroom`, under the projector if the row is under it, and otherwise under the ceiling. They're for the lowest available height that gives the view, or for *Needs* if there's none. A row that's wholly behind the lens has no beam margin.
+
+Only heads block a view. Neither the projector nor a platform's edge is counted, though either could hide the subtitles. So if any seats are past the lens, a warning asks you to check their view, and their headroom too if the projector has no length.
+
+The projector has no width here, so one that's too low removes the whole row. Aisles, steps and guard rails aren't planned.
 
 ## What's proved and what's tested
-It's proved that a file's fields are accepted if the screen, the lens and the rows fit in the room, rows are a whole number of platforms deep, eyes are no higher than heads nor heads than the headroom, there's at least one picture, each has a ratio and is at least a millimetre each way, and no stock height is listed twice.
+It's proved that a file's fields are accepted if the screen, the lens and the rows fit in the room, the projector's drop is no more than its height, rows are a whole number of platforms deep, eyes are no higher than heads nor heads than the headroom, there's at least one picture, each has a ratio and is at least a millimetre each way, and no stock height is listed twice.
 
 Proved, for every venue that's accepted:
 - The plan is for the room, screen, projector, people, pictures and stock that were read. Its rows are laid out as the table above says, on just enough whole platforms to cover them, and fit between the walls.
 - Each picture is as large as the screen allows and centered, to a millimetre, and its masking covers exactly the rest. Its subtitle line is `subtitle_percent` of the way up it, rounded down to a millimetre.
-- Every kept row sees every picture's subtitle line over every kept head in front, stays under every picture's beam, and has its headroom under the ceiling. The projector and the platforms aren't counted as obstacles.
+- Every kept row sees every picture's subtitle line over every kept head in front, stays under every picture's beam, and has room to stand up all along its depth, under the projector as well as the ceiling. The projector and the platforms aren't counted as blocking a view.
 - No lower available height would give it that view.
-- A row is removed only if no available height gives it the view, or the lowest that does would break the beam or lack headroom. The plan blames the stock, the beam and the ceiling each exactly when it's at fault.
-- Every row's *Needs* is the least height that gives it the view. Each margin is exactly how far it could rise, or would have to drop, in whole millimetres.
+- A row is removed only if no available height gives it the view, or the lowest that does would break the beam or lack headroom. The plan blames the stock, the beam and a lack of headroom each exactly when it's at fault. It blames the projector exactly when someone standing in the row would reach above its underside while under it, whether or not the ceiling is too low as well.
+- Every row's *Needs* is the least height that gives it the view. Each margin is exactly how far it could rise, or would have to drop, in whole millimetres. For a row that isn't under the projector, only the ceiling limits the headroom.
 - Each line of the platform list names just the kept rows on its height, and counts exactly what they stand on. Its *In stock* is the organizer's number, which the count never exceeds. No raised row is left off the list, and the total is the sum of the platforms under the rows.
 - Working out the rows and the list always finishes. Neither that, nor checking the fields, nor adding up the list can overflow or crash, given enough memory.
 
 The proofs begin with the file's decoded fields, and end with the plan's numbers. What comes before and after is only tested:
 - Decoding the JSON and the ratios, the defaults outside `rows`, and the wording of a refusal.
-- That the report, the drawings and the CSV show the plan faithfully, with a sentence for each removed row that gives its causes. test/model.py reads them back for 600 random venues, half of them in round numbers that make ties. It compares every word and number, each object that's drawn to scale and the ends of each dimension with a separate model.
-- That labels can be read. For 500 crowded venues, test/labels.py checks that none covers another, leaves the sheet or lies on the masking. It works from Helvetica's letter widths and doesn't render the drawings. It allows a label to cross a line, and tries shapes only from 9:16 to 4:1.
+- That the report, the drawings and the CSV show the plan faithfully, with a sentence for each removed row that gives its causes. test/model.py reads them back for 900 random venues. About half are in round numbers that make ties, and a third give the projector's length and drop. It compares every word and number, each object that's drawn to scale and the ends of each dimension with a separate model.
+- That labels can be read. For 1,000 crowded venues, test/labels.py checks that none covers another, leaves the sheet, or lies on the masking or the projector's black symbol, and that "Headroom" is clear of its body and of seated people. It works from Helvetica's letter widths and doesn't render the drawings. It allows a label to cross a line or a wall, and tries shapes only from 9:16 to 4:1.
 - That planning takes no longer for a row because there are many in front of it. test/largest.py plans 300,000 rows.
 - That a saved `platforms.csv` belongs to the drawings beside it, even after a crash, a full disk or two runs at once, and that the venue file is never replaced.
 - That no input makes reading or drawing crash. There, arithmetic that isn't proved to fit is checked at run time.
