@@ -178,3 +178,10 @@ proof fn ends_decide_beam(venue: Venue, bottom: Int, front: Int, back: Int, heig
   claim clears_beam(venue, front, height)
     == (is_under_beam(venue, bottom, front, height) and is_under_beam(venue, bottom, back, height))
 }
+
+// A row that's built on an available height leaves the plan within the stock.
+proof fn stays_within_stock(venue: Venue, ahead: [Row], row: Row) {
+  require is_within_stock(venue, ahead)
+  require if row.height() is some(height) { is_available(venue, ahead, height) }
+  claim is_within_stock(venue, ahead + [row])
+}

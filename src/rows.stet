@@ -61,6 +61,7 @@ pub fn raise(venue: Venue) -> List<Row> {
     invariant has_true_head(venue, rows, tally) and has_true_counts(rows, tally)
 
     row = next_row(venue, rows, tally)
+    proof stays_within_stock(venue, rows, row)
     tally.add(venue, rows, row)
     rows.push(row)
   }
