@@ -55,9 +55,13 @@ pub fn raise(venue: Venue) -> List<Row> {
   var rows = List<Row>(), tally = Tally { highest_head: none, rows_by_height: Map() }
   for index in 0..venue.seating.count {
     invariant rows.size == index and is_within_stock(venue, rows)
+
+    // Every head so far is in front of the next row.
     invariant every row in rows { row.distance < front_edge(venue, index) }
     invariant every i, row in rows { follows_rules(venue, rows[..i], row) }
     invariant every i, row in rows { is_described_truly(venue, rows[..i], row) }
+
+    // The tally can stand in for the rows so far.
     invariant has_true_head(venue, rows, tally) and has_true_counts(rows, tally)
 
     row = next_row(venue, rows, tally)
