@@ -1,10 +1,10 @@
 # Notes
 
 ## Open questions about the spec
-- **Should a sentence say when the ceiling is too low as well?** A row that's short of headroom under the projector blames just the projector, with the shortfall to its underside. So moving the projector may not be enough to save that row.
+None.
 
 ## Rules that must always hold
-1. Everyone who has a seat can read the subtitles of every picture shape, over every head in front.
+1. Everyone who has a seat can read the subtitles of every picture shape, over every head in front. If seats are staggered, it's over the shoulders of the row numbered just before, and the heads of all the others.
 2. No row is higher than it has to be: it gets the lowest available height that gives it that view.
 3. Nobody's head is in the projector beam, and everybody who has a seat has room to stand up, under the projector as well as the ceiling.
 4. No row is removed without cause, and each one that's removed is reported with its cause. The projector is blamed exactly when it's at fault.
@@ -12,14 +12,16 @@
 6. The platform list is exactly what the drawing shows.
 7. Each picture is as large as the screen allows, and its masking covers all the rest.
 8. Where no row is under the projector, its body changes no height, margin or platform count.
+9. The seats counted are exactly those drawn. Each is wholly on a kept row, clear of its aisles and of other seats.
+10. Unless they're staggered, seats change no height, margin or platform count.
 
 ## Other rules
 - A row that no stock is high enough for is removed, and platforms are never stacked.
 - A scarce height goes to the front rows first.
 - The beam is checked against seated heads.
 - Rows fill the room unless the organizer says otherwise, and there's no least row depth.
-- Only heads block a view. Neither the projector nor a platform's edge does.
-- A sightline that just touches a head is clear. So is a head that just touches the beam, and headroom that's exactly enough.
+- Only people block a view. Neither the projector nor a platform's edge does.
+- A sightline that just touches a head or a shoulder is clear. So is a head that just touches the beam, and headroom that's exactly enough.
 - A picture's size and its subtitle line are rounded down to a millimetre. An odd millimetre of masking goes to the top or the right.
 - A venue is refused if it has an unknown field, lists a stock height twice, has a screen, lens or row outside the room, or has eyes above heads or heads above the headroom. Nothing is saved then.
 - A name with control characters is refused, and so is a picture that would be less than a millimetre wide or high.
@@ -31,3 +33,9 @@
 - The section dimensions the headroom of the kept row that has least, or the rearmost if several tie, up to the underside or the ceiling, whichever limits it. That's drawn at the row's back edge. If its label wouldn't be clear there, it moves to the front edge or else further back, with thin lines leading to the back edge.
 - The section writes "Subtitles" above their mark, or below it if the projector's symbol or lens is in the way.
 - The section leaves out a removed row's dashed figure if that would go through the ceiling.
+- If a row lacks headroom under the projector and under the ceiling too, its sentence gives both shortfalls, even if they're equal.
+- `people.shoulder_height` may be 0, or above the eyes.
+- When seats are centered in a row, or the rows and the screen in the room, an odd millimetre goes to the right as you face the screen.
+- The seating drawing has the screen at the top. A seat's depth isn't given, so it's drawn square, or three fifths of its row's depth if that's less.
+- The seating drawing grows until its row labels and seat numbers fit. In a room that's over 30 m either way, it grows only if the room then takes at most 8,000 pixels, and otherwise leaves out the labels and numbers that don't fit.
+- A seat's number moves forward or back if the lens would cover it.
