@@ -45,10 +45,7 @@ fn removal(plan: Plan, row: Row) -> Text {
     faults.push("heads would be {-margin} mm {how} the beam")
   }
 
-  if row.lacks_headroom() {
-    what = if row.blames_projector() { "headroom under the projector" } else { "headroom" }
-    faults.push("{what} would be {-row.headroom_margin} mm short")
-  }
+  if row.lacks_headroom() { faults.push(headroom_fault(row)) }
 
   cause = match row.platform {
     some(0) => "on the floor, {faults.join(" and ")}"
@@ -58,6 +55,17 @@ fn removal(plan: Plan, row: Row) -> Text {
   }
 
   "Row {row.number} is removed: {cause}."
+}
+
+fn headroom_fault(row: Row) -> Text {
+  if not row.blames_projector() { return "headroom would be {-row.headroom_margin} mm short" }
+
+  var fault = "headroom under the projector would be {-row.headroom_margin} mm short"
+  if row.ceiling_margin < 0 {
+    fault.add(" ({-row.ceiling_margin} mm short under the ceiling)")
+  }
+
+  fault
 }
 
 fn shortage(row: Row) -> Text {

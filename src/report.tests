@@ -169,7 +169,7 @@ test "a body may run past the back wall, over a row that has no platform" {
       9     12500   1491  removed          0          370             -591
 
     Row 8 is removed: on 1400 mm platforms, headroom would be 100 mm short.
-    Row 9 is removed: no height of 1491 mm or more has enough platforms left. Even with them, headroom under the projector would be 591 mm short.
+    Row 9 is removed: no height of 1491 mm or more has enough platforms left. Even with them, headroom under the projector would be 591 mm short (191 mm short under the ceiling).
 
     Height  To rent  In stock  Rows
        200        2         4  2
@@ -187,4 +187,13 @@ test "a drop counts even with no length" {
     "Row 3 is removed: on 400 mm platforms, headroom under the projector would be 1 mm short.",
     "From row 4 on, seats are past the lens. Check that the projector is clear of their view and headroom.",
   ]
+}
+
+// Row 4 is 900 up and under the lens, which is 500 below the ceiling.
+test "the ceiling is named beside the projector only if it's too low as well" {
+  (headroom, shortfall) =
+    each((3100, "500 mm short"), (3101, "501 mm short (1 mm short under the ceiling)"))
+  people = "1320, \"headroom\": {headroom}"
+  expect notes_for([(`"distance": 10000`, `"distance": 7000`), ("1320", people)])
+    == ["Row 4 is removed: on 900 mm platforms, headroom under the projector would be {shortfall}."]
 }

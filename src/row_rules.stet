@@ -38,6 +38,7 @@ spec fn has_true_margins(venue: Venue, index: Int, row: Row) -> Bool {
   level = judged_height(row)
   can_stand(venue, front, level + row.headroom_margin)
     and not can_stand(venue, front, level + row.headroom_margin + 1)
+    and level + row.ceiling_margin + venue.people.headroom == venue.room.height
     and match row.beam_margin {
       some(margin) => clears_beam(venue, front, level + margin)
         and not clears_beam(venue, front, level + margin + 1)

@@ -20,6 +20,8 @@ pub data Row {
   // the row. A row behind the lens has no beam above it.
   beam_margin: Int?,
   headroom_margin: Int,
+  // What the headroom margin would be with no projector.
+  ceiling_margin: Int,
 }
 
 pub fn Row.breaks_beam(self) -> Bool { @beam_margin is some(margin) and margin < 0 }
@@ -122,6 +124,7 @@ fn next_row(venue: Venue, ahead: [Row], tally: Tally) -> Row {
     is_under_projector,
     beam_margin: beam_margin(venue, front, level),
     headroom_margin: overhead - level - venue.people.headroom,
+    ceiling_margin: venue.room.height - level - venue.people.headroom,
   }
 }
 

@@ -6,11 +6,15 @@ import ./sheet { View, line, line_height, margin, text }
 
 const row_headings: List<Text> = ["Row", "Front edge", "Needs", "Height", "Platforms"]
 
-// `bottom` is how far down the sheet its parts reach.
-pub type Schedule { pub readonly parts: List<Html>, pub readonly bottom: Int }
+// `bottom` is how far down the sheet its parts reach, and `right` how far across its sentences do.
+pub type Schedule {
+  pub readonly parts: List<Html>,
+  pub readonly bottom: Int,
+  pub readonly right: Int,
+}
 
 pub fn Schedule.new(view: View, plan: Plan, top: Int) -> Schedule {
-  var schedule = Schedule { parts: [], bottom: top }
+  var schedule = Schedule { parts: [], bottom: top, right: margin }
   schedule.add_rows(view, plan)
   schedule.add_order(plan)
   schedule.add_notes(plan)
@@ -96,4 +100,7 @@ fn Schedule.add_notes(edit self, plan: Plan) {
 fn Schedule.add_sentence(edit self, class: Str, sentence: Str) {
   y = @next_line()
   @parts.push(text(class, margin, y, sentence))
+
+  // Over a long sentence, letters are about half as wide as they're high.
+  @right = max(@right, margin + sentence.size * sheet.font_size / 2)
 }

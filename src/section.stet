@@ -37,10 +37,11 @@ pub fn draw(plan: Plan) -> Text {
     + dimensions(view, plan)
     + schedule.parts
   room_right = height_offset(heights_behind(venue).size - 1) + after_heights
+  width = max(view.x(venue.room.length), room_left + usual_width) + room_right
   sheet.document(
     "{venue.name}: sightline section",
     report.summary(plan),
-    max(view.x(venue.room.length), room_left + usual_width) + room_right,
+    max(width, schedule.right + margin),
     schedule.bottom + margin,
     body,
   )

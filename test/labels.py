@@ -187,6 +187,9 @@ venues = [
     long_hall(depth=4000, projector=dict(distance=32000, height=2800)),
     # The projector is where "Subtitles" usually goes.
     hall(projector=dict(distance=500, height=1600)),
+    # The longest kind of sentence: row 18 has every fault, under both the projector and the ceiling.
+    hall(screen=dict(width=4000, height=2000, bottom=0), rows=dict(first=1000),
+         projector=dict(distance=18500, height=4000, clearance=100)),
     *(random_hall(random.Random(seed)) for seed in range(500)),
     *(hall_with_projector_in_the_way(random.Random(seed)) for seed in range(500, 1000)),
 ]

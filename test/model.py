@@ -203,6 +203,9 @@ def removal(venue, row):
     if "headroom" in causes(row):
         where = " under the projector" if is_under_projector(venue, row.front) else ""
         faults.append(f"headroom{where} would be {-row.headroom} mm short")
+        through_ceiling = row.level + venue["people"]["headroom"] - venue["room"]["height"]
+        if where and through_ceiling > 0:
+            faults[-1] += f" ({through_ceiling} mm short under the ceiling)"
 
     if row.platform is not None:
         opening = f"on {row.platform} mm platforms, " if row.platform else "on the floor, "
