@@ -1,6 +1,6 @@
-import ./samples { school_hall, studio }
+import ./samples { Change, school_hall, studio }
 
-fn notes_for(changes: [(Str, Str)]) -> List<Text> { notes(Plan(studio(changes))) }
+fn notes_for(changes: [Change]) -> List<Text> { notes(Plan(studio(changes))) }
 
 test "a removal says how much headroom is missing" {
   expect notes_for([("1320", `1320, "headroom": 3130`)])

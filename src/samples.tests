@@ -22,8 +22,10 @@ const studio_json = """
   }
   """
 
-// Replaces each piece of text by the one that it's paired with.
-fn changed(original: Str, changes: [(Str, Str)]) -> Text {
+// A piece of a venue's file, and the text that replaces it.
+pub type Change = (Text, Text)
+
+fn changed(original: Str, changes: [Change]) -> Text {
   var source: Text = original
   for (before, after) in changes {
     if source.count(before) != 1 { panic("a change has to match exactly once") }
@@ -33,9 +35,16 @@ fn changed(original: Str, changes: [(Str, Str)]) -> Text {
   source
 }
 
-pub fn studio_file(changes: [(Str, Str)] = []) -> Text { changed(studio_json, changes) }
+// Changes that add seats with these fields, and a shoulder height.
+pub fn with_seats(fields: Str) -> Change { (`"pictures"`, "\"seats\": \{{fields}}, \"pictures\"") }
 
-pub fn studio(changes: [(Str, Str)] = []) -> Venue { venue_file.parse(studio_file(changes)) }
+pub fn with_shoulders(height: Int) -> Change {
+  (`"eye_height"`, "\"shoulder_height\": {height}, \"eye_height\"")
+}
+
+pub fn studio_file(changes: [Change] = []) -> Text { changed(studio_json, changes) }
+
+pub fn studio(changes: [Change] = []) -> Venue { venue_file.parse(studio_file(changes)) }
 
 const warehouse_json: [u8] = embed "../examples/warehouse.json"
 

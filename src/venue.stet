@@ -1,6 +1,7 @@
 // A room and all that goes in it. Distances are from the screen, and heights from the floor.
 import json { Json }
 import ./pictures { Level, Picture, Screen }
+import ./seats { Layout }
 import ./units { Length, PositiveLength }
 
 // `length` runs from the screen to the back wall.
@@ -25,10 +26,12 @@ pub fn Projector.is_over(self, front: Int, back: Int) -> Bool {
   @distance < back and (front < @distance + @length or front == @distance)
 }
 
-// Heights above a row's platform: seated eyes, the top of a seated head, and the room to stand up.
+// Heights above a row's platform: seated eyes, the top of a seated head, seated shoulders, and the
+// room to stand up.
 pub data People is Json {
   eye_height: PositiveLength,
   head_height: PositiveLength,
+  shoulder_height: Length? = none,
   headroom: PositiveLength = 2100,
 }
 
@@ -72,6 +75,7 @@ pub data Venue {
   people: People,
   pictures: List<Picture>,
   seating: Seating,
+  seat_layout: Layout?,
   platforms: Platforms,
 }
   where pictures.size > 0

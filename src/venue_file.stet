@@ -2,6 +2,7 @@
 // exist.
 import json { Json }
 import ./pictures { Percent, Picture, Ratio, Screen, Shape }
+import ./seats { Layout, Seats, max_seats }
 import ./units { PositiveLength }
 import ./venue { Count, People, Platforms, Projector, Room, Seating, Venue, has_rising_heights }
 
@@ -20,6 +21,7 @@ data VenueFile is Json {
   people: People,
   pictures: List<PictureEntry>,
   rows: RowsEntry = RowsEntry {},
+  seats: Seats? = none,
   platforms: Platforms,
 }
 
@@ -40,6 +42,7 @@ pub fn parse(source: [u8]) -> Venue {
 fn venue_from(file: VenueFile) -> Venue {
   claim never panics
   claim if succeeds { has_possible_sizes(file) and describes(file, result) }
+  claim if succeeds { can_be_seated(file, result.seating) }
   claim if succeeds {
     result.pictures.size == file.pictures.size and every i, picture in result.pictures {
       picture == fit_picture(file.screen, file.pictures[i])
@@ -60,6 +63,7 @@ fn venue_from(file: VenueFile) -> Venue {
     fail Invalid { message: "platforms.stock lists a height twice" }
   }
 
+  seating = lay_out_rows(file)
   Venue {
     name: file.name,
     room: file.room,
@@ -67,7 +71,8 @@ fn venue_from(file: VenueFile) -> Venue {
     projector: file.projector,
     people: file.people,
     pictures,
-    seating: lay_out_rows(file),
+    seating,
+    seat_layout: lay_out_seats(file, seating),
     platforms: Platforms { ..file.platforms, stock },
   }
 }
@@ -91,6 +96,9 @@ fn check_sizes(file: VenueFile) {
   check_fits("projector.drop", projector.drop, "projector.height", projector.height)
   check_fits("people.eye_height", people.eye_height, "people.head_height", people.head_height)
   check_fits("people.head_height", people.head_height, "people.headroom", people.headroom)
+  if people.shoulder_height is some(shoulders) {
+    check_fits("people.shoulder_height", shoulders, "people.head_height", people.head_height)
+  }
 }
 
 fn fit_picture(screen: Screen, entry: PictureEntry) -> Picture {
@@ -148,4 +156,23 @@ fn lay_out_rows(file: VenueFile) -> Seating {
   check_fits("a row's width in whole platforms", across * platforms.width, "room.width", room.width)
 
   Seating { first, depth, count, platforms_across: across, platforms_deep: depth / platforms.depth }
+}
+
+fn lay_out_seats(file: VenueFile, seating: Seating) -> Layout? {
+  proved require is_laid_out(file, seating)
+  claim succeeds == can_be_seated(file, seating)
+  claim if succeeds { has_given_seats(file, seating, result) }
+
+  seats = try file.seats
+  if seats.staggered and file.people.shoulder_height is none {
+    fail Invalid { message: "seats.staggered needs people.shoulder_height" }
+  }
+
+  layout = Layout.of(seats, seating.platforms_across * file.platforms.width)
+    else fail Invalid { message: "rows are too narrow for their seats" }
+  if layout.capacity(seating.count) > max_seats {
+    fail Invalid { message: "too many seats: the limit is {max_seats.with_commas()}" }
+  }
+
+  layout
 }

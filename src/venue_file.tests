@@ -1,7 +1,9 @@
-import ./samples { studio, studio_file, warehouse }
+import ./samples { Change, studio, studio_file, warehouse, with_seats, with_shoulders }
 
-fn refusal(before: Str, after: Str) -> Text {
-  _ = parse(studio_file([(before, after)])) catch e { return e.message }
+fn refusal(before: Str, after: Str) -> Text { refusal_of([(before, after)]) }
+
+fn refusal_of(changes: [Change]) -> Text {
+  _ = parse(studio_file(changes)) catch e { return e.message }
   "accepted"
 }
 
@@ -79,4 +81,53 @@ test "a wrong field is named" {
   expect refusal(`"first"`, `"frist"`).contains("frist")
   expect refusal("Studio", `\u001b[2J`) == `"name": can't have control characters`
   expect refusal("Wide", `\u001b[2J`) == `"pictures[0].name": can't have control characters`
+}
+
+test "only staggered seats need a shoulder height" {
+  staggered = with_seats(`"width": 500, "staggered": true`)
+  expect refusal_of([staggered]) == "seats.staggered needs people.shoulder_height"
+  expect refusal_of([staggered, with_shoulders(each(0, 1000, 1320))]) == "accepted"
+  expect refusal_of([with_seats(`"width": 500`)]) == "accepted"
+}
+
+test "shoulders above heads are refused, even with no seats" {
+  expect refusal_of([with_shoulders(1321)])
+    == "people.shoulder_height (1321) exceeds people.head_height (1320)"
+}
+
+// The studio's rows are 4000 wide.
+test "a row needs room for a seat, or for two if they're staggered" {
+  (fitting, too_wide) = each(
+    (`"width": 4000`, `"width": 4001`),
+    (`"width": 2, "aisle": 1999`, `"width": 2, "aisle": 1000000`),
+    (
+      `"width": 500, "aisle": 1500, "staggered": true`,
+      `"width": 500, "aisle": 1501, "staggered": true`,
+    ),
+  )
+  expect refusal_of([with_seats(fitting), with_shoulders(1000)]) == "accepted"
+  expect refusal_of([with_seats(too_wide), with_shoulders(1000)])
+    == "rows are too narrow for their seats"
+}
+
+test "all the rows together may hold 10,000 seats" {
+  too_many = "too many seats: the limit is 10,000"
+  expect refusal_of([with_seats(`"width": 1, "aisle": 750`)]) == "accepted"
+  expect refusal_of([with_seats(`"width": 1, "aisle": 749`)]) == too_many
+
+  // Rows of 3 and 2 seats in turn make 10,000 in 4,000 rows.
+  (rows, answer) = each((4000, "accepted"), (4001, too_many))
+  expect refusal_of([
+    with_seats(`"width": 1300, "staggered": true`),
+    with_shoulders(1000),
+    (`"stock"`, `"depth": 1, "stock"`),
+    (`"count": 4`, "\"count\": {rows}"),
+  ]) == answer
+}
+
+test "a wrong field of the seats is named" {
+  expect refusal_of([with_seats("")]).contains("width")
+  expect refusal_of([with_seats(`"width": 0`)]).starts_with(`"seats.width": `)
+  expect refusal_of([with_seats(`"width": 500, "aisle": -1`)]).starts_with(`"seats.aisle": `)
+  expect refusal_of([with_seats(`"width": 500, "stagger": true`)]).contains("stagger")
 }

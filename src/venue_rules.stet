@@ -12,6 +12,7 @@ spec fn describes(file: VenueFile, venue: Venue) -> Bool {
     and venue.platforms.depth == file.platforms.depth
     and is_permutation(venue.platforms.stock, file.platforms.stock)
     and is_laid_out(file, venue.seating)
+    and has_given_seats(file, venue.seating, venue.seat_layout)
 }
 
 spec fn is_laid_out(file: VenueFile, seating: Seating) -> Bool {
@@ -40,12 +41,35 @@ spec fn has_enough_platforms(file: VenueFile, seating: Seating) -> Bool {
     }
 }
 
+spec fn has_given_seats(file: VenueFile, seating: Seating, layout: Layout?) -> Bool {
+  match layout {
+    some(laid_out) => file.seats == laid_out.seats
+      and laid_out.row_width == seating.platforms_across * file.platforms.width
+    none => file.seats is none
+  }
+}
+
+// Staggered seats come with shoulders, no row is empty, and all the rows hold at most 10,000.
+spec fn can_be_seated(file: VenueFile, seating: Seating) -> Bool {
+  seats = file.seats else return true
+  between_aisles = seating.platforms_across * file.platforms.width - 2 * seats.aisle
+  most = between_aisles.floor_div(seats.width)
+  if seats.staggered {
+    file.people.shoulder_height is not none
+      and most >= 2
+      and seating.count * most - seating.count / 2 <= 10_000
+  } else {
+    most >= 1 and seating.count * most <= 10_000
+  }
+}
+
 spec fn has_possible_sizes(file: VenueFile) -> Bool {
   file.screen.width <= file.room.width
     and file.screen.bottom + file.screen.height <= file.room.height
     and file.projector.distance <= file.room.length
     and file.projector.drop <= file.projector.height <= file.room.height
     and file.people.eye_height <= file.people.head_height <= file.people.headroom
+    and if file.people.shoulder_height is some(shoulders) { shoulders <= file.people.head_height }
 }
 
 spec fn is_valid(file: VenueFile) -> Bool {
@@ -54,7 +78,9 @@ spec fn is_valid(file: VenueFile) -> Bool {
     and file.pictures.size > 0
     and (every entry in file.pictures { can_be_shown(file.screen, entry) })
     and (every i in 0..stock.size, j in 0..i { stock[i].height != stock[j].height })
-    and any seating: Seating { is_laid_out(file, seating) and is_in_room(file, seating) }
+    and any seating: Seating {
+      is_laid_out(file, seating) and is_in_room(file, seating) and can_be_seated(file, seating)
+    }
 }
 
 // The shape is a ratio, and its picture is at least a millimetre each way.
