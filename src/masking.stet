@@ -30,7 +30,9 @@ pub fn draw(venue: Venue) -> Text {
 
   sheet.document(
     "{venue.name}: screen masking",
-    "The screen is {screen.width} x {screen.height}, and {screen.bottom} above the floor. Masking is black. All lengths are in mm.",
+    [
+      "The screen is {screen.width} x {screen.height}, and {screen.bottom} above the floor. Masking is black. All lengths are in mm.",
+    ],
     margin + columns * panel_width,
     sheet.header_height + venue.pictures.size.ceil_div(columns) * panel_height + line_height,
     body,

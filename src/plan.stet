@@ -1,6 +1,6 @@
 // The one answer that the report, the drawings and the platform list are all made from.
 import ./rows { Row, platforms_used, raise }
-import ./units { PositiveLength, max_length }
+import ./units { Length, PositiveLength, max_length }
 import ./venue { Venue }
 
 pub data OrderLine { height: PositiveLength, count: Int, in_stock: Size, row_numbers: List<Int> }
@@ -107,6 +107,12 @@ pub fn Plan.platforms_under(self, row: Row) -> Int {
 
   if row.height() is some(height) and height > 0 { @venue.seating.platforms_per_row() } else { 0 }
 }
+
+pub fn Plan.seats_in(self, row: Row) -> Length {
+  if row.is_kept() and @venue.seat_layout is some(layout) { layout.count_in(row.number) } else { 0 }
+}
+
+pub fn Plan.seat_count(self) -> Int { @rows.sum(row => @seats_in(row)) }
 
 spec fn is_raised_up_to(row: Row, limit: Int) -> Bool {
   row.height() is some(height) and 0 < height <= limit

@@ -2,20 +2,32 @@
 import unicode
 import ./plan { Plan }
 import ./rows { Row }
+import ./seats { Seats }
 
 pub fn text(plan: Plan) -> Text {
-  var sections: List<Text> = ["{plan.venue.name}\n{summary(plan)}\n", row_table(plan)]
+  var sections: List<Text> = ["{plan.venue.name}\n{summary(plan).join("\n")}\n", row_table(plan)]
   remarks = notes(plan)
   if not remarks.is_empty() { sections.push(remarks.join("\n") + "\n") }
   if not plan.order.is_empty() { sections.push(order_table(plan)) }
   sections.join("\n")
 }
 
-pub fn summary(plan: Plan) -> Text {
+// The lines below the title.
+pub fn summary(plan: Plan) -> List<Text> {
+  layout = plan.venue.seat_layout else return [rows_line(plan)]
+  [rows_line(plan), seats_line(plan, layout.seats)]
+}
+
+fn rows_line(plan: Plan) -> Text {
   rows = plan.rows.size.with_noun("row", "rows")
   platforms = plan.platform_count().with_noun("platform", "platforms")
   footprint = "{plan.venue.platforms.width} x {plan.venue.platforms.depth}"
   "{plan.kept_count().with_commas()} of {rows} kept, on {platforms} of {footprint}. All lengths are in mm."
+}
+
+fn seats_line(plan: Plan, seats: Seats) -> Text {
+  staggered = if seats.staggered { ", staggered" } else { "" }
+  "{plan.seat_count().with_noun("seat", "seats")}, {seats.width} wide{staggered}."
 }
 
 // A sentence for each removed row, and then any warning.
@@ -72,6 +84,8 @@ fn shortage(row: Row) -> Text {
   "no height of {row.needed} mm or more has enough platforms left"
 }
 
+const seats_column = 5
+
 fn row_table(plan: Plan) -> Text {
   var lines: List<List<Text>> = [
     ["Row", "Distance", "Needs", "Height", "Platforms", "Beam margin", "Headroom margin"],
@@ -88,7 +102,14 @@ fn row_table(plan: Plan) -> Text {
     ])
   }
 
-  unicode.format_table(lines, [:right; 7])
+  if plan.venue.seat_layout is not none {
+    lines[0].insert(seats_column, "Seats")
+    for row in plan.rows {
+      lines[row.number].insert(seats_column, "{plan.seats_in(row)}")
+    }
+  }
+
+  unicode.format_table(lines, [:right; 8])
 }
 
 pub fn height_label(row: Row) -> Text {

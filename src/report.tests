@@ -1,4 +1,4 @@
-import ./samples { Change, school_hall, studio }
+import ./samples { Change, school_hall, studio, with_seats, with_shoulders }
 
 fn notes_for(changes: [Change]) -> List<Text> { notes(Plan(studio(changes))) }
 
@@ -196,4 +196,39 @@ test "the ceiling is named beside the projector only if it's too low as well" {
   people = "1320, \"headroom\": {headroom}"
   expect notes_for([(`"distance": 10000`, `"distance": 7000`), ("1320", people)])
     == ["Row 4 is removed: on 900 mm platforms, headroom under the projector would be {shortfall}."]
+}
+
+const far_lens = `"distance": 12600, "height": 3200`
+
+test "seats fill a row's whole platforms, and unstaggered they ignore shoulders" {
+  hall = school_hall(far_lens, rows: 4, changes: [
+    (`"rows": {`, `"rows": {"width": 4100, `),
+    with_seats(`"width": 520, "aisle": 900`),
+    with_shoulders(1000),
+  ])
+  expect text(Plan(hall)) == """
+    School Hall
+    4 of 4 rows kept, on 9 platforms of 2000 x 1000. All lengths are in mm.
+    32 seats, 520 wide.
+
+    Row  Distance  Needs  Height  Platforms  Seats  Beam margin  Headroom margin
+      1      4500      0   floor          0      8          687             1300
+      2      5500     56     200          3      8          634             1100
+      3      6500    300     400          3      8          580              900
+      4      7500    531     600          3      8          527              700
+
+    Height  To rent  In stock  Rows
+       200        3         4  2
+       400        3         4  3
+       600        3         4  4
+
+    """
+}
+
+test "the line of seats counts one or thousands" {
+  one = studio([with_seats(`"width": 4000`), (`"count": 4`, `"count": 1`)])
+  expect summary(Plan(one))[1] == "1 seat, 4000 wide."
+
+  many = studio([with_seats(`"width": 10, "staggered": true`), with_shoulders(1000)])
+  expect summary(Plan(many))[1] == "1,598 seats, 10 wide, staggered."
 }

@@ -53,10 +53,11 @@ pub fn warehouse() -> Venue { venue_file.parse(warehouse_json) }
 const school_hall_json: Str = embed "../examples/school-hall.json"
 
 // The example with other fields for its projector. Its rows are 1000 deep, and start at 4000.
-pub fn school_hall(projector: Str, rows: Int) -> Venue {
+pub fn school_hall(projector: Str, rows: Int, changes: [Change] = []) -> Venue {
   with_rows = "\"rows\": \{\"count\": {rows}}, \"people\""
-  venue_file.parse(changed(school_hall_json, [
+  hall = changed(school_hall_json, [
     (`"distance": 6000, "height": 3200`, projector),
     (`"people"`, with_rows),
-  ]))
+  ])
+  venue_file.parse(changed(hall, changes))
 }

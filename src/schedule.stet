@@ -32,8 +32,10 @@ fn Schedule.add_rule(edit self, right: Int) {
 }
 
 fn Schedule.add_rows(edit self, view: View, plan: Plan) {
-  var baselines = List<Int>()
-  for heading in row_headings {
+  has_seats = plan.venue.seat_layout is not none
+  var headings = copy row_headings, baselines = List<Int>()
+  if has_seats { headings.push("Seats") }
+  for heading in headings {
     y = @next_line()
     baselines.push(y)
     @parts.push(text("quiet", margin, y, heading))
@@ -41,13 +43,14 @@ fn Schedule.add_rows(edit self, view: View, plan: Plan) {
   }
 
   for row in plan.rows {
-    cells: List<(Str, Text)> = [
+    var cells: List<(Str, Text)> = [
       ("strong", "{row.number}"),
       ("quiet", "{plan.venue.seating.front_of(row.number)}"),
       ("quiet", "{row.needed}"),
       ("row-height strong", report.height_label(row)),
       ("row-count", "{plan.platforms_under(row)}"),
     ]
+    if has_seats { cells.push(("row-seats", "{plan.seats_in(row)}")) }
     for at, (class, words) in cells {
       color = if row.is_kept() { "" } else { " alert" }
       @parts.push(text("{class} middle{color}", view.x(row.distance), baselines[at], words))

@@ -1,4 +1,4 @@
-import ./samples { studio }
+import ./samples { studio, with_seats }
 
 // The words of each text whose class begins with this.
 fn words_of(plan: Plan, class: Str) -> List<Text> {
@@ -28,4 +28,10 @@ test "the total is of platforms" {
 test "only a removed row's column is red" {
   plan = Plan(studio([("1320", `1320, "headroom": 3101`)]))
   expect words_of(plan, "strong middle alert") == ["4"]
+}
+
+test "each row has its seats, if the venue gives them" {
+  plan = Plan(studio([("1320", `1320, "headroom": 3101`), with_seats(`"width": 500`)]))
+  expect words_of(plan, "row-seats") == ["8", "8", "8", "0"]
+  expect words_of(Plan(studio()), "row-seats").is_empty()
 }

@@ -29,7 +29,7 @@ const clear_of_subtitles = 71
 
 pub fn draw(plan: Plan) -> Text {
   venue = plan.venue
-  view = view_of(venue)
+  view = view_of(plan)
   schedule = Schedule(view, plan, view.base + below_room)
   body = walls(view, venue)
     + [view.to_scale(objects(plan))]
@@ -47,13 +47,13 @@ pub fn draw(plan: Plan) -> Text {
   )
 }
 
-fn view_of(venue: Venue) -> View {
-  room = venue.room
+fn view_of(plan: Plan) -> View {
+  Venue { room, seating, .. } = plan.venue
   to_fit = min(F64(usual_width) / F64(room.length), usual_height / F64(room.height))
-  scale = max(to_fit, min_row_width / F64(venue.seating.depth))
+  scale = max(to_fit, min_row_width / F64(seating.depth))
   View {
     left: room_left,
-    base: sheet.header_height + above_room + sheet.pixels(room.height, scale),
+    base: sheet.header_bottom(report.summary(plan)) + above_room + sheet.pixels(room.height, scale),
     scale,
   }
 }

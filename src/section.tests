@@ -1,4 +1,4 @@
-import ./samples { school_hall, studio }
+import ./samples { school_hall, studio, with_seats }
 
 test "a raised row has a platform, a person and a sightline" {
   svg = draw(Plan(studio()))
@@ -46,7 +46,7 @@ test "the headroom is dimensioned where it's least" {
 
 test "of two rows with the same headroom, the rear one is dimensioned" {
   hall = school_hall(`"distance": 6000, "height": 3200`, rows: 4)
-  at_row_4 = view_of(hall).dimensions_up(8000, 0, [Span(2800, "Headroom")], start: 600)
+  at_row_4 = view_of(Plan(hall)).dimensions_up(8000, 0, [Span(2800, "Headroom")], start: 600)
   expect draw(Plan(hall)).contains(at_row_4.text())
 }
 
@@ -75,7 +75,11 @@ test "the headroom's dimension moves to the row's front edge to avoid the projec
     (`10000, "height": 3500`, `4900, "height": 2200`),
     (`"count": 4`, `"count": 1, "depth": 2000`),
   ])
-  view = view_of(venue)
+  view = view_of(Plan(venue))
   at_front = view.dimensions_up(5500, view.x(3500) - view.x(5500), [Span(2200, "Headroom")])
   expect draw(Plan(venue)).contains(at_front.text())
+}
+
+test "the report's line of seats is below its summary" {
+  expect draw(Plan(studio([with_seats(`"width": 500`)]))).contains(">32 seats, 500 wide.</text>")
 }

@@ -16,12 +16,20 @@ const title_font_size = 24
 // Enough pixels for these words whatever their letters, since a W is about as wide as it's high.
 pub fn room_for(words: Str, size: Int) -> Int { unicode.display_width(words) * size }
 
-pub fn document(title: Str, caption: Str, body_width: Int, height: Int, body: [Html]) -> Text {
+// The header's usual height has room for one caption.
+pub fn header_bottom(captions: [Text]) -> Int { header_height + (captions.size - 1) * line_height }
+
+pub fn document(title: Str, captions: [Text], body_width: Int, height: Int, body: [Html]) -> Text {
   width = max(body_width, 2 * margin + room_for(title, title_font_size))
+  var header: List<Html> = [text("title", margin, 48, title)]
+  for index, caption in captions {
+    header.push(text("quiet", margin, 72 + index * line_height, caption))
+  }
+
   svg: Html = """
     <svg xmlns="http://www.w3.org/2000/svg" width="{width}" height="{height}" viewBox="0 0 {width} {height}">
     <title>{title}</title>
-    {style}{rect("paper", 0, 0, width, height)}{text("title", margin, 48, title)}{text("quiet", margin, 72, caption)}{body}</svg>
+    {style}{rect("paper", 0, 0, width, height)}{header}{body}</svg>
 
     """
   svg.xml()

@@ -1,4 +1,4 @@
-import ./samples { Change, studio, studio_file, warehouse, with_seats, with_shoulders }
+import ./samples { Change, school_hall, studio, studio_file, warehouse, with_seats, with_shoulders }
 
 fn refusal(before: Str, after: Str) -> Text { refusal_of([(before, after)]) }
 
@@ -130,4 +130,21 @@ test "a wrong field of the seats is named" {
   expect refusal_of([with_seats(`"width": 0`)]).starts_with(`"seats.width": `)
   expect refusal_of([with_seats(`"width": 500, "aisle": -1`)]).starts_with(`"seats.aisle": `)
   expect refusal_of([with_seats(`"width": 500, "stagger": true`)]).contains("stagger")
+}
+
+test "the school hall is refused with seats that it can't have" {
+  lens = `"distance": 12600, "height": 3200`
+  narrow = with_seats(`"width": 500, "aisle": 1501, "staggered": true`)
+  expect school_hall(lens, 3, [narrow, with_shoulders(1000)]) fails Invalid {
+    message: "rows are too narrow for their seats",
+  }
+
+  expect school_hall(lens, 3, [with_seats(`"width": 500, "staggered": true`)]) fails Invalid {
+    message: "seats.staggered needs people.shoulder_height",
+  }
+
+  // The seven rows that would be kept hold only 9,331.
+  expect school_hall(lens, 9, [with_seats(`"width": 3`)]) fails Invalid {
+    message: "too many seats: the limit is 10,000",
+  }
 }

@@ -69,6 +69,20 @@ def venue_with_body(rng):
     return venue
 
 
+def venue_with_seats(rng):
+    """Any of those kinds, with seats of which at least two fit in a row."""
+    venue = rng.choice([random_venue, round_venue, venue_with_body])(rng)
+    people, across = venue["people"], row_width(with_defaults(venue))
+    width = rng.choice([500, rng.randint(400, 700), across // 2])
+    venue["seats"] = dict(width=width)
+    if rng.random() < 0.7:
+        widest = across // 2 - width
+        venue["seats"]["aisle"] = rng.choice([min(500, widest), rng.randint(0, widest), widest])
+    if rng.random() < 0.8:
+        people["shoulder_height"] = people["head_height"] - rng.choice([0, 100, 300, rng.randint(0, 1000)])
+    return venue
+
+
 def with_defaults(given):
     """Fills in what a file leaves out, as README.md's table says."""
     screen = given["screen"]
@@ -182,6 +196,34 @@ def tightest(venue, rows):
     return [row for row in space if space[row] == min(space.values())]
 
 
+def row_width(venue):
+    one = venue["platforms"]["width"]
+    return len(range(0, venue["rows"]["width"], one)) * one
+
+
+def seat_edges(venue, number):
+    """How far each seat would be from the left end of this row."""
+    seats, across = venue["seats"], row_width(venue)
+    count = 0
+    while (count + 1) * seats["width"] + 2 * seats.get("aisle", 0) <= across:
+        count += 1
+    if is_staggered(venue) and number % 2 == 0:
+        count -= 1
+    return [math.floor(Fraction(across, 2) + (index - Fraction(count, 2)) * seats["width"]) for index in range(count)]
+
+
+def seats_in(venue, row):
+    return seat_edges(venue, row.number) if "seats" in venue and row.height is not None else []
+
+
+def is_staggered(venue):
+    return venue.get("seats", {}).get("staggered", False)
+
+
+def if_seated(venue, item):
+    return [item] if "seats" in venue else []
+
+
 def order(venue, rows):
     stock = {each["height"]: each["count"] for each in venue["platforms"]["stock"]}
     return [OrderLine(height, sum(row.count for row in rows if row.height == height), stock[height],
@@ -226,13 +268,22 @@ def notes(venue, rows):
 
 
 def counted(count, noun):
-    return f"{count} {noun}{'' if count == 1 else 's'}"
+    return f"{count:,} {noun}{'' if count == 1 else 's'}"
 
 
 def summary(venue, rows):
     total, platforms = sum(row.count for row in rows), venue["platforms"]
     return (f"{len(kept(rows))} of {counted(len(rows), 'row')} kept, on {counted(total, 'platform')} "
             f"of {platforms['width']} x {platforms['depth']}. All lengths are in mm.")
+
+
+def captions(venue, rows):
+    """The lines below the title."""
+    lines = [[summary(venue, rows)]]
+    if "seats" in venue:
+        total = counted(sum(len(seats_in(venue, row)) for row in rows), "seat")
+        lines.append([f"{total}, {venue['seats']['width']} wide{', staggered' if is_staggered(venue) else ''}."])
+    return lines
 
 
 def height_label(row):
@@ -255,9 +306,11 @@ def expect(actual, expected):
 def check_report(report, venue, rows):
     expect([re.split("  +", line.strip()) for line in report.splitlines() if line], as_text([
         [venue["name"]],
-        [summary(venue, rows)],
-        ["Row", "Distance", "Needs", "Height", "Platforms", "Beam margin", "Headroom margin"],
+        *captions(venue, rows),
+        ["Row", "Distance", "Needs", "Height", "Platforms", *if_seated(venue, "Seats"),
+         "Beam margin", "Headroom margin"],
         *([row.number, row.distance, row.needs, height_label(row), row.count,
+           *if_seated(venue, len(seats_in(venue, row))),
            "-" if row.beam is None else row.beam, row.headroom] for row in rows),
         *([note] for note in notes(venue, rows)),
         *order_table(venue, rows)]))
@@ -351,8 +404,9 @@ def check_section_words(drawing, venue, rows):
         ["Front edge", *(row.front for row in rows)],
         ["Needs", *(row.needs for row in rows)],
         ["Height", *(height_label(row) for row in rows)],
-        ["Platforms", *(row.count for row in rows)]]
-    header = [[f"{venue['name']}: sightline section"], [summary(venue, rows)], ["Subtitles"]]
+        ["Platforms", *(row.count for row in rows)],
+        *if_seated(venue, ["Seats", *(len(seats_in(venue, row)) for row in rows)])]
+    header = [[f"{venue['name']}: sightline section"], *captions(venue, rows), ["Subtitles"]]
     expected = header + row_table
     if order(venue, rows):
         expected += order_table(venue, rows) + [["Total", sum(row.count for row in rows)]]
@@ -486,3 +540,6 @@ seen = Counter(outcome for seed in range(300) for outcome in check(venue_with_bo
 assert all(seen[outcome] >= 5 for outcome in (
     "hits the projector", "stands under the projector", "touches the body's front", "touches the body's back",
     "body through the wall", "least headroom on a lower row")), seen
+
+seen = Counter(outcome for seed in range(400) for outcome in check(venue_with_seats(random.Random(seed))))
+assert all(seen[outcome] >= 5 for outcome in ("raised", "just sees", "no row is kept")), seen
