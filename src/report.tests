@@ -1,4 +1,5 @@
-import ./samples { Change, school_hall, studio, with_seats, with_shoulders }
+import ./samples { Change, gym, school_hall, studio, with_seats, with_shoulders }
+import ./venue { Stock }
 
 fn notes_for(changes: [Change]) -> List<Text> { notes(Plan(studio(changes))) }
 
@@ -231,4 +232,123 @@ test "the line of seats counts one or thousands" {
 
   many = studio([with_seats(`"width": 10, "staggered": true`), with_shoulders(1000)])
   expect summary(Plan(many))[1] == "1,598 seats, 10 wide, staggered."
+}
+
+test "staggered, the gym keeps 11 rows and not 6" {
+  expect Plan(gym([("true", "false")])).kept_count() == 6
+  expect text(Plan(gym())) == """
+    Gym
+    11 of 14 rows kept, on 36 platforms of 2000 x 1000. All lengths are in mm.
+    127 seats, 500 wide, staggered.
+
+    Row  Distance  Needs   Height  Platforms  Seats  Beam margin  Headroom margin
+      1      5500      0    floor          0     12          796             3400
+      2      6500      0    floor          0     11          930             3400
+      3      7500     12      200          4     12          863             3200
+      4      8500     29      200          4     11          996             3200
+      5      9500    294      400          4     12          930             3000
+      6     10500    297      400          4     11         1063             3000
+      7     11500    542      600          4     12          996             2800
+      8     12500    553      600          4     11         1130             2800
+      9     13500    773      800          4     12         1063             2600
+     10     14500    799      800          4     11         1196             2600
+     11     15500    995     1000          4     12         1130             2400
+     12     16500   1032  removed          0      0         1231             2368
+     13     17500   1211  removed          0      0         1185             2189
+     14     18500   1256  removed          0      0         1274             2144
+
+    Row 12 is removed: no height of 1032 mm or more has enough platforms left.
+    Row 13 is removed: no height of 1211 mm or more has enough platforms left.
+    Row 14 is removed: no height of 1256 mm or more has enough platforms left.
+
+    Height  To rent  In stock  Rows
+       200        8        12  3, 4
+       400        8        12  5, 6
+       600        8        12  7, 8
+       800        8        12  9, 10
+      1000        4        12  11
+
+    """
+}
+
+test "no head is excused for a row behind a removed one" {
+  hall = school_hall(
+    `"distance": 6000, "height": 2300, "length": 600, "drop": 200`,
+    rows: 6,
+    changes: [with_seats(`"width": 500, "staggered": true`), with_shoulders(1000)],
+  )
+  expect text(Plan(hall)) == """
+    School Hall
+    5 of 6 rows kept, on 6 platforms of 2000 x 1000. All lengths are in mm.
+    37 seats, 500 wide, staggered.
+
+    Row  Distance  Needs   Height  Platforms  Seats  Beam margin  Headroom margin
+      1      4500      0    floor          0      8          733             1300
+      2      5500      0    floor          0      7          891             1300
+      3      6500     12  removed          0      0            -             -200
+      4      7500     28      200          2      7            -             1100
+      5      8500     17      200          2      8            -             1100
+      6      9500    300      400          2      7            -              900
+
+    Row 3 is removed: on 200 mm platforms, headroom under the projector would be 200 mm short.
+    From row 4 on, seats are past the lens. Check that the projector is clear of their view.
+
+    Height  To rent  In stock  Rows
+       200        4         4  4, 5
+       400        2         4  6
+
+    """
+}
+
+test "a removed row counts in deciding which rows are even" {
+  var hall = school_hall(
+    `"distance": 5000, "height": 2200, "length": 600, "drop": 200`,
+    rows: 4,
+    changes: [
+      ("1350", "1300"),
+      with_seats(`"width": 500, "aisle": 1500, "staggered": true`),
+      with_shoulders(1000),
+    ],
+  )
+  hall.platforms.stock = [Stock { height: 400, count: 4 }]
+  expect text(Plan(hall)) == """
+    School Hall
+    3 of 4 rows kept, on 4 platforms of 2000 x 1000. All lengths are in mm.
+    5 seats, 500 wide, staggered.
+
+    Row  Distance  Needs   Height  Platforms  Seats  Beam margin  Headroom margin
+      1      4500      0    floor          0      2          770             1300
+      2      5500      0  removed          0      0            -             -100
+      3      6500     34      400          2      2            -              900
+      4      7500    250      400          2      1            -              900
+
+    Row 2 is removed: on the floor, headroom under the projector would be 100 mm short.
+    From row 3 on, seats are past the lens. Check that the projector is clear of their view.
+
+    Height  To rent  In stock  Rows
+       400        4         4  3, 4
+
+    """
+}
+
+test "staggering lowers no row if shoulders are as high as heads" {
+  hall = school_hall(far_lens, rows: 3, changes: [
+    with_seats(`"width": 450, "staggered": true`),
+    with_shoulders(1250),
+  ])
+  expect text(Plan(hall)) == """
+    School Hall
+    3 of 3 rows kept, on 4 platforms of 2000 x 1000. All lengths are in mm.
+    23 seats, 450 wide, staggered.
+
+    Row  Distance  Needs  Height  Platforms  Seats  Beam margin  Headroom margin
+      1      4500      0   floor          0      8          687             1300
+      2      5500     56     200          2      7          634             1100
+      3      6500    300     400          2      8          580              900
+
+    Height  To rent  In stock  Rows
+       200        2         4  2
+       400        2         4  3
+
+    """
 }

@@ -78,16 +78,24 @@ spec fn sees_subtitles(venue: Venue, ahead: [Row], distance: Int, height: Int) -
 }
 
 spec fn sees_level(venue: Venue, ahead: [Row], distance: Int, height: Int, on_screen: Int) -> Bool {
-  every other in ahead {
+  every i, other in ahead {
     if other.height() is some(theirs) {
       passes_over(
         on_screen,
         distance,
         height + venue.people.eye_height,
         other.distance,
-        theirs + venue.people.head_height,
+        theirs + height_in_the_way(venue, rows_apart: ahead.size - i),
       )
     }
+  }
+}
+
+// A staggered row looks between the heads of the row numbered just before it, and of no other.
+spec fn height_in_the_way(venue: Venue, rows_apart: Int) -> Int {
+  match (venue.seat_layout, venue.people.shoulder_height) {
+    (some(layout), some(shoulders)) if layout.seats.staggered and rows_apart == 1 => shoulders
+    else => venue.people.head_height
   }
 }
 
@@ -148,21 +156,23 @@ spec fn is_under_beam(venue: Venue, on_screen: Int, distance: Int, height: Int) 
   )
 }
 
-// Whoever sees the lowest subtitles over the tally's head sees them over every head, and vice
-// versa.
+// Of all the rows but the last, the tally's line touches a head, and no head is above it.
 spec fn has_true_head(venue: Venue, rows: [Row], tally: Tally) -> Bool {
   subtitles = venue.lowest_subtitles().subtitle_line
+  head_height = venue.people.head_height
   match tally.highest_head {
-    some(head) => head.on_screen == subtitles and every distance: PositiveLength, height: Int {
-      sees_level(venue, rows, distance, height, subtitles) == passes_over(
-        subtitles,
-        distance,
-        height + venue.people.eye_height,
-        head.distance,
-        head.height,
-      )
-    }
-    none => every row in rows { row.height() is none }
+    some(head) => head.on_screen == subtitles
+      and (any i in 0..rows.size - 1 {
+        rows[i].distance == head.distance
+          and rows[i].height() is some(theirs)
+          and theirs + head_height == head.height
+      })
+      and every i in 0..rows.size - 1 {
+        if rows[i].height() is some(theirs) {
+          passes_over(subtitles, head.distance, head.height, rows[i].distance, theirs + head_height)
+        }
+      }
+    none => every i in 0..rows.size - 1 { rows[i].height() is none }
   }
 }
 

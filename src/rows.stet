@@ -78,26 +78,39 @@ pub fn raise(venue: Venue) -> List<Row> {
 // What a row needs to know of those in front of it, so that it doesn't have to go through them all.
 // Below, `ahead` is those rows, and the claims use it to show that the tally is true of them.
 type Tally {
-  // From the lowest subtitles to the top of the head that's hardest to see over.
+  // From the lowest subtitles to the top of the head that's hardest to see over. It leaves out
+  // the last row, whose heads the next one may look between.
   highest_head: Line?,
   rows_by_height: Map<Int, Size>,
 }
 
 fn Tally.rows_on(self, height: Int) -> Size { @rows_by_height.get(height) else 0 }
 
-// A kept row sees over every head in front, so whoever sees over its heads sees over those too.
 fn Tally.add(edit self, venue: Venue, ahead: [Row], row: Row) {
   proved require has_true_head(venue, ahead, self) and has_true_counts(ahead, self)
-  proved require follows_rules(venue, ahead, row)
   proved require ahead.size < venue.seating.count
   claim has_true_head(venue, ahead + [row], self) and has_true_counts(ahead + [row], self)
 
-  height = row.height() else return
-  @rows_by_height[height] = @rows_on(height) + 1
-  @highest_head = Line {
+  if row.height() is some(height) { @rows_by_height[height] = @rows_on(height) + 1 }
+
+  // The row before this one is no longer the last, so its heads count from here on. If seats are
+  // staggered, they may be easier to see over than those further forward.
+  head = line_over_last(venue, ahead, venue.people.head_height) else return
+  if @highest_head is some(highest) and head.height <= highest.highest_below(head.distance) {
+    return
+  }
+
+  @highest_head = head
+}
+
+// From the lowest subtitles to a point above the last row's platform, if that row is kept.
+fn line_over_last(venue: Venue, rows: [Row], above_platform: Length) -> Line? {
+  last = try rows.last()
+  height = try last.height()
+  Line {
     on_screen: venue.lowest_subtitles().subtitle_line,
-    distance: row.distance,
-    height: height + venue.people.head_height,
+    distance: last.distance,
+    height: height + above_platform,
   }
 }
 
@@ -135,8 +148,17 @@ fn needed_height(venue: Venue, ahead: [Row], tally: Tally, distance: PositiveLen
     sees_subtitles(venue, ahead, distance, height) == (height >= result)
   }
 
-  over_head = tally.highest_head else return 0
-  max(0, over_head.lowest_above(distance) - venue.people.eye_height)
+  directly_ahead = line_over_last(venue, ahead, venue.blocking_height())
+  max(
+    height_to_clear(venue, directly_ahead, distance),
+    height_to_clear(venue, tally.highest_head, distance),
+  )
+}
+
+// The least height that puts a row's eyes on or above the line, if there is one.
+fn height_to_clear(venue: Venue, sightline: Line?, distance: PositiveLength) -> Size {
+  line = sightline else return 0
+  max(0, line.lowest_above(distance) - venue.people.eye_height)
 }
 
 // How many platforms of this height the rows stand on.

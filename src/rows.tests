@@ -1,4 +1,4 @@
-import ./samples { studio }
+import ./samples { studio, with_seats, with_shoulders }
 
 fn heights(rows: [Row]) -> List<Int?> { rows.map(row => row.height()) }
 
@@ -72,4 +72,21 @@ test "a row is removed if it lacks a millimetre under the lens" {
   expect heights(raise(studio([(lens, `7499, "height": 3000`)]))) == [0, 150, 400, 900]
   expect heights(raise(studio([(lens, `7499, "height": 2999`)]))) == [0, 150, 400, none]
   expect heights(raise(studio([(lens, `7500, "height": 2999`)]))) == [0, 150, 400, 900]
+}
+
+const staggered = `"width": 500, "staggered": true`
+
+test "a sightline that just touches a shoulder is clear" {
+  expect raise(studio([with_seats(staggered), with_shoulders(1200)]))[1].needed == 0
+  expect raise(studio([with_seats(staggered), with_shoulders(1201)]))[1].needed == 2
+}
+
+// Rows 1 and 2 are on the floor. Row 4 needs 120 * 7 / 4 for row 1, and only 120 * 7 / 5 for row 2.
+test "staggered, the head that's hardest to see over may be further forward than the nearest" {
+  rows = raise(studio([with_seats(staggered), with_shoulders(900)]))
+  expect rows.map(row => row.needed) == [0, 0, 180, 210]
+}
+
+test "seats that aren't staggered change no row" {
+  expect raise(studio([with_seats(`"width": 500`), with_shoulders(900)])) == raise(studio())
 }

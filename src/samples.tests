@@ -50,6 +50,10 @@ const warehouse_json: [u8] = embed "../examples/warehouse.json"
 
 pub fn warehouse() -> Venue { venue_file.parse(warehouse_json) }
 
+const gym_json: Str = embed "../examples/gym.json"
+
+pub fn gym(changes: [Change] = []) -> Venue { venue_file.parse(changed(gym_json, changes)) }
+
 const school_hall_json: Str = embed "../examples/school-hall.json"
 
 // The example with other fields for its projector. Its rows are 1000 deep, and start at 4000.

@@ -98,6 +98,12 @@ fn Schedule.add_notes(edit self, plan: Plan) {
     "quiet",
     "Sightlines run to the lower edge of the lowest subtitles, which are in the {ratio.label()} picture.",
   )
+  if plan.venue.is_staggered() {
+    @add_sentence(
+      "quiet",
+      "Seats are staggered, so sightlines pass between the heads of the row directly ahead.",
+    )
+  }
 }
 
 fn Schedule.add_sentence(edit self, class: Str, sentence: Str) {

@@ -1,4 +1,4 @@
-import ./samples { studio, with_seats }
+import ./samples { studio, with_seats, with_shoulders }
 
 // The words of each text whose class begins with this.
 fn words_of(plan: Plan, class: Str) -> List<Text> {
@@ -34,4 +34,12 @@ test "each row has its seats, if the venue gives them" {
   plan = Plan(studio([("1320", `1320, "headroom": 3101`), with_seats(`"width": 500`)]))
   expect words_of(plan, "row-seats") == ["8", "8", "8", "0"]
   expect words_of(Plan(studio()), "row-seats").is_empty()
+}
+
+test "a note explains the sightlines of staggered seats" {
+  staggered = each(true, false)
+  plan =
+    Plan(studio([with_seats("\"width\": 500, \"staggered\": {staggered}"), with_shoulders(1000)]))
+  note = "Seats are staggered, so sightlines pass between the heads of the row directly ahead."
+  expect words_of(plan, "quiet").has(note) == staggered
 }

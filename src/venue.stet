@@ -81,8 +81,18 @@ pub data Venue {
   where pictures.size > 0
     and projector.height <= room.height
     and people.eye_height <= people.head_height
+    and (if seat_layout is some(layout) and layout.seats.staggered {
+      people.shoulder_height is not none
+    })
     and has_rising_heights(platforms.stock)
     and seating.first + seating.count * seating.depth <= room.length
+
+pub fn Venue.is_staggered(self) -> Bool { @seat_layout is some(layout) and layout.seats.staggered }
+
+// How far above their platform people block the view of the row directly behind them.
+pub fn Venue.blocking_height(self) -> Length {
+  if @is_staggered() { @people.shoulder_height else never } else { @people.head_height }
+}
 
 // Whoever can read this picture's subtitles can read them all.
 pub fn Venue.lowest_subtitles(self) -> read Picture {

@@ -80,6 +80,7 @@ def venue_with_seats(rng):
         venue["seats"]["aisle"] = rng.choice([min(500, widest), rng.randint(0, widest), widest])
     if rng.random() < 0.8:
         people["shoulder_height"] = people["head_height"] - rng.choice([0, 100, 300, rng.randint(0, 1000)])
+        venue["seats"]["staggered"] = rng.random() < 0.8
     return venue
 
 
@@ -146,10 +147,14 @@ def plan_rows(venue):
     per_row = math.prod(len(range(0, layout[side], venue["platforms"][side])) for side in ("width", "depth"))
     rows, used = [], Counter()
 
+    def in_the_way(row):
+        is_just_before = row.number == len(rows)
+        return people["shoulder_height" if is_staggered(venue) and is_just_before else "head_height"]
+
     def sees(distance, height):
         return all(
             Fraction(height + people["eye_height"] - subtitles, distance)
-            >= Fraction(row.height + people["head_height"] - subtitles, row.distance)
+            >= Fraction(row.height + in_the_way(row) - subtitles, row.distance)
             for _, subtitles in levels for row in kept(rows))
 
     def least_height(distance):
@@ -415,6 +420,8 @@ def check_section_words(drawing, venue, rows):
         expected.append(["A dashed figure shows where a removed row would have sat."])
     expected.append(["Sightlines run to the lower edge of the lowest subtitles, "
                      f"which are in the {lowest_subtitles(venue).shape} picture."])
+    if is_staggered(venue):
+        expected.append(["Seats are staggered, so sightlines pass between the heads of the row directly ahead."])
     lines = drawing.lines()
     expect([[words for _, words in line] for line in lines], as_text(expected))
 
@@ -488,7 +495,9 @@ def outcomes(venue, rows):
     for row in kept(rows):
         cases = {"raised": row.height > 0, "just sees": row.height == row.needs > 0,
                  "touches the beam": row.beam == 0, "just has headroom": row.headroom == 0,
-                 "starts at the lens": row.front == lens}
+                 "starts at the lens": row.front == lens, "one seat": len(seats_in(venue, row)) == 1,
+                 "staggered behind a gap": is_staggered(venue) and row != kept(rows)[0]
+                 and rows[row.number - 2].height is None}
         yield from (case for case, is_reached in cases.items() if is_reached)
     for line in order(venue, rows):
         if line.count == line.in_stock:
@@ -542,4 +551,5 @@ assert all(seen[outcome] >= 5 for outcome in (
     "body through the wall", "least headroom on a lower row")), seen
 
 seen = Counter(outcome for seed in range(400) for outcome in check(venue_with_seats(random.Random(seed))))
-assert all(seen[outcome] >= 5 for outcome in ("raised", "just sees", "no row is kept")), seen
+assert all(seen[outcome] >= 5 for outcome in (
+    "raised", "just sees", "no row is kept", "one seat", "staggered behind a gap")), seen
