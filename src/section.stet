@@ -14,10 +14,8 @@ const min_row_width = 58.0
 const room_left = 150
 const above_room = 72
 const below_room = 56
-const wall_thickness = 7
 const room_offset = -52
 const throw_offset = -24
-const lens_radius = 4
 
 // Heights are dimensioned side by side behind the back wall.
 const first_height_offset = 48
@@ -31,7 +29,7 @@ pub fn draw(plan: Plan) -> Text {
   venue = plan.venue
   view = view_of(plan)
   schedule = Schedule(view, plan, view.base + below_room)
-  body = walls(view, venue)
+  body = view.walls(venue.room.length, venue.room.height)
     + [view.to_scale(objects(plan))]
     + symbols(view, venue)
     + dimensions(view, plan)
@@ -56,22 +54,6 @@ fn view_of(plan: Plan) -> View {
     base: sheet.header_bottom(report.summary(plan)) + above_room + sheet.pixels(room.height, scale),
     scale,
   }
-}
-
-fn walls(view: View, venue: Venue) -> List<Html> {
-  top = view.y(venue.room.height)
-  width = view.x(venue.room.length) - view.left
-  height = view.base - top
-  [
-    rect(
-      "wall",
-      view.left - wall_thickness,
-      top - wall_thickness,
-      width + 2 * wall_thickness,
-      height + 2 * wall_thickness,
-    ),
-    rect("room", view.left, top, width, height),
-  ]
 }
 
 fn objects(plan: Plan) -> List<Html> {
@@ -171,34 +153,22 @@ fn symbols(view: View, venue: Venue) -> List<Html> {
 
 // If the body is drawn to scale, this marks just the lens.
 fn projector_symbol(view: View, projector: Projector) -> Html {
-  (x, y) = (view.x(projector.distance), view.y(projector.height))
-  if projector.length > 0 {
-    return "<circle class='projector' cx='{x}' cy='{y}' r='{lens_radius}'/>\n"
-  }
+  if projector.length > 0 { return view.lens(projector.distance, projector.height) }
 
+  (x, y) = (view.x(projector.distance), view.y(projector.height))
   "<path class='projector' d='M{x} {y}v-4h6v-4h20v16h-20v-4h-6z'/>\n"
 }
 
 fn symbol_area(view: View, projector: Projector) -> Area {
-  (x, y) = (view.x(projector.distance), view.y(projector.height))
-  if projector.length == 0 {
-    return Area { left: x, top: y - 8, right: x + 26, bottom: y + 8 }
-  }
+  if projector.length > 0 { return view.lens_area(projector.distance, projector.height) }
 
-  Area {
-    left: x - lens_radius,
-    top: y - lens_radius,
-    right: x + lens_radius,
-    bottom: y + lens_radius,
-  }
+  (x, y) = (view.x(projector.distance), view.y(projector.height))
+  Area { left: x, top: y - 8, right: x + 26, bottom: y + 8 }
 }
 
 fn dimensions(view: View, plan: Plan) -> List<Html> {
   Venue { room, screen, projector, seating, .. } = plan.venue
-  rows = Span(
-    seating.count * seating.depth,
-    "{seating.count.with_noun("row", "rows")} of {seating.depth} =",
-  )
+  rows = Span.of_rows(seating.count, seating.depth)
   behind = room.length - seating.first - rows.length
   var parts: List<Html> = [
     view.dimensions_across(room.height, room_offset, [Span(room.length, "Room")]),

@@ -8,6 +8,8 @@ const style: Html = embed "style.html"
 pub const margin = 36
 pub const header_height = 84
 pub const line_height = 21
+const wall_thickness = 7
+const lens_radius = 4
 
 // These are the sizes in style.html.
 pub const font_size = 13
@@ -62,11 +64,46 @@ pub fn View.to_scale(self, objects: [Html]) -> Html {
   "<g class='to-scale' transform='translate({@left} {@base}) scale({@scale} {-@scale})'>\n{objects}</g>\n"
 }
 
+// An empty room of this size, with its corner at the origin.
+pub fn View.walls(self, across: Int, up: Int) -> List<Html> {
+  top = @y(up)
+  width = @x(across) - @left
+  height = @base - top
+  [
+    rect(
+      "wall",
+      @left - wall_thickness,
+      top - wall_thickness,
+      width + 2 * wall_thickness,
+      height + 2 * wall_thickness,
+    ),
+    rect("room", @left, top, width, height),
+  ]
+}
+
+pub fn View.lens(self, across: Int, up: Int) -> Html {
+  "<circle class='projector' cx='{@x(across)}' cy='{@y(up)}' r='{lens_radius}'/>\n"
+}
+
+pub fn View.lens_area(self, across: Int, up: Int) -> Area {
+  (x, y) = (@x(across), @y(up))
+  Area {
+    left: x - lens_radius,
+    top: y - lens_radius,
+    right: x + lens_radius,
+    bottom: y + lens_radius,
+  }
+}
+
 // One link in a chain of dimensions. `prefix` goes before its length, as in "Throw 19200".
 // A length of 0 is left out, unless `shows_zero` is set.
 pub data Span { length: Int, prefix: Text, shows_zero: Bool = false }
 
 pub fn Span.new(length: Int, prefix: Str = "") -> Span { Span { length, prefix } }
+
+pub fn Span.of_rows(count: Int, depth: Int) -> Span {
+  Span(count * depth, "{count.with_noun("row", "rows")} of {depth} =")
+}
 
 // A chain that runs right from the origin, `offset` pixels below the height that it measures at.
 pub fn View.dimensions_across(self, height: Int, offset: Int, spans: [Span]) -> Html {
