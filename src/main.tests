@@ -1,5 +1,6 @@
 // These tests run the real main on a simulated machine.
 import server/scenarios { CommandResult, check_concurrent, read_file, run_command, write_file }
+import ./floor_plan
 import ./masking
 import ./samples { studio_file }
 import ./section
@@ -64,7 +65,9 @@ test "a projector that reaches below the floor is refused" with scenarios {
 }
 
 fn files_in(folder: Str) -> List<Text?> {
-  ["section.svg", "masking.svg", "platforms.csv"].map(name => read_file("{folder}/{name}"))
+  ["section.svg", "masking.svg", "seating.svg", "platforms.csv"].map(
+    name => read_file("{folder}/{name}")
+  )
 }
 
 test "the drawings and the list are saved in a new folder" with scenarios {
@@ -72,6 +75,7 @@ test "the drawings and the list are saved in a new folder" with scenarios {
     expect run_command("studio.json --out plans") == CommandResult { stdout: studio_report }
     expect read_file("plans/section.svg")?.contains("Studio: sightline section") == true
     expect read_file("plans/masking.svg")?.contains("Studio: screen masking") == true
+    expect read_file("plans/seating.svg")?.contains("Studio: seating") == true
     expect read_file("plans/platforms.csv") == """
       height_mm,width_mm,depth_mm,count,in_stock,rows
       150,2000,1000,2,2,2
@@ -92,7 +96,7 @@ test "a venue that's refused leaves the last plan alone" with scenarios {
 }
 
 test "the venue file is never replaced" with scenarios {
-  name = each("section.svg", "masking.svg", "platforms.csv")
+  name = each("section.svg", "masking.svg", "seating.svg", "platforms.csv")
   with_tool(() => {
     write_file(name, studio_file())
     before = files_in(".")
@@ -132,6 +136,7 @@ fn is_planned(source: [u8]) -> Bool {
   expect report.text(plan).count(" is removed: ") == plan.rows.size - plan.kept_count()
   expect section.draw(plan).count("class='sightline'") == plan.kept_count()
   expect masking.draw(plan.venue).count("class='picture'") == plan.venue.pictures.size
+  expect floor_plan.draw(plan).count("class='removed-row'") == plan.rows.size - plan.kept_count()
   true
 }
 

@@ -2,16 +2,18 @@
 import csv
 import error
 import io
+import ./floor_plan
 import ./masking
 import ./plan { Plan }
 import ./section
 
 const section_name = "section.svg"
 const masking_name = "masking.svg"
+const seating_name = "seating.svg"
 const list_name = "platforms.csv"
 
 pub fn save(plan: Plan, folder: Path, input: Path) {
-  for name in [section_name, masking_name, list_name] {
+  for name in [section_name, masking_name, seating_name, list_name] {
     if io.is_same_file("{folder}/{name}", input) {
       fail error.other("the output would replace the venue file")
     }
@@ -19,6 +21,7 @@ pub fn save(plan: Plan, folder: Path, input: Path) {
 
   section_svg = section.draw(plan)
   masking_svg = masking.draw(plan.venue)
+  seating_svg = floor_plan.draw(plan)
   io.make_folders(folder)
   _lock = io.lock("{folder}/")
 
@@ -27,6 +30,7 @@ pub fn save(plan: Plan, folder: Path, input: Path) {
   io.remove("{folder}/{list_name}")
   io.save("{folder}/{section_name}", section_svg)
   io.save("{folder}/{masking_name}", masking_svg)
+  io.save("{folder}/{seating_name}", seating_svg)
   io.save("{folder}/{list_name}", platform_list(plan))
 }
 

@@ -87,6 +87,9 @@ pub data Venue {
     and has_rising_heights(platforms.stock)
     and seating.first + seating.count * seating.depth <= room.length
 
+// A row is as wide as its whole platforms, even on the floor.
+pub fn Venue.row_width(self) -> Int { @seating.platforms_across * @platforms.width }
+
 pub fn Venue.is_staggered(self) -> Bool { @seat_layout is some(layout) and layout.seats.staggered }
 
 // How far above their platform people block the view of the row directly behind them.

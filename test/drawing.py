@@ -73,6 +73,10 @@ class Drawing:
         [element] = [element for element in self.root if element.get("class") == name]
         return element
 
+    def texts_of(self, name):
+        return [(int(text.get("x")), int(text.get("y")), text.text)
+                for text in self.root.findall("{*}text") if name in text.get("class").split()]
+
     def lines(self):
         """Returns the texts that share each baseline, from the top, as (x, words) from the left."""
         lines = defaultdict(list)

@@ -31,7 +31,7 @@ class Box(namedtuple("Box", "left top right bottom")):
 
 
 def read_style(drawing):
-    rules = re.findall(r"([\w-]+) \{(.*?)\}", drawing.root.find("{*}style").text)
+    rules = re.findall(r"([\w-]+) \{(.*?)\}", "".join(style.text for style in drawing.root.findall("{*}style")))
     return {selector: dict(re.findall(r"([\w-]+): ([\w-]+)", body)) for selector, body in rules}
 
 
@@ -117,7 +117,7 @@ def is_legible(venue):
     with open("labels.json", "w") as file:
         json.dump(venue, file)
     subprocess.check_output([os.environ["PROGRAM"], "labels.json", "-o", "labels"])
-    found = [f"{name}: {fault}" for name in ("section.svg", "masking.svg")
+    found = [f"{name}: {fault}" for name in ("section.svg", "masking.svg", "seating.svg")
              for fault in faults(Drawing(f"labels/{name}"))]
     if found:
         print(*found, f"in this venue: {json.dumps(venue)}", sep="\n")
@@ -176,6 +176,17 @@ def hall_with_projector_in_the_way(rng):
     return venue
 
 
+def hall_of_any_shape(rng):
+    """It may be very long or very wide, and its rows and screen may all but reach the walls."""
+    venue = hall_with_projector_in_the_way(rng)
+    room, rows = venue["room"], venue["rows"]
+    room["width"] = venue["screen"]["width"] + rng.choice([0, 1, rng.randint(1, 900), rng.randint(1, 100_000)])
+    room["length"] += rng.choice([0, 0, rng.randint(1, 800_000)])
+    rows["first"] = rng.choice([rows["first"], room["length"] - rows["count"] * rows["depth"]])
+    rows["width"] = rng.choice([2000, min(room["width"] // 2000 * 2000, 60_000)])
+    return venue
+
+
 venues = [
     # A single row's dimension is much shorter than its label.
     hall(rows=dict(first=1000, count=1)),
@@ -192,6 +203,7 @@ venues = [
          projector=dict(distance=18500, height=4000, clearance=100)),
     *(random_hall(random.Random(seed)) for seed in range(500)),
     *(hall_with_projector_in_the_way(random.Random(seed)) for seed in range(500, 1000)),
+    *(hall_of_any_shape(random.Random(seed)) for seed in range(1000, 1400)),
 ]
 
 illegible = [venue for venue in venues if not is_legible(venue)]

@@ -14,6 +14,9 @@ from fractions import Fraction
 
 from drawing import Drawing, centre, numbers_in, outline
 
+# The pixels from the middle of a label's digits down to its baseline.
+HALF_DIGIT = 4
+
 
 def random_venue(rng):
     screen = dict(width=rng.randint(3000, 7000), height=rng.randint(1500, 3000),
@@ -479,6 +482,50 @@ def check_panel(view, texts, screen, picture):
     expect_pixels([label[0], label[1] + above_line], view.pixel(screen["width"] // 2, subtitles))
 
 
+def check_seating(drawing, venue, rows):
+    room, screen, layout, one = venue["room"], venue["screen"], venue["rows"], venue["platforms"]
+    length, width, across, depth = room["length"], room["width"], row_width(venue), layout["depth"]
+    throw = venue["projector"]["distance"]
+    rows_left, screen_left = (width - across) // 2, (width - screen["width"]) // 2
+    [view] = drawing.views
+
+    expect(sorted(view.objects), sorted([
+        ("center-line", width // 2, 0, width // 2, length),
+        ("screen", screen_left, length, screen_left + screen["width"], length),
+        *(("floor-row" if row.height == 0 else "removed-row", rows_left, length - row.front - depth, across, depth)
+          for row in rows if not row.height),
+        *(("platform", x, y, one["width"], one["depth"]) for row in rows if row.height
+          for x in range(rows_left, rows_left + across, one["width"])
+          for y in range(length - row.front - depth, length - row.front, one["depth"]))]))
+    expect(sum(name == "platform" for name, *_ in view.objects), sum(row.count for row in rows))
+
+    _, left, top, wide, tall = outline(drawing.only("room"))
+    expect_pixels([left, top, left + wide, top + tall], view.pixel(0, length) + view.pixel(width, 0))
+    expect_pixels(centre(drawing.only("projector")), view.pixel(width // 2, length - throw))
+
+    back = rows[-1].front + depth
+    check_dimensions(view, [
+        ("across", (0, length), [("Room", width)]),
+        ("across", (0, length), [("", screen_left), ("Screen", screen["width"]),
+                                 ("", width - screen_left - screen["width"])]),
+        ("up", (width, 0), [("", length - back), (f"{counted(len(rows), 'row')} of {depth} =", len(rows) * depth),
+                            ("", rows[0].front)]),
+        ("up", (width, length - throw), [("Throw", throw)]),
+        ("up", (width, 0), [("Room", length)]),
+        ("across", (0, 0), [("", rows_left), ("Rows", across), ("", width - rows_left - across)])])
+
+    labels = drawing.texts_of("row-label")
+    expect([words for _, _, words in labels], [f"Row {row.number}: {height_label(row)}" for row in rows])
+    expect_pixels([y - HALF_DIGIT for _, y, _ in labels], [view.pixel(0, length - row.distance)[1] for row in rows])
+    expect([[words] for _, _, words in drawing.texts_of("title") + drawing.texts_of("quiet")], [
+        [f"{venue['name']}: seating"],
+        *captions(venue, rows),
+        ["The room is seen from above, with the screen at the top. The black dot is the lens."],
+        ["A row's label gives its height. Each brown rectangle is one platform."],
+        *([["A dashed outline is a removed row."]] if kept(rows) != rows else [])])
+    check_on_sheet(drawing)
+
+
 def outcomes(venue, rows):
     """Names the cases that a plan reaches."""
     lens, length = venue["projector"]["distance"], venue["projector"]["length"]
@@ -526,6 +573,7 @@ def check(given):
         check_list("plan/platforms.csv", venue, rows)
         check_section(Drawing("plan/section.svg"), venue, rows)
         check_masking(Drawing("plan/masking.svg"), venue)
+        check_seating(Drawing("plan/seating.svg"), venue, rows)
     except Exception:
         print(f"This venue failed: {json.dumps(given)}")
         raise

@@ -1,0 +1,195 @@
+// The seating drawing, which shows the room from above with the screen at the top. An object's x is
+// from the left wall, and its y is from the back wall.
+import markup
+import ./plan { Plan }
+import ./report
+import ./rows { Row }
+import ./sheet { Span, View, line, line_height, margin, rect, text }
+import ./venue { Venue }
+
+const style: Html = embed "floor_plan_style.html"
+
+// These are in pixels.
+const usual_width = 800
+const usual_length = 1200.0
+const room_left = 190
+const first_offset = 40
+const offset_spacing = 30
+const label_spacing = 15
+const half_digit_height = 4
+
+// A chain's labels may run past a corner of the room. These keep the lengths' labels clear of the
+// captions, and of the widths' labels even if the room is narrow.
+const above_room = 110
+const beside_room = 20
+const min_room_width = 180
+
+// A drawing grows past its usual size if its labels need that. A large room's stays within
+// `max_room_pixels`, so that it can still be viewed, and does without the labels that don't fit.
+const large_room_mm = 30_000
+const max_room_pixels = 8000
+
+// A plan may have a trillion tiny platforms. Past this many, they're a pattern's tiles.
+const max_separate_platforms = 100_000
+
+pub fn draw(plan: Plan) -> Text {
+  venue = plan.venue
+  view = view_of(plan)
+  var body: List<Html> = [style]
+  body += view.walls(venue.room.width, venue.room.length)
+  is_tiled = plan.platform_count() > max_separate_platforms
+  if is_tiled { body.push(platform_pattern(view, venue)) }
+  body += [view.to_scale(objects(plan, is_tiled)), lens_dot(view, venue)]
+  body += row_labels(view, plan)
+  body += dimensions(view, venue)
+
+  var bottom = view.base + offset(1)
+  for note in notes(plan) {
+    bottom += line_height
+    body.push(text("quiet", margin, bottom, note))
+  }
+
+  sheet.document(
+    "{venue.name}: seating",
+    report.summary(plan),
+    max(view.x(venue.room.width), room_left + usual_width) + beside_room + offset(2) + margin,
+    bottom + margin,
+    body,
+  )
+}
+
+fn view_of(plan: Plan) -> View {
+  Venue { room, seating, .. } = plan.venue
+  var scale = min(F64(usual_width) / F64(room.width), usual_length / F64(room.length))
+
+  // The extra pixel allows for rounding.
+  for_rows = F64(label_spacing + 1) / F64(seating.depth)
+  longest = max(room.length, room.width)
+  if longest <= large_room_mm or sheet.pixels(longest, for_rows) <= max_room_pixels {
+    scale = max(scale, for_rows)
+  }
+
+  top = sheet.header_bottom(report.summary(plan)) + above_room
+  View { left: room_left, base: top + sheet.pixels(room.length, scale), scale }
+}
+
+fn from_back(venue: Venue, distance: Int) -> Int { venue.room.length - distance }
+
+// Where something of this width starts, if it's centered across the room.
+fn left_of(venue: Venue, width: Int) -> Int { (venue.room.width - width) / 2 }
+
+fn objects(plan: Plan, is_tiled: Bool) -> List<Html> {
+  venue = plan.venue
+  Venue { room, screen, .. } = venue
+  var parts: List<Html> = [line("center-line", room.width / 2, 0, room.width / 2, room.length)]
+
+  // These go first, so that a kept row's edge is drawn over a dashed one.
+  for row in plan.rows {
+    if not row.is_kept() { parts.push(outline("removed-row", venue, row)) }
+  }
+
+  for row in plan.rows {
+    match row.height() {
+      some(0) => parts.push(outline("floor-row", venue, row))
+      some(_) if is_tiled => parts.push(outline("tiled-row", venue, row))
+      some(_) => parts += separate_platforms(venue, row)
+      none => {}
+    }
+  }
+
+  left = left_of(venue, screen.width)
+  parts + [line("screen", left, room.length, left + screen.width, room.length)]
+}
+
+fn back_left_corner(venue: Venue, row_number: Int) -> (Int, Int) {
+  (left_of(venue, venue.row_width()), from_back(venue, venue.seating.back_of(row_number)))
+}
+
+fn outline(class: Str, venue: Venue, row: Row) -> Html {
+  (x, y) = back_left_corner(venue, row.number)
+  rect(class, x, y, venue.row_width(), venue.seating.depth)
+}
+
+fn separate_platforms(venue: Venue, row: Row) -> List<Html> {
+  (x, y) = back_left_corner(venue, row.number)
+  (width, depth) = (venue.platforms.width, venue.platforms.depth)
+  var parts = List<Html>()
+  for along in 0..venue.seating.platforms_deep {
+    for across in 0..venue.seating.platforms_across {
+      parts.push(rect("platform", x + across * width, y + along * depth, width, depth))
+    }
+  }
+
+  parts
+}
+
+fn platform_pattern(view: View, venue: Venue) -> Html {
+  (x, y) = back_left_corner(venue, 1)
+  (width, depth) = (venue.platforms.width, venue.platforms.depth)
+  """
+    <pattern id='platforms' patternUnits='userSpaceOnUse' x='{x}' y='{y}' width='{width}' height='{depth}' stroke-width='{1.0 / view.scale}'>
+    {rect("platform", 0, 0, width, depth)}</pattern>
+
+    """
+}
+
+fn lens_dot(view: View, venue: Venue) -> Html {
+  view.lens(venue.room.width / 2, from_back(venue, venue.projector.distance))
+}
+
+// They're outside the wall, since the rows may reach it, with a thin line to each row.
+fn row_labels(view: View, plan: Plan) -> List<Html> {
+  venue = plan.venue
+  row_end = view.x(left_of(venue, venue.row_width()))
+  var parts = List<Html>(), clear_from = 0
+  for row in plan.rows {
+    y = view.y(from_back(venue, row.distance))
+    if y < clear_from { continue }
+    clear_from = y + label_spacing
+    class = if row.is_kept() { "row-label end" } else { "row-label end alert" }
+    words = "Row {row.number}: {report.height_label(row)}"
+    parts.push(text(class, view.left - 22, y + half_digit_height, words))
+    parts.push(line("rule", view.left - 18, y, row_end, y))
+  }
+
+  parts
+}
+
+fn dimensions(view: View, venue: Venue) -> List<Html> {
+  Venue { room, screen, projector, seating, .. } = venue
+  rows = Span.of_rows(seating.count, seating.depth)
+  behind = room.length - seating.first - rows.length
+  throw = Span(projector.distance, "Throw")
+  beside = beside_room + max(0, min_room_width - sheet.pixels(room.width, view.scale))
+  [
+    view.dimensions_across(room.length, -52, [Span(room.width, "Room")]),
+    view.dimensions_across(room.length, -24, centered(venue, Span(screen.width, "Screen"))),
+    view.dimensions_up(room.width, beside + offset(0), [Span(behind), rows, Span(seating.first)]),
+    view.dimensions_up(
+      room.width,
+      beside + offset(1),
+      [throw],
+      start: from_back(venue, throw.length),
+    ),
+    view.dimensions_up(room.width, beside + offset(2), [Span(room.length, "Room")]),
+    view.dimensions_across(0, offset(0), centered(venue, Span(venue.row_width(), "Rows"))),
+  ]
+}
+
+// The span, and the gaps between it and the side walls.
+fn centered(venue: Venue, span: Span) -> List<Span> {
+  left = left_of(venue, span.length)
+  [Span(left), span, Span(venue.room.width - left - span.length)]
+}
+
+// Dimensions go side by side, outside a wall.
+fn offset(index: Int) -> Int { first_offset + index * offset_spacing }
+
+fn notes(plan: Plan) -> List<Text> {
+  var sentences: List<Text> = [
+    "The room is seen from above, with the screen at the top. The black dot is the lens.",
+    "A row's label gives its height. Each brown rectangle is one platform.",
+  ]
+  if plan.kept_count() < plan.rows.size { sentences.push("A dashed outline is a removed row.") }
+  sentences
+}
