@@ -4,7 +4,7 @@ import markup
 import ./plan { Plan }
 import ./report
 import ./rows { Row }
-import ./sheet { Span, View, line, line_height, margin, rect, text }
+import ./sheet { Area, Span, View, line, line_height, margin, rect, text }
 import ./venue { Venue }
 
 const style: Html = embed "floor_plan_style.html"
@@ -12,11 +12,15 @@ const style: Html = embed "floor_plan_style.html"
 // These are in pixels.
 const usual_width = 800
 const usual_length = 1200.0
-const room_left = 190
+const room_left = 220
 const first_offset = 40
 const offset_spacing = 30
 const label_spacing = 15
-const half_digit_height = 4
+const digit_height = 8
+const digit_width = 7
+
+// A row with numbered seats is deep enough for a number to move clear of the lens within it.
+const min_numbered_depth = 36
 
 // A chain's labels may run past a corner of the room. These keep the lengths' labels clear of the
 // captions, and of the widths' labels even if the room is narrow.
@@ -41,9 +45,11 @@ pub fn draw(plan: Plan) -> Text {
   if is_tiled { body.push(platform_pattern(view, venue)) }
   body += [view.to_scale(objects(plan, is_tiled)), lens_dot(view, venue)]
   body += row_labels(view, plan)
-  body += dimensions(view, venue)
+  body += seats_of(plan).flat_map(seat => seat.label(view, venue))
+  to_first_seats = seat_dimensions(view, plan)
+  body += dimensions(view, venue) + to_first_seats
 
-  var bottom = view.base + offset(1)
+  var bottom = view.base + offset(to_first_seats.size + 1)
   for note in notes(plan) {
     bottom += line_height
     body.push(text("quiet", margin, bottom, note))
@@ -63,15 +69,32 @@ fn view_of(plan: Plan) -> View {
   var scale = min(F64(usual_width) / F64(room.width), usual_length / F64(room.length))
 
   // The extra pixel allows for rounding.
-  for_rows = F64(label_spacing + 1) / F64(seating.depth)
+  var for_labels: List<F64> = [F64(label_spacing + 1) / F64(seating.depth)]
+  if plan.venue.seat_layout is some(layout) {
+    for_labels.push(scale_for_number(plan.venue, layout.seats.width, layout.per_full_row))
+  }
+
   longest = max(room.length, room.width)
-  if longest <= large_room_mm or sheet.pixels(longest, for_rows) <= max_room_pixels {
-    scale = max(scale, for_rows)
+  for wanted in for_labels {
+    if longest <= large_room_mm or sheet.pixels(longest, wanted) <= max_room_pixels {
+      scale = max(scale, wanted)
+    }
   }
 
   top = sheet.header_bottom(report.summary(plan)) + above_room
   View { left: room_left, base: top + sheet.pixels(room.length, scale), scale }
 }
+
+// The least scale at which this number can be read on its seat.
+fn scale_for_number(venue: Venue, seat_width: Int, number: Int) -> F64 {
+  max(
+    F64(number_width(number)) / F64(seat_width),
+    F64(min_numbered_depth) / F64(venue.seating.depth),
+  )
+}
+
+// This includes a gap on each side.
+fn number_width(number: Int) -> Int { "{number}".size * digit_width + 4 }
 
 fn from_back(venue: Venue, distance: Int) -> Int { venue.room.length - distance }
 
@@ -97,6 +120,7 @@ fn objects(plan: Plan, is_tiled: Bool) -> List<Html> {
     }
   }
 
+  parts += seats_of(plan).map(seat => rect("seat", seat.x, seat.y, seat.width, seat.depth))
   left = left_of(venue, screen.width)
   parts + [line("screen", left, room.length, left + screen.width, room.length)]
 }
@@ -133,6 +157,52 @@ fn platform_pattern(view: View, venue: Venue) -> Html {
     """
 }
 
+// Its x and y are those of its back left corner.
+type Seat { number: Int, x: Int, y: Int, width: Int, depth: Int }
+
+// A seat's depth isn't given. It's drawn square, unless that would hide too much of its row.
+fn seats_of(plan: Plan) -> List<Seat> {
+  layout = plan.venue.seat_layout else return []
+  (width, row_depth) = (layout.seats.width, plan.venue.seating.depth)
+  depth = min(width, (3 * row_depth).ceil_div(5))
+  var placed = List<Seat>()
+  for row in plan.rows {
+    (x, y) = back_left_corner(plan.venue, row.number)
+    for index, edge in plan.seat_edges(row) {
+      placed.push(Seat {
+        number: index + 1,
+        x: x + edge,
+        y: y + (row_depth - depth) / 2,
+        width,
+        depth,
+      })
+    }
+  }
+
+  placed
+}
+
+fn Seat.label(self, view: View, venue: Venue) -> List<Html> {
+  if view.scale < scale_for_number(venue, @width, @number) { return [] }
+
+  x = (view.x(@x) + view.x(@x + @width)) / 2
+  top = middle_of(view, @y, @depth) - digit_height / 2
+  reach = number_width(@number) / 2
+  usual = Area { left: x - reach, top, right: x + reach, bottom: top + digit_height }
+  lens = view.lens_area(venue.room.width / 2, from_back(venue, venue.projector.distance))
+  if not usual.overlaps(lens) { return [text("seat-number", x, usual.bottom, "{@number}")] }
+
+  // Clear of the lens, it may be on the seat's edge, so it gets a patch of white to stand on.
+  baseline = if top < lens.top { lens.top - 2 } else { lens.bottom + 2 + digit_height }
+  [
+    rect("paper", usual.left + 1, baseline - digit_height - 1, 2 * reach - 2, digit_height + 3),
+    text("seat-number", x, baseline, "{@number}"),
+  ]
+}
+
+// Halfway along an object's depth, in pixels down the sheet.
+fn middle_of(view: View, back: Int, depth: Int) -> Int { (view.y(back) + view.y(back + depth)) / 2 }
+
 fn lens_dot(view: View, venue: Venue) -> Html {
   view.lens(venue.room.width / 2, from_back(venue, venue.projector.distance))
 }
@@ -140,16 +210,16 @@ fn lens_dot(view: View, venue: Venue) -> Html {
 // They're outside the wall, since the rows may reach it, with a thin line to each row.
 fn row_labels(view: View, plan: Plan) -> List<Html> {
   venue = plan.venue
-  row_end = view.x(left_of(venue, venue.row_width()))
   var parts = List<Html>(), clear_from = 0
   for row in plan.rows {
-    y = view.y(from_back(venue, row.distance))
+    (row_end, back) = back_left_corner(venue, row.number)
+    y = middle_of(view, back, venue.seating.depth)
     if y < clear_from { continue }
     clear_from = y + label_spacing
     class = if row.is_kept() { "row-label end" } else { "row-label end alert" }
     words = "Row {row.number}: {report.height_label(row)}"
-    parts.push(text(class, view.left - 22, y + half_digit_height, words))
-    parts.push(line("rule", view.left - 18, y, row_end, y))
+    parts.push(text(class, view.left - 22, y + digit_height / 2, words))
+    parts.push(line("rule", view.left - 18, y, view.x(row_end), y))
   }
 
   parts
@@ -176,6 +246,30 @@ fn dimensions(view: View, venue: Venue) -> List<Html> {
   ]
 }
 
+// These go below the rows' width, with thin lines that lead to the back of the kept rows.
+fn seat_dimensions(view: View, plan: Plan) -> List<Html> {
+  layout = plan.venue.seat_layout else return []
+  rearmost = plan.rows.last_where(row => row.is_kept())?.number else plan.rows.size
+  (row_end, back) = back_left_corner(plan.venue, rearmost)
+  to_wall = view.base - view.y(back)
+  kinds: List<(Int, Str)> = if layout.seats.staggered {
+    [(1, "Odd rows"), (2, "Even rows")]
+  } else {
+    [(1, "Each row")]
+  }
+
+  kinds.map(((row_number, name)) => {
+    span = Span {
+      length: layout.edges_in(row_number)[0],
+      prefix: "{name}: end to seat 1 =",
+      shows_zero: true,
+      has_label_in_front: true,
+    }
+
+    view.dimensions_across(back, to_wall + offset(row_number), [span], start: row_end)
+  })
+}
+
 // The span, and the gaps between it and the side walls.
 fn centered(venue: Venue, span: Span) -> List<Span> {
   left = left_of(venue, span.length)
@@ -191,5 +285,9 @@ fn notes(plan: Plan) -> List<Text> {
     "A row's label gives its height. Each brown rectangle is one platform.",
   ]
   if plan.kept_count() < plan.rows.size { sentences.push("A dashed outline is a removed row.") }
+  if plan.venue.seat_layout is not none {
+    sentences.push("Seats are numbered in each row from 1, at the left as you face the screen.")
+  }
+
   sentences
 }

@@ -1,4 +1,4 @@
-import ./samples { gym, studio }
+import ./samples { gym, studio, with_seats }
 
 // Row 2 runs from 4500 to 5500, in a room that's 10000 long and 6000 wide.
 test "each platform is drawn under its row, centered across the room" {
@@ -46,4 +46,31 @@ test "millions of platforms are the tiles of a pattern" {
   expect svg.contains("patternUnits='userSpaceOnUse' x='1000' y='5500' width='2' height='1'")
   expect svg.contains("<rect class='tiled-row' x='1000' y='4500' width='4000' height='1000'/>")
   expect svg.count("class='platform'") == 1
+}
+
+test "each seat that's counted is drawn and numbered" {
+  svg = draw(Plan(gym()))
+  expect svg.contains(">127 seats, 500 wide, staggered.</text>")
+  expect (svg.count("class='seat'"), svg.count("class='seat-number'")) == (127, 127)
+  expect svg.contains("<rect class='seat' x='3000' y='16250' width='500' height='500'/>")
+  expect svg.contains("<rect class='seat' x='3250' y='15250' width='500' height='500'/>")
+}
+
+test "the distance to seat 1 is given for each kind of row, even if it's 0" {
+  staggered = draw(Plan(gym()))
+  expect staggered.contains(">Odd rows: end to seat 1 = 1000</text>")
+  expect staggered.contains(">Even rows: end to seat 1 = 1250</text>")
+
+  straight = draw(Plan(studio([with_seats(`"width": 500`)])))
+  expect straight.contains(">Each row: end to seat 1 = 0</text>") and straight.count("seat 1") == 1
+}
+
+test "only a large room leaves out seat numbers, and it still draws the seats" {
+  narrow = Plan(gym([(`"width": 500,`, `"width": 10,`)]))
+  expect draw(narrow).count("class='seat-number'") == narrow.seat_count()
+  expect draw(Plan(gym([("22000", "200000")]))).count("class='seat-number'") == 127
+
+  hangar = draw(Plan(gym([("22000", "400000")])))
+  expect (hangar.count("class='seat'"), hangar.count("class='seat-number'")) == (127, 0)
+  expect hangar.count("class='row-label") == 14
 }

@@ -2,7 +2,7 @@
 import server/scenarios { CommandResult, check_concurrent, read_file, run_command, write_file }
 import ./floor_plan
 import ./masking
-import ./samples { studio_file }
+import ./samples { studio_file, with_seats, with_shoulders }
 import ./section
 
 fn with_tool(scene: fn()) {
@@ -136,12 +136,15 @@ fn is_planned(source: [u8]) -> Bool {
   expect report.text(plan).count(" is removed: ") == plan.rows.size - plan.kept_count()
   expect section.draw(plan).count("class='sightline'") == plan.kept_count()
   expect masking.draw(plan.venue).count("class='picture'") == plan.venue.pictures.size
-  expect floor_plan.draw(plan).count("class='removed-row'") == plan.rows.size - plan.kept_count()
+  seating = floor_plan.draw(plan)
+  expect seating.count("class='removed-row'") == plan.rows.size - plan.kept_count()
+  expect seating.count("class='seat'") == plan.seat_count()
   true
 }
 
-test "a damaged file is planned or refused" (position: u16, new_byte: u8?) {
-  var source = studio_file().into_bytes()
+test "a damaged file is planned or refused" (position: u16, new_byte: u8?, has_seats: Bool) {
+  seats = [with_seats(`"width": 500, "aisle": 900, "staggered": true`), with_shoulders(1000)]
+  var source = (if has_seats { studio_file(seats) } else { studio_file() }).into_bytes()
   index = Int(position) % source.size
   if new_byte is some(byte) { source[index] = byte } else { source.truncate(index) }
   _ = is_planned(source)
@@ -155,12 +158,14 @@ test "lengths at the ends of their range are planned and drawn" {
   (eye, head) = each((1, 1), (1, 500_000), (1_000_000, 1_000_000))
   (throw, lens) = (each(1, 1_000_000), each(0, 1_000_000))
   (length, drop) = each((0, 0), (1, 0), (1_000_000, lens))
+  seats = each("null", `{"width": 1000000}`, `{"width": 1, "aisle": 499999, "staggered": true}`)
   source = """
     \{
       "room": \{"length": 1000000, "width": 1000000, "height": 1000000},
       "screen": \{"width": {screen}, "height": {screen}, "bottom": {bottom}},
       "projector": \{"distance": {throw}, "height": {lens}, "length": {length}, "drop": {drop}},
-      "people": \{"eye_height": {eye}, "head_height": {head}, "headroom": {head}},
+      "people": \{"eye_height": {eye}, "head_height": {head}, "shoulder_height": 0, "headroom": {head}},
+      "seats": {seats},
       "pictures": [\{"name": "Square", "shape": "1000000:1000000"}],
       "rows": \{"first": {first}, "depth": {depth}, "width": 1000000, "count": 3},
       "platforms": \{"width": 1, "depth": 1, "stock": [

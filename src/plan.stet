@@ -112,6 +112,23 @@ pub fn Plan.seats_in(self, row: Row) -> Length {
   if row.is_kept() and @venue.seat_layout is some(layout) { layout.count_in(row.number) } else { 0 }
 }
 
+// How far each of the row's seats is from its left end.
+pub fn Plan.seat_edges(self, row: Row) -> List<Int> {
+  // The seats that are counted are those that have a place, and a removed row has none.
+  claim result.size == @seats_in(row)
+  claim if row.height() is not none and @venue.seat_layout is some(layout) {
+    result == layout.edges_in(row.number)
+  } else {
+    result.is_empty()
+  }
+
+  if row.is_kept() and @venue.seat_layout is some(layout) {
+    layout.edges_in(row.number)
+  } else {
+    []
+  }
+}
+
 pub fn Plan.seat_count(self) -> Int { @rows.sum(row => @seats_in(row)) }
 
 spec fn is_raised_up_to(row: Row, limit: Int) -> Bool {

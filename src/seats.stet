@@ -47,6 +47,37 @@ pub fn Layout.count_in(self, row_number: Int) -> PositiveLength {
   if @seats.staggered and row_number % 2 == 0 { @per_full_row - 1 } else { @per_full_row }
 }
 
+// The left edge of each seat in the row, from seat 1.
+pub fn Layout.edges_in(self, row_number: Int) -> List<Int> {
+  claim never panics
+  claim result.size == @count_in(row_number)
+
+  // They're side by side, and centered to a millimetre.
+  claim every i in 1..result.size { result[i] == result[i - 1] + @seats.width }
+  claim 0 <= @row_width - (result[result.size - 1] + @seats.width) - result[0] <= 1
+
+  // The harms: a seat in an aisle or off the row's end, or two seats in one place.
+  claim every edge in result {
+    @seats.aisle <= edge and edge + @seats.width <= @row_width - @seats.aisle
+  }
+
+  claim every i in 0..result.size, j in 0..i { result[j] + @seats.width <= result[i] }
+
+  count = @count_in(row_number)
+  first = (@row_width - count * @seats.width) / 2
+  List.filled_by(count, index => first + index * @seats.width)
+}
+
+// What the staggered view relies on: each seat of an even row is midway between two seats of the
+// odd rows next to it, to a millimetre.
+pub proof fn staggered_seats_alternate(layout: Layout, odd: PositiveLength, even: PositiveLength) {
+  require layout.seats.staggered and odd % 2 == 1 and even % 2 == 0
+  claim layout.edges_in(even).size == layout.edges_in(odd).size - 1
+  claim every i, edge in layout.edges_in(even) {
+    -1 <= layout.edges_in(odd)[i] + layout.edges_in(odd)[i + 1] - 2 * edge <= 1
+  }
+}
+
 // How many seats there are if all of this many rows are kept.
 pub fn Layout.capacity(self, row_count: Length) -> Int {
   short_rows = if @seats.staggered { row_count / 2 } else { 0 }

@@ -96,8 +96,14 @@ pub fn View.lens_area(self, across: Int, up: Int) -> Area {
 }
 
 // One link in a chain of dimensions. `prefix` goes before its length, as in "Throw 19200".
-// A length of 0 is left out, unless `shows_zero` is set.
-pub data Span { length: Int, prefix: Text, shows_zero: Bool = false }
+// A length of 0 is left out, unless `shows_zero` is set. `has_label_in_front` puts the label before
+// the span starts, where no line crosses it.
+pub data Span {
+  length: Int,
+  prefix: Text,
+  shows_zero: Bool = false,
+  has_label_in_front: Bool = false,
+}
 
 pub fn Span.new(length: Int, prefix: Str = "") -> Span { Span { length, prefix } }
 
@@ -105,9 +111,15 @@ pub fn Span.of_rows(count: Int, depth: Int) -> Span {
   Span(count * depth, "{count.with_noun("row", "rows")} of {depth} =")
 }
 
-// A chain that runs right from the origin, `offset` pixels below the height that it measures at.
-pub fn View.dimensions_across(self, height: Int, offset: Int, spans: [Span]) -> Html {
-  "<g transform='translate({@left} {@y(height)})'>\n{chain(spans, @scale, offset)}</g>\n"
+// A chain that runs right from `start`, `offset` pixels below the height that it measures at.
+pub fn View.dimensions_across(
+  self,
+  height: Int,
+  offset: Int,
+  spans: [Span],
+  start: Int = 0,
+) -> Html {
+  "<g transform='translate({@x(start)} {@y(height)})'>\n{chain(spans, @scale, offset)}</g>\n"
 }
 
 // A chain that runs up from `start`, `offset` pixels right of the distance that it measures at.
@@ -167,7 +179,9 @@ fn chain(spans: [Span], scale: F64, y: Int) -> List<Html> {
 
     // At either end of the chain, a label that's wider than its span moves outward.
     var label = span.label(start, end)
-    if index == spans.size - 1 {
+    if span.has_label_in_front {
+      label.keep_before(start)
+    } else if index == spans.size - 1 {
       label.keep_after(start)
     } else if index == 0 {
       label.keep_before(end)

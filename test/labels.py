@@ -187,6 +187,20 @@ def hall_of_any_shape(rng):
     return venue
 
 
+def hall_with_seats(rng):
+    """Its seats may be narrow, and its lens is often over one."""
+    venue = rng.choice([random_hall, hall_of_any_shape])(rng)
+    room, rows = venue["room"], venue["rows"]
+    rows["width"] = min(rows.get("width", 4000), 12000)
+    room["height"] += 2000
+    over_row = rows["first"] + rows["depth"] // 2 + rng.choice([0, rng.randint(-300, 300)])
+    venue["projector"] = dict(distance=rng.choice([over_row, room["length"]]), height=room["height"])
+    venue["people"]["shoulder_height"] = 1000
+    venue["seats"] = dict(width=rng.choice([100, 400, rng.randint(100, 700)]), aisle=rng.choice([0, 300]),
+                          staggered=rng.random() < 0.5)
+    return venue
+
+
 venues = [
     # A single row's dimension is much shorter than its label.
     hall(rows=dict(first=1000, count=1)),
@@ -204,6 +218,7 @@ venues = [
     *(random_hall(random.Random(seed)) for seed in range(500)),
     *(hall_with_projector_in_the_way(random.Random(seed)) for seed in range(500, 1000)),
     *(hall_of_any_shape(random.Random(seed)) for seed in range(1000, 1400)),
+    *(hall_with_seats(random.Random(seed)) for seed in range(1400, 1700)),
 ]
 
 illegible = [venue for venue in venues if not is_legible(venue)]

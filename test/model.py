@@ -344,7 +344,7 @@ def check_dimensions(view, chains):
     for drawn, (direction, start, spans) in zip(view.chains, chains):
         labels, ends, covered = [], [], 0
         for prefix, length in spans:
-            if length or prefix == "Underside":
+            if length or prefix.endswith(("Underside", "seat 1 =")):
                 labels.append(f"{prefix} {length}".strip())
                 ends += [covered * view.scale, (covered + length) * view.scale]
                 covered += length
@@ -482,6 +482,36 @@ def check_panel(view, texts, screen, picture):
     expect_pixels([label[0], label[1] + above_line], view.pixel(screen["width"] // 2, subtitles))
 
 
+def seat_places(venue, rows):
+    """Each seat's number and its rectangle, from the left wall and the back wall."""
+    room, depth, places = venue["room"], venue["rows"]["depth"], []
+    for row in rows:
+        for number, edge in enumerate(seats_in(venue, row), 1):
+            wide = venue["seats"]["width"]
+            deep = min(wide, math.ceil(Fraction(3, 5) * depth))
+            places.append((number, ((room["width"] - row_width(venue)) // 2 + edge,
+                                    room["length"] - row.front - depth + (depth - deep) // 2, wide, deep)))
+    return places
+
+
+def middle_pixel(view, x, y, width, height):
+    """The pixel that's halfway between those of a rectangle's edges."""
+    left, right, bottom, top = (math.floor(edge * view.scale + 0.5) for edge in (x, x + width, y, y + height))
+    return (2 * view.left + left + right) // 2, (2 * view.base - bottom - top) // 2
+
+
+def check_seat_numbers(drawing, places):
+    """Each is in the middle of its seat, unless that's by the lens. Then it's 10 pixels from the lens."""
+    numbers = drawing.texts_of("seat-number")
+    lens_x, lens_y = centre(drawing.only("projector"))
+    expect(len(numbers), len(places))
+    for drawn, (number, place) in zip(numbers, places):
+        x, y = middle_pixel(drawing.views[0], *place)
+        if abs(x - lens_x) <= 7 * len(str(number)) // 2 + 6 and abs(y - lens_y) <= 8:
+            y = lens_y - 10 if y < lens_y else lens_y + 10
+        expect(drawn, (x, y + HALF_DIGIT, str(number)))
+
+
 def check_seating(drawing, venue, rows):
     room, screen, layout, one = venue["room"], venue["screen"], venue["rows"], venue["platforms"]
     length, width, across, depth = room["length"], room["width"], row_width(venue), layout["depth"]
@@ -496,7 +526,8 @@ def check_seating(drawing, venue, rows):
           for row in rows if not row.height),
         *(("platform", x, y, one["width"], one["depth"]) for row in rows if row.height
           for x in range(rows_left, rows_left + across, one["width"])
-          for y in range(length - row.front - depth, length - row.front, one["depth"]))]))
+          for y in range(length - row.front - depth, length - row.front, one["depth"])),
+        *(("seat", *place) for _, place in seat_places(venue, rows))]))
     expect(sum(name == "platform" for name, *_ in view.objects), sum(row.count for row in rows))
 
     _, left, top, wide, tall = outline(drawing.only("room"))
@@ -504,6 +535,7 @@ def check_seating(drawing, venue, rows):
     expect_pixels(centre(drawing.only("projector")), view.pixel(width // 2, length - throw))
 
     back = rows[-1].front + depth
+    kinds_of_row = ["Odd rows", "Even rows"] if is_staggered(venue) else if_seated(venue, "Each row")
     check_dimensions(view, [
         ("across", (0, length), [("Room", width)]),
         ("across", (0, length), [("", screen_left), ("Screen", screen["width"]),
@@ -512,17 +544,23 @@ def check_seating(drawing, venue, rows):
                             ("", rows[0].front)]),
         ("up", (width, length - throw), [("Throw", throw)]),
         ("up", (width, 0), [("Room", length)]),
-        ("across", (0, 0), [("", rows_left), ("Rows", across), ("", width - rows_left - across)])])
+        ("across", (0, 0), [("", rows_left), ("Rows", across), ("", width - rows_left - across)]),
+        *(("across", (rows_left, length - (kept(rows) or rows)[-1].front - depth),
+           [(f"{kind}: end to seat 1 =", seat_edges(venue, number)[0])])
+          for number, kind in enumerate(kinds_of_row, 1))])
 
     labels = drawing.texts_of("row-label")
     expect([words for _, _, words in labels], [f"Row {row.number}: {height_label(row)}" for row in rows])
-    expect_pixels([y - HALF_DIGIT for _, y, _ in labels], [view.pixel(0, length - row.distance)[1] for row in rows])
+    expect([y - HALF_DIGIT for _, y, _ in labels],
+           [middle_pixel(view, 0, length - row.front - depth, across, depth)[1] for row in rows])
+    check_seat_numbers(drawing, seat_places(venue, rows))
     expect([[words] for _, _, words in drawing.texts_of("title") + drawing.texts_of("quiet")], [
         [f"{venue['name']}: seating"],
         *captions(venue, rows),
         ["The room is seen from above, with the screen at the top. The black dot is the lens."],
         ["A row's label gives its height. Each brown rectangle is one platform."],
-        *([["A dashed outline is a removed row."]] if kept(rows) != rows else [])])
+        *([["A dashed outline is a removed row."]] if kept(rows) != rows else []),
+        *if_seated(venue, ["Seats are numbered in each row from 1, at the left as you face the screen."])])
     check_on_sheet(drawing)
 
 
