@@ -35,3 +35,19 @@ pub spec fn passes_over(
 ) -> Bool {
   on_screen * (end_distance - distance) + end_height * distance >= height * end_distance
 }
+
+// A line that passes over a point passes over all that's below the line through that point.
+pub proof fn passes_over_all_below(
+  on_screen: Int,
+  end_distance: PositiveLength,
+  end_height: Int,
+  distance: PositiveLength,
+  height: Int,
+) {
+  require passes_over(on_screen, end_distance, end_height, distance, height)
+  claim every other_distance: PositiveLength, other_height: Int {
+    if passes_over(on_screen, distance, height, other_distance, other_height) {
+      passes_over(on_screen, end_distance, end_height, other_distance, other_height)
+    }
+  }
+}

@@ -129,7 +129,12 @@ pub fn Plan.seat_edges(self, row: Row) -> List<Int> {
   }
 }
 
-pub fn Plan.seat_count(self) -> Int { @rows.sum(row => @seats_in(row)) }
+pub fn Plan.seat_count(self) -> Int {
+  claim never panics
+  claim result == @rows.sum(row => @seat_edges(row).size)
+
+  @rows.sum(row => @seats_in(row))
+}
 
 spec fn is_raised_up_to(row: Row, limit: Int) -> Bool {
   row.height() is some(height) and 0 < height <= limit

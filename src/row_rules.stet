@@ -176,8 +176,59 @@ spec fn has_true_head(venue: Venue, rows: [Row], tally: Tally) -> Bool {
   }
 }
 
+spec fn is_over_last(venue: Venue, rows: [Row], above_platform: Int, sightline: Line?) -> Bool {
+  last = rows.last() else return sightline is none
+  theirs = last.height() else return sightline is none
+  sightline is some(line)
+    and line.on_screen == venue.lowest_subtitles().subtitle_line
+    and line.distance == last.distance
+    and line.height == theirs + above_platform
+}
+
+spec fn sees_over(venue: Venue, sightline: Line?, distance: Int, height: Int) -> Bool {
+  line = sightline else return true
+  passes_over(
+    line.on_screen,
+    distance,
+    height + venue.people.eye_height,
+    line.distance,
+    line.height,
+  )
+}
+
 spec fn has_true_counts(rows: [Row], tally: Tally) -> Bool {
   every height: Int { tally.rows_on(height) == rows_at(rows, height) }
+}
+
+// A row has its view exactly if it sees the lowest subtitles over the row directly ahead, and over
+// the tally's head.
+proof fn two_lines_decide_view(
+  venue: Venue,
+  ahead: [Row],
+  tally: Tally,
+  directly_ahead: Line?,
+  distance: PositiveLength,
+  height: Size,
+) {
+  require every row in ahead { row.distance < distance }
+  require has_true_head(venue, ahead, tally)
+  require is_over_last(venue, ahead, height_in_the_way(venue, rows_apart: 1), directly_ahead)
+  claim sees_subtitles(venue, ahead, distance, height)
+    == (sees_over(venue, directly_ahead, distance, height)
+      and sees_over(venue, tally.highest_head, distance, height))
+
+  lowest = venue.lowest_subtitles().subtitle_line
+  prove sees_subtitles(venue, ahead, distance, height)
+    == sees_level(venue, ahead, distance, height, lowest)
+  if tally.highest_head is some(head) and sees_over(venue, head, distance, height) {
+    passes_over_all_below(
+      lowest,
+      distance,
+      height + venue.people.eye_height,
+      head.distance,
+      head.height,
+    )
+  }
 }
 
 // Heads clear every beam all along a row exactly if they clear the lowest one at both of its ends.

@@ -1,5 +1,5 @@
 // Decides how high each row is, and which rows have to go.
-import ./geometry { Line, passes_over }
+import ./geometry { Line, passes_over, passes_over_all_below }
 import ./units { Length, PositiveLength }
 import ./venue { Venue }
 
@@ -96,8 +96,11 @@ fn Tally.add(edit self, venue: Venue, ahead: [Row], row: Row) {
   // The row before this one is no longer the last, so its heads count from here on. If seats are
   // staggered, they may be easier to see over than those further forward.
   head = line_over_last(venue, ahead, venue.people.head_height) else return
-  if @highest_head is some(highest) and head.height <= highest.highest_below(head.distance) {
-    return
+  if @highest_head is some(highest) {
+    if head.height <= highest.highest_below(head.distance) { return }
+    proof passes_over_all_below(
+      head.on_screen, head.distance, head.height, highest.distance, highest.height,
+    )
   }
 
   @highest_head = head
@@ -105,6 +108,8 @@ fn Tally.add(edit self, venue: Venue, ahead: [Row], row: Row) {
 
 // From the lowest subtitles to a point above the last row's platform, if that row is kept.
 fn line_over_last(venue: Venue, rows: [Row], above_platform: Length) -> Line? {
+  claim is_over_last(venue, rows, above_platform, result)
+
   last = try rows.last()
   height = try last.height()
   Line {
@@ -149,6 +154,14 @@ fn needed_height(venue: Venue, ahead: [Row], tally: Tally, distance: PositiveLen
   }
 
   directly_ahead = line_over_last(venue, ahead, venue.blocking_height())
+  prove every height: Size {
+    sees_subtitles(venue, ahead, distance, height)
+      == (sees_over(venue, directly_ahead, distance, height)
+        and sees_over(venue, tally.highest_head, distance, height))
+  } by {
+    two_lines_decide_view(venue, ahead, tally, directly_ahead, distance, height)
+  }
+
   max(
     height_to_clear(venue, directly_ahead, distance),
     height_to_clear(venue, tally.highest_head, distance),
@@ -157,6 +170,10 @@ fn needed_height(venue: Venue, ahead: [Row], tally: Tally, distance: PositiveLen
 
 // The least height that puts a row's eyes on or above the line, if there is one.
 fn height_to_clear(venue: Venue, sightline: Line?, distance: PositiveLength) -> Size {
+  claim every height: Size {
+    (height >= result) == sees_over(venue, sightline, distance, height)
+  }
+
   line = sightline else return 0
   max(0, line.lowest_above(distance) - venue.people.eye_height)
 }
