@@ -47,7 +47,8 @@ spec fn has_true_margins(venue: Venue, index: Int, row: Row) -> Bool {
 }
 
 // The beam, the headroom, the projector and the stock are each blamed exactly when they're at
-// fault. A row with no fault is built on the platform that it was judged on.
+// fault. A row with no fault is built on the platform that it was judged on. A row is under the
+// projector if it would hit that were it raised to the ceiling.
 spec fn has_true_causes(venue: Venue, ahead: [Row], row: Row) -> Bool {
   level = judged_height(row)
   front = front_edge(venue, ahead.size)
@@ -57,6 +58,7 @@ spec fn has_true_causes(venue: Venue, ahead: [Row], row: Row) -> Bool {
   row.breaks_beam() == in_beam
     and row.lacks_headroom() == cramped
     and row.blames_projector() == hits_projector(venue, front, level)
+    and row.is_under_projector == hits_projector(venue, front, venue.room.height)
     and (row.platform is none) == sold_out
     and if in_beam or cramped { row.height() is none } else { row.height() == row.platform }
 }
@@ -246,4 +248,63 @@ proof fn stays_within_stock(venue: Venue, ahead: [Row], row: Row) {
   require is_within_stock(venue, ahead)
   require if row.height() is some(height) { is_available(venue, ahead, height) }
   claim is_within_stock(venue, ahead + [row])
+}
+
+// Neither venue is staggered, and they differ at most in their seats and their shoulder height.
+spec fn differ_by_straight_seats(one: Venue, other: Venue) -> Bool {
+  not one.is_staggered()
+    and not other.is_staggered()
+    and one.room == other.room
+    and one.projector == other.projector
+    and one.people.eye_height == other.people.eye_height
+    and one.people.head_height == other.people.head_height
+    and one.people.headroom == other.people.headroom
+    and one.pictures == other.pictures
+    and one.seating == other.seating
+    and one.platforms == other.platforms
+}
+
+pub proof fn straight_seats_change_no_row(one: Venue, other: Venue) {
+  require differ_by_straight_seats(one, other)
+  claim raise(one) == raise(other)
+
+  rules_decide_rows(one, other, raise(one), raise(other), one.seating.count)
+}
+
+// The rules allow only one answer for each row, and it's the same in both venues.
+proof fn rules_decide_rows(one: Venue, other: Venue, rows: [Row], others: [Row], count: Size) {
+  require differ_by_straight_seats(one, other) and count <= rows.size and count <= others.size
+  require every i, row in rows {
+    follows_rules(one, rows[..i], row) and is_described_truly(one, rows[..i], row)
+  }
+
+  require every i, row in others {
+    follows_rules(other, others[..i], row) and is_described_truly(other, others[..i], row)
+  }
+
+  claim rows[..count] == others[..count]
+
+  if count > 0 {
+    rules_decide_rows(one, other, rows, others, count - 1)
+    rules_decide_row(one, other, rows[..count - 1], rows[count - 1], others[count - 1])
+  }
+}
+
+proof fn rules_decide_row(one: Venue, other: Venue, ahead: [Row], row: Row, twin: Row) {
+  require differ_by_straight_seats(one, other)
+  require follows_rules(one, ahead, row) and is_described_truly(one, ahead, row)
+  require follows_rules(other, ahead, twin) and is_described_truly(other, ahead, twin)
+  claim row == twin
+
+  prove every height: Int {
+    sees_subtitles(one, ahead, row.distance, height)
+      == sees_subtitles(other, ahead, twin.distance, height)
+  }
+
+  prove sees_subtitles(one, ahead, row.distance, row.needed)
+    and sees_subtitles(other, ahead, twin.distance, twin.needed)
+  prove row.needed == twin.needed
+  prove row.platform == twin.platform
+  prove row.headroom_margin == twin.headroom_margin
+  prove row.beam_margin == twin.beam_margin
 }
