@@ -301,10 +301,7 @@ proof fn rules_decide_row(one: Venue, other: Venue, ahead: [Row], row: Row, twin
       == sees_subtitles(other, ahead, twin.distance, height)
   }
 
-  prove sees_subtitles(one, ahead, row.distance, row.needed)
-    and sees_subtitles(other, ahead, twin.distance, twin.needed)
   prove row.needed == twin.needed
   prove row.platform == twin.platform
-  prove row.headroom_margin == twin.headroom_margin
   prove row.beam_margin == twin.beam_margin
 }

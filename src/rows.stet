@@ -56,6 +56,7 @@ pub fn raise(venue: Venue) -> List<Row> {
 
   var rows = List<Row>(), tally = Tally { highest_head: none, rows_by_height: Map() }
   for index in 0..venue.seating.count {
+    // Each turn adds one row, and never overdraws the stock.
     invariant rows.size == index and is_within_stock(venue, rows)
 
     // Every head so far is in front of the next row.
