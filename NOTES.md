@@ -39,3 +39,5 @@ None.
 - The seating drawing has the screen at the top. A seat's depth isn't given, so it's drawn square, or three fifths of its row's depth if that's less.
 - The seating drawing grows until its row labels and seat numbers fit. In a room that's over 30 m either way, it grows only if the room then takes at most 8,000 pixels, and otherwise leaves out the labels and numbers that don't fit.
 - A seat's number moves forward or back if the lens would cover it.
+- The distance to seat 1 is from the row's left end to the seat's left edge. If seats are staggered, it's given for odd and even rows even if none of one kind is kept.
+- With more than 100,000 platforms, the seating drawing shows them as a repeating pattern, which may be too fine to see.

@@ -1,15 +1,17 @@
 # sightline
 
-Works out how high each row of a temporary cinema must be for everyone to read the subtitles, and draws the room from the side.
+Works out how high each row of a temporary cinema must be for everyone to read the subtitles, counts the seats, and draws the room from the side and from above.
 
     stet build -o tmp/sightline
     tmp/sightline examples/warehouse.json --out tmp/warehouse
+    tmp/sightline examples/gym.json --out tmp/gym
     tmp/sightline examples/school-hall.json
 
-It prints each row's height, the rows that had to go and why, and the platforms to rent. With `--out`, it also saves these in that folder, replacing any earlier ones:
+It prints each row's height and any seats, the rows that had to go and why, and the platforms to rent. With `--out`, it also saves these in that folder, replacing any earlier ones:
 
 - `section.svg`: the dimensioned section, with the projector, the beam, the sightlines and the platform list.
 - `masking.svg`: the screen's masking for each picture shape.
+- `seating.svg`: the dimensioned room from above, with the screen, the lens, each row and its platforms, and any seats with their numbers.
 - `platforms.csv`: how many platforms of each height to rent, and for which rows.
 
 It exits with 0 for a plan, even if rows were removed, 1 for an invalid venue, 2 for a wrong command line or a file that can't be read, and 3 if the output can't be written.
@@ -27,6 +29,7 @@ It's JSON, like those in examples/. Lengths are whole millimetres, up to a kilom
 | `projector.drop` | How far its underside is below the lens. For one on a stand this is `projector.height`, which it can't exceed | 0 |
 | `projector.clearance` | The gap to keep between a seated head and the beam | 0 |
 | `people.eye_height`, `.head_height` | A seated person's eyes and the top of their head, above their platform | |
+| `people.shoulder_height` | A seated person's shoulders, above their platform. It can't exceed `people.head_height`, and only staggered seats use it | none, but staggered seats need it |
 | `people.headroom` | The space needed to stand up, from a platform to the ceiling or the projector | 2100 |
 | `pictures[].name`, `.shape` | A picture shape, such as `"2.39:1"` or `"16:9"` | |
 | `pictures[].subtitle_percent` | How far up the picture the subtitles' lower edge is, as a whole percentage | 5 |
@@ -36,37 +39,51 @@ It's JSON, like those in examples/. Lengths are whole millimetres, up to a kilom
 | `rows.depth` | From one row to the next, which has to be a multiple of `platforms.depth` | one platform |
 | `rows.width` | Across a row. It's rounded up to whole platforms | the platforms that fit in the screen's width, at least one |
 | `rows.count` | How many rows to try | as many as fit |
+| `seats` | Give this to have seats counted and drawn | none |
+| `seats.width` | One seat's width | |
+| `seats.aisle` | The width to keep clear at each end of every row | 0 |
+| `seats.staggered` | Whether even-numbered rows sit between the seats of odd ones | false |
 
 ## How rows are planned
 From the front, each row gets the lowest available height from which it sees the lowest subtitles over every head in front. The floor is always available, and a platform height is while enough are left for a whole row. People sit halfway along a row's depth, directly behind one another.
 
+If seats are staggered, a row has only to see over the shoulders of the row numbered just before it, and over the heads of every other kept row in front. That's worked out from the side, so it doesn't check how much of the screen's width shows between two heads.
+
 A row is removed if no available height is enough, if it lacks headroom, or if a seated head would reach the beam anywhere in the row's depth. It then uses no platforms and blocks nobody, and the rows behind it stay where they are.
 
-A row is under the projector if any of its depth is under the body. Merely touching either end doesn't count. With a length of 0, it's under the projector if the lens is over its depth or its front edge, but not its back edge. Such a row's headroom is measured to the underside, and any other row's to the ceiling.
+A row is under the projector if any of its depth is under the body. Merely touching either end doesn't count. With a length of 0, it's under the projector if the lens is over its depth or its front edge, but not its back edge. Such a row's headroom is measured to the underside, and any other row's to the ceiling. If the ceiling is too low as well as the projector, the row's sentence gives both shortfalls.
 
 In the report, *Distance* is from the screen to the eyes, and *Needs* is the exact height that would do. *Beam margin* is what's to spare under the beam, after the clearance. *Headroom margin* is what's to spare after `people.headroom`, under the projector if the row is under it, and otherwise under the ceiling. They're for the lowest available height that gives the view, or for *Needs* if there's none. A row that's wholly behind the lens has no beam margin.
 
-Only heads block a view. Neither the projector nor a platform's edge is counted, though either could hide the subtitles. So if any seats are past the lens, a warning asks you to check their view, and their headroom too if the projector has no length.
+Only people block a view. Neither the projector nor a platform's edge is counted, though either could hide the subtitles. So if any seats are past the lens, a warning asks you to check their view, and their headroom too if the projector has no length.
 
-The projector has no width here, so one that's too low removes the whole row. Aisles, steps and guard rails aren't planned.
+The projector has no width here, so one that's too low removes the whole row. Center aisles, steps and guard rails aren't planned.
+
+## How seats are counted
+A row is as wide as its whole platforms, even on the floor. It holds as many whole seats as fit between its aisles, side by side and centered. If they're staggered, even-numbered rows hold one fewer. Row numbers count removed rows, which have no seats.
+
+A venue is refused if no seat fits in a row, or fewer than two when they're staggered, or if keeping every row would give more than 10,000.
 
 ## What's proved and what's tested
-It's proved that a file's fields are accepted if the screen, the lens and the rows fit in the room, the projector's drop is no more than its height, rows are a whole number of platforms deep, eyes are no higher than heads nor heads than the headroom, there's at least one picture, each has a ratio and is at least a millimetre each way, and no stock height is listed twice.
+It's proved that a file's fields are accepted if the screen, the lens and the rows fit in the room, the projector's drop is no more than its height, rows are a whole number of platforms deep, eyes are no higher than heads nor heads than the headroom, there's at least one picture, each has a ratio and is at least a millimetre each way, no stock height is listed twice, and any shoulders are no higher than heads. With seats, one has to fit in a row, staggered ones need room for two and a shoulder height, and all the rows may hold at most 10,000. It's proved that any other seats are refused.
 
 Proved, for every venue that's accepted:
-- The plan is for the room, screen, projector, people, pictures and stock that were read. Its rows are laid out as the table above says, on just enough whole platforms to cover them, and fit between the walls.
+- The plan is for the room, screen, projector, people, pictures, seats and stock that were read. Its rows are laid out as the table above says, on just enough whole platforms to cover them, and fit between the walls.
 - Each picture is as large as the screen allows and centered, to a millimetre, and its masking covers exactly the rest. Its subtitle line is `subtitle_percent` of the way up it, rounded down to a millimetre.
-- Every kept row sees every picture's subtitle line over every kept head in front, stays under every picture's beam, and has room to stand up all along its depth, under the projector as well as the ceiling. The projector and the platforms aren't counted as blocking a view.
+- Every kept row sees every picture's subtitle line over every kept head in front. If seats are staggered, shoulders take the place of heads for the row numbered just before it, and for no other. It stays under every picture's beam, and has room to stand up all along its depth, under the projector as well as the ceiling. The projector and the platforms aren't counted as blocking a view.
 - No lower available height would give it that view.
 - A row is removed only if no available height gives it the view, or the lowest that does would break the beam or lack headroom. The plan blames the stock, the beam and a lack of headroom each exactly when it's at fault. It blames the projector exactly when someone standing in the row would reach above its underside while under it, whether or not the ceiling is too low as well.
-- Every row's *Needs* is the least height that gives it the view. Each margin is exactly how far it could rise, or would have to drop, in whole millimetres. For a row that isn't under the projector, only the ceiling limits the headroom.
+- Every row's *Needs* is the least height that gives it the view. Each margin is exactly how far it could rise, or would have to drop, in whole millimetres. For a row that isn't under the projector, only the ceiling limits the headroom. For one that is, the shortfall under the ceiling is exact too.
+- A kept row has as many seats as fit between its aisles, or one fewer if it's staggered and even, and a removed row has none. They're side by side, centered to a millimetre, and clear of the aisles and of each other. The total is the number of seats that have a place in a row.
+- If they're staggered, each seat of an even row is midway between two of an odd row, to a millimetre.
+- Unless they're staggered, seats and shoulders change no row's height, *Needs* or margins, and so no platform count.
 - Each line of the platform list names just the kept rows on its height, and counts exactly what they stand on. Its *In stock* is the organizer's number, which the count never exceeds. No raised row is left off the list, and the total is the sum of the platforms under the rows.
-- Working out the rows and the list always finishes. Neither that, nor checking the fields, nor adding up the list can overflow or crash, given enough memory.
+- Working out the rows and the list always finishes. Neither that, nor checking the fields, nor adding up the list or the seats can overflow or crash, given enough memory.
 
 The proofs begin with the file's decoded fields, and end with the plan's numbers. What comes before and after is only tested:
 - Decoding the JSON and the ratios, the defaults outside `rows`, and the wording of a refusal.
-- That the report, the drawings and the CSV show the plan faithfully, with a sentence for each removed row that gives its causes. test/model.py reads them back for 900 random venues. About half are in round numbers that make ties, and a third give the projector's length and drop. It compares every word and number, each object that's drawn to scale and the ends of each dimension with a separate model.
-- That labels can be read. For 1,000 crowded venues, test/labels.py checks that none covers another, leaves the sheet, or lies on the masking or the projector's black symbol, and that "Headroom" is clear of its body and of seated people. It works from Helvetica's letter widths and doesn't render the drawings. It allows a label to cross a line or a wall, and tries shapes only from 9:16 to 4:1.
-- That planning takes no longer for a row because there are many in front of it. test/largest.py plans 300,000 rows.
+- That the report, the drawings and the CSV show the plan faithfully, with a sentence for each removed row that gives its causes. test/model.py reads them back for 1,300 random venues. About half are in round numbers that make ties, a third give the projector's length and drop, and 400 have seats. It compares every word and number, each object that's drawn to scale and the ends of each dimension with a separate model. That includes each seat in the seating drawing, its place along the row's depth and its number.
+- That labels can be read. For 1,700 crowded venues, test/labels.py checks that none covers another, leaves the sheet, or lies on the masking or the projector's black symbol, and that "Headroom" is clear of its body and of seated people. It works from Helvetica's letter widths and doesn't render the drawings. It allows a label to cross a line or a wall, and tries shapes only from 9:16 to 4:1.
+- That planning takes no longer for a row because there are many in front of it. test/largest.py plans 300,000 rows, and draws 10,000 seats.
 - That a saved `platforms.csv` belongs to the drawings beside it, even after a crash, a full disk or two runs at once, and that the venue file is never replaced.
 - That no input makes reading or drawing crash. There, arithmetic that isn't proved to fit is checked at run time.

@@ -1,6 +1,7 @@
 #!/usr/bin/env python3
 """Plans rooms with a great many rows, whatever becomes of those rows. Each takes about a second,
-and would take minutes if a row cost more for every row in front of it."""
+and would take minutes if a row cost more for every row in front of it. Then draws the most
+seats that are allowed, on billions of platforms."""
 import json
 import os
 import subprocess
@@ -36,3 +37,25 @@ check("1 of 300,000 rows kept, on 0 platforms", screen_bottom=0, stock=[(height,
 # Each height is used up by one row, and the rest of the rows find them all gone.
 check("101 of 300,000 rows kept, on 100 platforms", screen_bottom=0,
       stock=[(height, 1) for height in range(10, 1010, 10)])
+
+
+def check_most_seats():
+    """Rows of 3 seats and 2 in turn make 10,000 in 4,000 rows."""
+    with open("largest.json", "w") as file:
+        json.dump(dict(
+            room=dict(length=KILOMETRE, width=KILOMETRE, height=KILOMETRE),
+            screen=dict(width=2000, height=1000, bottom=0), projector=dict(distance=KILOMETRE, height=KILOMETRE),
+            people=dict(eye_height=1150, head_height=1150, shoulder_height=1000),
+            pictures=[dict(name="Wide", shape="2:1")],
+            rows=dict(first=300_000, depth=100, width=KILOMETRE, count=4000),
+            seats=dict(width=300_000, staggered=True),
+            platforms=dict(width=1, depth=1,
+                           stock=[dict(height=height, count=10 ** 12) for height in range(10, 90_000, 10)])), file)
+    report = subprocess.check_output([os.environ["PROGRAM"], "largest.json", "-o", "largest"], text=True, timeout=20)
+    assert report.split("\n")[2] == "10,000 seats, 300000 wide, staggered.", report[:200]
+    with open("largest/seating.svg") as file:
+        drawing = file.read()
+    assert (drawing.count("class='seat'"), drawing.count("class='tiled-row'")) == (10_000, 3998)
+
+
+check_most_seats()
