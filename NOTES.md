@@ -1,7 +1,7 @@
 # Notes
 
 ## Open questions about the spec
-None.
+- What should happen when a height's stock covers its rows, but not all of `platforms.spares` as well? The ticket asks for that many spares, but rule 5 forbids renting more than the stock, and rule 11 forbids taking platforms from a row. So that height gets only the spares that are left, which may be none, and its *Spare* column shows how many. There's no other warning. Would you like one?
 
 ## Rules that must always hold
 1. Everyone who has a seat can read the subtitles of every picture shape, over every head in front. If seats are staggered, it's over the shoulders of the row numbered just before, and the heads of all the others.
@@ -9,15 +9,17 @@ None.
 3. Nobody's head is in the projector beam, and everybody who has a seat has room to stand up, under the projector as well as the ceiling.
 4. No row is removed without cause, and each one that's removed is reported with its cause. The projector is blamed exactly when it's at fault.
 5. I'm never told to rent more platforms than are in stock.
-6. The platform list is exactly what the drawing shows.
+6. Less its spares, the platform list is exactly the platforms drawn under the rows. The report, the section and the saved list give the same numbers.
 7. Each picture is as large as the screen allows, and its masking covers all the rest.
 8. Where no row is under the projector, its body changes no height, margin or platform count.
 9. The seats counted are exactly those drawn. Each is wholly on a kept row, clear of its aisles and of other seats.
 10. Unless they're staggered, seats change no height, margin or platform count.
+11. Spares change no row: the same ones are kept, with the same heights, margins and seats.
 
 ## Other rules
 - A row that no stock is high enough for is removed, and platforms are never stacked.
 - A scarce height goes to the front rows first.
+- Spares that one height lacks aren't made up from another. If `platforms.spares` is above 0, the list has its *Spare* column and the line under it even if the stock leaves no spares at all.
 - The beam is checked against seated heads.
 - Rows fill the room unless the organizer says otherwise, and there's no least row depth.
 - Only people block a view. Neither the projector nor a platform's edge does.
