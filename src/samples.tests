@@ -42,6 +42,8 @@ pub fn with_shoulders(height: Int) -> Change {
   (`"eye_height"`, "\"shoulder_height\": {height}, \"eye_height\"")
 }
 
+pub fn with_spares(count: Int) -> Change { (`"stock"`, "\"spares\": {count}, \"stock\"") }
+
 pub fn studio_file(changes: [Change] = []) -> Text { changed(studio_json, changes) }
 
 pub fn studio(changes: [Change] = []) -> Venue { venue_file.parse(studio_file(changes)) }

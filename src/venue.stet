@@ -60,11 +60,15 @@ pub fn has_rising_heights(stock: [Stock]) -> Bool {
   every i in 1..stock.size { stock[i - 1].height < stock[i].height }
 }
 
+pub type Spares = Int where 0 <= it <= 100
+
 // All platforms have one footprint, and differ only in height.
 pub data Platforms is Json {
   width: PositiveLength = 2000,
   depth: PositiveLength = 1000,
   stock: List<Stock>,
+  // How many extra to rent of each height that a kept row stands on.
+  spares: Spares = 0,
 }
 
 pub data Venue {

@@ -1,4 +1,6 @@
-import ./samples { Change, school_hall, studio, studio_file, warehouse, with_seats, with_shoulders }
+import ./samples {
+  Change, school_hall, studio, studio_file, warehouse, with_seats, with_shoulders, with_spares,
+}
 
 fn refusal(before: Str, after: Str) -> Text { refusal_of([(before, after)]) }
 
@@ -147,4 +149,15 @@ test "the school hall is refused with seats that it can't have" {
   expect school_hall(lens, 9, [with_seats(`"width": 3`)]) fails Invalid {
     message: "too many seats: the limit is 10,000",
   }
+}
+
+test "there are from 0 to 100 spares, and none by default" {
+  spares = each(0, 1, 100)
+  expect studio([with_spares(spares)]).platforms.spares == spares
+  expect studio().platforms.spares == 0
+}
+
+test "any other spares are refused by name" {
+  spares = each("-1", "101", "1.5", `"2"`, "null", "true", "[1]", "99999999999999999999", "1e400")
+  expect refusal(`"stock"`, "\"spares\": {spares}, \"stock\"").starts_with(`"platforms.spares": `)
 }

@@ -10,6 +10,7 @@ spec fn describes(file: VenueFile, venue: Venue) -> Bool {
     and venue.people == file.people
     and venue.platforms.width == file.platforms.width
     and venue.platforms.depth == file.platforms.depth
+    and venue.platforms.spares == file.platforms.spares
     and is_permutation(venue.platforms.stock, file.platforms.stock)
     and is_laid_out(file, venue.seating)
     and has_given_seats(file, venue.seating, venue.seat_layout)
