@@ -1,9 +1,16 @@
 // The one answer that the report, the drawings and the platform list are all made from.
 import ./rows { Row, platforms_used, raise }
 import ./units { Length, PositiveLength, max_length }
-import ./venue { Venue }
+import ./venue { Spares, Venue }
 
-pub data OrderLine { height: PositiveLength, count: Int, in_stock: Size, row_numbers: List<Int> }
+pub data OrderLine {
+  height: PositiveLength,
+  // How many to rent, including the spares.
+  count: Int,
+  spares: Spares = 0,
+  in_stock: Size,
+  row_numbers: List<Int>,
+}
 
 pub type Plan {
   pub readonly venue: Venue,
@@ -13,7 +20,8 @@ pub type Plan {
 }
   claim @rows.size == @venue.seating.count
 
-  // The order has just the platforms that the kept rows stand on, and each height once.
+  // Less its spares, the order has just the platforms that the kept rows stand on, and each height
+  // once.
   claim every line in @order { is_right_line(@venue, @rows, line) }
   claim every i in 1..@order.size { @order[i - 1].height < @order[i].height }
   claim every row in @rows {
@@ -48,11 +56,18 @@ pub type Plan {
     }
   }
 
+  // A height has the spares that were asked for, and fewer only if all its stock is rented.
+  claim every line in @order {
+    line.spares == @venue.platforms.spares
+      or (line.spares < @venue.platforms.spares and line.count == line.in_stock)
+  }
+
 spec fn is_right_line(venue: Venue, rows: [Row], line: OrderLine) -> Bool {
   per_row = venue.seating.platforms_across * venue.seating.platforms_deep
-  line.count > 0
-    and line.count == rows.count(row => row.height() == line.height) * per_row
-    and line.count == line.row_numbers.size * per_row
+  under_rows = line.count - line.spares
+  under_rows > 0
+    and under_rows == rows.count(row => row.height() == line.height) * per_row
+    and under_rows == line.row_numbers.size * per_row
 }
 
 pub fn Plan.new(take venue: Venue) -> Plan {
@@ -75,26 +90,42 @@ pub fn Plan.new(take venue: Venue) -> Plan {
       }
     }
 
-    count = platforms_used(venue, rows, stock.height)
-    if count == 0 { continue }
+    used = platforms_used(venue, rows, stock.height)
+    if used == 0 { continue }
+
+    // Spares may neither change a row nor exceed the stock, so they come from what the rows leave.
+    spares = min(venue.platforms.spares, stock.count - used)
+    count = used + spares
     row_numbers = rows.filter(row => row.height() == stock.height).map(row => row.number)
-    order.push(OrderLine { height: stock.height, count, in_stock: stock.count, row_numbers })
+    order.push(OrderLine {
+      height: stock.height,
+      count,
+      spares,
+      in_stock: stock.count,
+      row_numbers,
+    })
   }
 
   Plan { venue, rows, order }
 }
 
+// How many platforms the rows stand on.
 pub fn Plan.platform_count(self) -> Int {
   claim never panics
 
-  // The list's total is what a crew gets by adding up the platforms under each row of the drawing.
+  // Less its spares, the list's total is what a crew gets by adding up the platforms under each row
+  // of the drawing.
   claim result == @rows.sum(row => @platforms_under(row))
 
   proof order_adds_up(@order, @rows, @venue.seating.platforms_per_row(), max_length)
   prove platforms_up_to(@rows, @venue.seating.platforms_per_row(), max_length)
     <= @rows.size * max_length * max_length
-  @order.sum(line => line.count)
+  @order.sum(line => line.count - line.spares)
 }
+
+pub fn Plan.spare_count(self) -> Int { @order.sum(line => line.spares) }
+
+pub fn Plan.rental_count(self) -> Int { @platform_count() + @spare_count() }
 
 pub fn Plan.kept_count(self) -> Int { @rows.count(row => row.is_kept()) }
 
@@ -148,7 +179,8 @@ spec fn platforms_up_to(rows: [Row], per_row: Int, limit: Int) -> Int {
 proof fn order_adds_up(order: [OrderLine], rows: [Row], per_row: Int, limit: Int) {
   require every i in 1..order.size { order[i - 1].height < order[i].height }
   require every line in order {
-    line.height <= limit and line.count == rows.count(row => row.height() == line.height) * per_row
+    line.height <= limit
+      and line.count - line.spares == rows.count(row => row.height() == line.height) * per_row
   }
 
   require every row in rows {
@@ -157,7 +189,7 @@ proof fn order_adds_up(order: [OrderLine], rows: [Row], per_row: Int, limit: Int
     }
   }
 
-  claim order.sum(line => line.count) == platforms_up_to(rows, per_row, limit)
+  claim order.sum(line => line.count - line.spares) == platforms_up_to(rows, per_row, limit)
 
   if order.last() is some(highest) {
     order_adds_up(order[..order.size - 1], rows, per_row, highest.height - 1)

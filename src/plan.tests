@@ -1,4 +1,4 @@
-import ./samples { studio }
+import ./samples { gym, studio, with_spares }
 import ./venue { Stock }
 
 test "the order leaves out the floor, and heights that aren't used" {
@@ -32,4 +32,23 @@ test "with no stock, only rows that can see from the floor stay" {
   venue.platforms.stock = []
   plan = Plan(venue)
   expect (plan.kept_count(), plan.platform_count()) == (1, 0)
+}
+
+test "each height in use gets its spares once, however many rows share it" {
+  plan = Plan(gym([with_spares(3)]))
+  expect plan.order.map(line => (line.count, line.spares))
+    == [(11, 3), (11, 3), (11, 3), (11, 3), (7, 3)]
+  expect (plan.platform_count(), plan.spare_count(), plan.rental_count()) == (36, 15, 51)
+}
+
+// The rows leave three platforms of 400, and none of 150 or 900. No row stands on those of 600.
+test "spares come only from the stock that the rows leave" {
+  (wanted, spares) = each((2, 2), (3, 3), (4, 3), (100, 3))
+  plan = Plan(studio([with_spares(wanted)]))
+  expect plan.order == [
+    OrderLine { height: 150, count: 2, spares: 0, in_stock: 2, row_numbers: [2] },
+    OrderLine { height: 400, count: 2 + spares, spares, in_stock: 5, row_numbers: [3] },
+    OrderLine { height: 900, count: 2, spares: 0, in_stock: 2, row_numbers: [4] },
+  ]
+  expect plan.rows == Plan(studio()).rows
 }
