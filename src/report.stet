@@ -1,6 +1,6 @@
 // Puts a plan into words.
 import unicode
-import ./plan { Plan }
+import ./plan { OrderLine, Plan }
 import ./rows { Row }
 import ./seats { Seats }
 
@@ -121,12 +121,36 @@ pub fn height_label(row: Row) -> Text {
 }
 
 fn order_table(plan: Plan) -> Text {
-  var lines: List<List<Text>> = [["Height", "To rent", "In stock", "Rows"]]
+  headings = order_headings(plan)
+  var lines: List<List<Text>> = [headings + ["Rows"]]
   for line in plan.order {
-    lines.push(["{line.height}", "{line.count}", "{line.in_stock}", number_list(line.row_numbers)])
+    lines.push(order_numbers(plan, line) + [number_list(line.row_numbers)])
   }
 
-  unicode.format_table(lines, [:right; 3])
+  list = unicode.format_table(lines, List.filled(headings.size, unicode.Align.right))
+  if plan.venue.wants_spares() { "{list}{rental_line(plan)}\n" } else { list }
+}
+
+// The headings of the list's columns of numbers, which come before its rows.
+fn order_headings(plan: Plan) -> List<Text> {
+  if plan.venue.wants_spares() {
+    ["Height", "To rent", "Spare", "In stock"]
+  } else {
+    ["Height", "To rent", "In stock"]
+  }
+}
+
+fn order_numbers(plan: Plan, line: OrderLine) -> List<Text> {
+  if plan.venue.wants_spares() {
+    ["{line.height}", "{line.count}", "{line.spares}", "{line.in_stock}"]
+  } else {
+    ["{line.height}", "{line.count}", "{line.in_stock}"]
+  }
+}
+
+fn rental_line(plan: Plan) -> Text {
+  platforms = plan.rental_count().with_noun("platform", "platforms")
+  "Rent {platforms}, {plan.spare_count().with_commas()} of them spare."
 }
 
 pub fn number_list(numbers: [Int]) -> Text { numbers.map(number => "{number}").join(", ") }

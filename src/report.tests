@@ -1,5 +1,5 @@
-import ./samples { Change, gym, school_hall, studio, with_seats, with_shoulders }
-import ./venue { Stock }
+import ./samples { Change, gym, school_hall, studio, with_seats, with_shoulders, with_spares }
+import ./venue { Stock, Venue }
 
 fn notes_for(changes: [Change]) -> List<Text> { notes(Plan(studio(changes))) }
 
@@ -349,6 +349,160 @@ test "staggering lowers no row if shoulders are as high as heads" {
     Height  To rent  In stock  Rows
        200        2         4  2
        400        2         4  3
+
+    """
+}
+
+test "spares are in the list and the line under it, but not in the summary or the rows" {
+  expect text(Plan(gym([with_spares(1)]))) == """
+    Gym
+    11 of 14 rows kept, on 36 platforms of 2000 x 1000. All lengths are in mm.
+    127 seats, 500 wide, staggered.
+
+    Row  Distance  Needs   Height  Platforms  Seats  Beam margin  Headroom margin
+      1      5500      0    floor          0     12          796             3400
+      2      6500      0    floor          0     11          930             3400
+      3      7500     12      200          4     12          863             3200
+      4      8500     29      200          4     11          996             3200
+      5      9500    294      400          4     12          930             3000
+      6     10500    297      400          4     11         1063             3000
+      7     11500    542      600          4     12          996             2800
+      8     12500    553      600          4     11         1130             2800
+      9     13500    773      800          4     12         1063             2600
+     10     14500    799      800          4     11         1196             2600
+     11     15500    995     1000          4     12         1130             2400
+     12     16500   1032  removed          0      0         1231             2368
+     13     17500   1211  removed          0      0         1185             2189
+     14     18500   1256  removed          0      0         1274             2144
+
+    Row 12 is removed: no height of 1032 mm or more has enough platforms left.
+    Row 13 is removed: no height of 1211 mm or more has enough platforms left.
+    Row 14 is removed: no height of 1256 mm or more has enough platforms left.
+
+    Height  To rent  Spare  In stock  Rows
+       200        9      1        12  3, 4
+       400        9      1        12  5, 6
+       600        9      1        12  7, 8
+       800        9      1        12  9, 10
+      1000        5      1        12  11
+    Rent 41 platforms, 5 of them spare.
+
+    """
+}
+
+// The school hall, with this many platforms of each height up to 1000.
+fn stocked_hall(rows: Int, changes: [Change], count: Size = 10) -> Venue {
+  var hall = school_hall(far_lens, rows, changes)
+  hall.platforms.stock = [200, 400, 600, 800, 1000].map(height => Stock { height, count })
+  hall
+}
+
+test "the floor and unused heights get no spares" {
+  expect text(Plan(stocked_hall(4, [with_spares(2)]))) == """
+    School Hall
+    4 of 4 rows kept, on 6 platforms of 2000 x 1000. All lengths are in mm.
+
+    Row  Distance  Needs  Height  Platforms  Beam margin  Headroom margin
+      1      4500      0   floor          0          687             1300
+      2      5500     56     200          2          634             1100
+      3      6500    300     400          2          580              900
+      4      7500    531     600          2          527              700
+
+    Height  To rent  Spare  In stock  Rows
+       200        4      2        10  2
+       400        4      2        10  3
+       600        4      2        10  4
+    Rent 12 platforms, 6 of them spare.
+
+    """
+}
+
+test "a height that only removed rows would use gets no spares" {
+  hall = stocked_hall(7, [with_spares(1), ("1250", `1250, "headroom": 2900`)])
+  expect text(Plan(hall)) == """
+    School Hall
+    3 of 7 rows kept, on 4 platforms of 2000 x 1000. All lengths are in mm.
+
+    Row  Distance  Needs   Height  Platforms  Beam margin  Headroom margin
+      1      4500      0    floor          0          687              500
+      2      5500     56      200          2          634              300
+      3      6500    300      400          2          580              100
+      4      7500    531  removed          0          527             -100
+      5      8500    562  removed          0          674             -100
+      6      9500    593  removed          0          821             -100
+      7     10500    624  removed          0          768             -300
+
+    Row 4 is removed: on 600 mm platforms, headroom would be 100 mm short.
+    Row 5 is removed: on 600 mm platforms, headroom would be 100 mm short.
+    Row 6 is removed: on 600 mm platforms, headroom would be 100 mm short.
+    Row 7 is removed: on 800 mm platforms, headroom would be 300 mm short.
+
+    Height  To rent  Spare  In stock  Rows
+       200        3      1        10  2
+       400        3      1        10  3
+    Rent 6 platforms, 2 of them spare.
+
+    """
+}
+
+test "with no raised row, there's no list and no line of spares" {
+  expect text(Plan(stocked_hall(1, [with_spares(3)]))) == """
+    School Hall
+    1 of 1 row kept, on 0 platforms of 2000 x 1000. All lengths are in mm.
+
+    Row  Distance  Needs  Height  Platforms  Beam margin  Headroom margin
+      1      4500      0   floor          0          687             1300
+
+    """
+}
+
+test "with 0 spares, the report doesn't mention them" {
+  expect text(Plan(stocked_hall(4, [with_spares(0)]))) == """
+    School Hall
+    4 of 4 rows kept, on 6 platforms of 2000 x 1000. All lengths are in mm.
+
+    Row  Distance  Needs  Height  Platforms  Beam margin  Headroom margin
+      1      4500      0   floor          0          687             1300
+      2      5500     56     200          2          634             1100
+      3      6500    300     400          2          580              900
+      4      7500    531     600          2          527              700
+
+    Height  To rent  In stock  Rows
+       200        2        10  2
+       400        2        10  3
+       600        2        10  4
+
+    """
+}
+
+test "the line of spares has commas" {
+  tiny = (`"stock"`, `"width": 100, "depth": 100, "stock"`)
+  deep_rows = (`"rows": {`, `"rows": {"depth": 1000, `)
+  expect text(Plan(stocked_hall(4, [with_spares(100), tiny, deep_rows], count: 900))) == """
+    School Hall
+    4 of 4 rows kept, on 1,200 platforms of 100 x 100. All lengths are in mm.
+
+    Row  Distance  Needs  Height  Platforms  Beam margin  Headroom margin
+      1      4500      0   floor          0          687             1300
+      2      5500     56     200        400          634             1100
+      3      6500    300     400        400          580              900
+      4      7500    531     600        400          527              700
+
+    Height  To rent  Spare  In stock  Rows
+       200      500    100       900  2
+       400      500    100       900  3
+       600      500    100       900  4
+    Rent 1,500 platforms, 300 of them spare.
+
+    """
+}
+
+test "the list says so if the stock leaves no spare" {
+  one_platform = (`"rows": {`, `"rows": {"width": 2000, `)
+  expect order_table(Plan(stocked_hall(2, [with_spares(1), one_platform], count: 1))) == """
+    Height  To rent  Spare  In stock  Rows
+       200        1      0         1  2
+    Rent 1 platform, 0 of them spare.
 
     """
 }

@@ -96,6 +96,8 @@ pub fn Venue.row_width(self) -> Int { @seating.platforms_across * @platforms.wid
 
 pub fn Venue.is_staggered(self) -> Bool { @seat_layout is some(layout) and layout.seats.staggered }
 
+pub fn Venue.wants_spares(self) -> Bool { @platforms.spares > 0 }
+
 // How far above their platform people block the view of the row directly behind them.
 pub fn Venue.blocking_height(self) -> Length {
   if @is_staggered() { @people.shoulder_height else never } else { @people.head_height }
