@@ -132,7 +132,7 @@ fn order_table(plan: Plan) -> Text {
 }
 
 // The headings of the list's columns of numbers, which come before its rows.
-fn order_headings(plan: Plan) -> List<Text> {
+pub fn order_headings(plan: Plan) -> List<Text> {
   if plan.venue.wants_spares() {
     ["Height", "To rent", "Spare", "In stock"]
   } else {
@@ -140,7 +140,7 @@ fn order_headings(plan: Plan) -> List<Text> {
   }
 }
 
-fn order_numbers(plan: Plan, line: OrderLine) -> List<Text> {
+pub fn order_numbers(plan: Plan, line: OrderLine) -> List<Text> {
   if plan.venue.wants_spares() {
     ["{line.height}", "{line.count}", "{line.spares}", "{line.in_stock}"]
   } else {

@@ -61,29 +61,31 @@ fn Schedule.add_rows(edit self, view: View, plan: Plan) {
 fn Schedule.add_order(edit self, plan: Plan) {
   if plan.order.is_empty() { return }
 
+  headings = report.order_headings(plan)
+  columns = headings.size
   @bottom += line_height
-  @add_order_line("quiet", ["Height", "To rent", "In stock"], "Rows")
+  @add_order_line("quiet", columns, headings, "Rows")
   for item in plan.order {
-    @add_order_line(
-      "order",
-      ["{item.height}", "{item.count}", "{item.in_stock}"],
-      report.number_list(item.row_numbers),
-    )
+    numbers = report.order_numbers(plan, item)
+    @add_order_line("order", columns, numbers, report.number_list(item.row_numbers))
   }
 
-  @add_order_line("strong", ["Total", "{plan.platform_count()}"], "")
+  var totals: List<Text> = ["Total", "{plan.rental_count()}"]
+  if plan.venue.wants_spares() { totals.push("{plan.spare_count()}") }
+  @add_order_line("strong", columns, totals, "")
 }
 
 const order_column_width = 80
 
-fn Schedule.add_order_line(edit self, class: Str, numbers: [Text], rows: Str) {
+// The rows come after this many columns, even if the numbers don't fill them all.
+fn Schedule.add_order_line(edit self, class: Str, columns: Int, numbers: [Text], rows: Str) {
   y = @next_line()
   for column, number in numbers {
     @parts.push(text("{class} end", margin + 40 + column * order_column_width, y, number))
   }
 
-  @parts.push(text(class, margin + 3 * order_column_width, y, rows))
-  @add_rule(margin + 4 * order_column_width)
+  @parts.push(text(class, margin + columns * order_column_width, y, rows))
+  @add_rule(margin + (columns + 1) * order_column_width)
 }
 
 fn Schedule.add_notes(edit self, plan: Plan) {

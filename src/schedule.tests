@@ -1,4 +1,4 @@
-import ./samples { studio, with_seats, with_shoulders }
+import ./samples { studio, with_seats, with_shoulders, with_spares }
 
 // The words of each text whose class begins with this.
 fn words_of(plan: Plan, class: Str) -> List<Text> {
@@ -23,6 +23,14 @@ test "each row has its front edge and the height that it needs" {
 
 test "the total is of platforms" {
   expect words_of(Plan(studio()), "strong end") == ["Total", "6"]
+}
+
+test "spares have a column and a total" {
+  plan = Plan(studio([with_spares(1)]))
+  expect words_of(plan, "quiet end") == ["Height", "To rent", "Spare", "In stock"]
+  expect words_of(plan, "order end")
+    == ["150", "2", "0", "2", "400", "3", "1", "5", "900", "2", "0", "2"]
+  expect words_of(plan, "strong end") == ["Total", "7", "1"]
 }
 
 test "only a removed row's column is red" {
