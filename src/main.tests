@@ -2,7 +2,7 @@
 import server/scenarios { CommandResult, check_concurrent, read_file, run_command, write_file }
 import ./floor_plan
 import ./masking
-import ./samples { studio_file, with_seats, with_shoulders }
+import ./samples { studio_file, with_seats, with_shoulders, with_spares }
 import ./section
 
 fn with_tool(scene: fn()) {
@@ -83,6 +83,38 @@ test "the drawings and the list are saved in a new folder" with scenarios {
       900,2000,1000,2,2,4
 
       """
+  })
+}
+
+test "the saved list counts the spares, and gives them in its last column" with scenarios {
+  with_tool(() => {
+    write_file("spares.json", studio_file([with_spares(2)]))
+    expect run_command("spares.json -o plans").exit_code == 0
+    expect read_file("plans/platforms.csv") == """
+      height_mm,width_mm,depth_mm,count,in_stock,rows,spare
+      150,2000,1000,2,2,2,0
+      400,2000,1000,4,5,3,2
+      900,2000,1000,2,2,4,0
+
+      """
+  })
+}
+
+test "an empty saved list still has the heading for spares" with scenarios {
+  with_tool(() => {
+    write_file("flat.json", studio_file([with_spares(2), (`"count": 4`, `"count": 1`)]))
+    expect run_command("flat.json -o plans").exit_code == 0
+    expect read_file("plans/platforms.csv")
+      == "height_mm,width_mm,depth_mm,count,in_stock,rows,spare\n"
+  })
+}
+
+test "too many spares make a venue invalid" with scenarios {
+  with_tool(() => {
+    write_file("spares.json", studio_file([with_spares(101)]))
+    outcome = run_command("spares.json")
+    expect outcome.exit_code == 1 and outcome.stdout == ""
+    expect outcome.stderr.contains("platforms.spares")
   })
 }
 

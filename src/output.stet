@@ -37,11 +37,15 @@ pub fn save(plan: Plan, folder: Path, input: Path) {
 fn platform_list(plan: Plan) -> Text {
   platforms = plan.venue.platforms
   var writer = csv.Writer.for_programs(',', :lf)
-  writer.write_row(["height_mm", "width_mm", "depth_mm", "count", "in_stock", "rows"])
+  var headings: List<Text> = ["height_mm", "width_mm", "depth_mm", "count", "in_stock", "rows"]
+  if plan.venue.wants_spares() { headings.push("spare") }
+  writer.write_row(headings)
   for line in plan.order {
     numbers = [line.height, platforms.width, platforms.depth, line.count, line.in_stock]
     rows = line.row_numbers.map(number => "{number}").join(" ")
-    writer.write_row(numbers.map(number => "{number}") + [rows])
+    var cells = numbers.map(number => "{number}") + [rows]
+    if plan.venue.wants_spares() { cells.push("{line.spares}") }
+    writer.write_row(cells)
   }
 
   writer.take_text()
