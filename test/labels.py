@@ -201,6 +201,15 @@ def hall_with_seats(rng):
     return venue
 
 
+def hall_with_spares(rng):
+    """Its list has another column, and may have long numbers."""
+    venue = hall_with_seats(rng)
+    venue["platforms"]["spares"] = rng.choice([1, 100])
+    for stock in venue["platforms"]["stock"]:
+        stock["count"] = rng.choice([8, 1_000_000])
+    return venue
+
+
 venues = [
     # A single row's dimension is much shorter than its label.
     hall(rows=dict(first=1000, count=1)),
@@ -219,6 +228,7 @@ venues = [
     *(hall_with_projector_in_the_way(random.Random(seed)) for seed in range(500, 1000)),
     *(hall_of_any_shape(random.Random(seed)) for seed in range(1000, 1400)),
     *(hall_with_seats(random.Random(seed)) for seed in range(1400, 1700)),
+    *(hall_with_spares(random.Random(seed)) for seed in range(1700, 1800)),
 ]
 
 illegible = [venue for venue in venues if not is_legible(venue)]

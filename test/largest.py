@@ -1,7 +1,7 @@
 #!/usr/bin/env python3
 """Plans rooms with a great many rows, whatever becomes of those rows. Each takes about a second,
 and would take minutes if a row cost more for every row in front of it. Then draws the most
-seats that are allowed, on billions of platforms."""
+seats that are allowed, on billions of platforms, with the most spares."""
 import json
 import os
 import subprocess
@@ -49,10 +49,14 @@ def check_most_seats():
             pictures=[dict(name="Wide", shape="2:1")],
             rows=dict(first=300_000, depth=100, width=KILOMETRE, count=4000),
             seats=dict(width=300_000, staggered=True),
-            platforms=dict(width=1, depth=1,
+            platforms=dict(width=1, depth=1, spares=100,
                            stock=[dict(height=height, count=10 ** 12) for height in range(10, 90_000, 10)])), file)
     report = subprocess.check_output([os.environ["PROGRAM"], "largest.json", "-o", "largest"], text=True, timeout=20)
     assert report.split("\n")[2] == "10,000 seats, 300000 wide, staggered.", report[:200]
+    with open("largest/platforms.csv") as file:
+        spares = 100 * len(file.readlines()[1:])
+    last_line = f"\nRent {3998 * 100 * KILOMETRE + spares:,} platforms, {spares:,} of them spare.\n"
+    assert spares >= 1000 and report.endswith(last_line), report[-200:]
     with open("largest/seating.svg") as file:
         drawing = file.read()
     assert (drawing.count("class='seat'"), drawing.count("class='tiled-row'")) == (10_000, 3998)

@@ -87,10 +87,22 @@ def venue_with_seats(rng):
     return venue
 
 
+def venue_with_spares(rng):
+    """Any of those kinds, with spares, often just as many as a height has left. Half then get ample stock."""
+    venue = rng.choice([random_venue, round_venue, venue_with_body, venue_with_seats])(rng)
+    plain = with_defaults(venue)
+    left_over = [line.in_stock - line.count for line in order(plain, plan_rows(plain))]
+    venue["platforms"]["spares"] = rng.choice([0, 1, 2, 4, rng.randint(1, 100), 100, *left_over])
+    extra = rng.choice([0, 1000])
+    for stock in venue["platforms"]["stock"]:
+        stock["count"] += extra
+    return venue
+
+
 def with_defaults(given):
     """Fills in what a file leaves out, as README.md's table says."""
     screen = given["screen"]
-    platforms = {"width": 2000, "depth": 1000, **given["platforms"]}
+    platforms = {"width": 2000, "depth": 1000, "spares": 0, **given["platforms"]}
     rows = {"first": screen["width"], "depth": platforms["depth"], **given["rows"]}
     rows.setdefault("width", max(screen["width"] - screen["width"] % platforms["width"], platforms["width"]))
     rows.setdefault("count", (given["room"]["length"] - rows["first"]) // rows["depth"])
@@ -124,7 +136,7 @@ def lowest_subtitles(venue):
 # `platform` is the lowest available height with a view, and `height` is the same if the row is kept.
 # Either may be None. `level` is the height that the margins are for, and `count` is of platforms.
 Row = namedtuple("Row", "number front distance needs platform level beam headroom height count")
-OrderLine = namedtuple("OrderLine", "height count in_stock rows")
+OrderLine = namedtuple("OrderLine", "height count spare in_stock rows")
 
 
 def is_under_projector(venue, front):
@@ -232,11 +244,25 @@ def if_seated(venue, item):
     return [item] if "seats" in venue else []
 
 
+def if_spares(venue, item):
+    return [item] if venue["platforms"]["spares"] else []
+
+
 def order(venue, rows):
     stock = {each["height"]: each["count"] for each in venue["platforms"]["stock"]}
-    return [OrderLine(height, sum(row.count for row in rows if row.height == height), stock[height],
-                      [str(row.number) for row in rows if row.height == height])
-            for height in sorted({row.height for row in rows if row.height})]
+    lines = []
+    for height in sorted({row.height for row in rows if row.height}):
+        raised = [row for row in rows if row.height == height]
+        drawn = sum(row.count for row in raised)
+        spare = max(extra for extra in range(venue["platforms"]["spares"] + 1) if drawn + extra <= stock[height])
+        lines.append(OrderLine(height, drawn + spare, spare, stock[height], [str(row.number) for row in raised]))
+    return lines
+
+
+def totals(venue, rows):
+    """How many platforms to rent, and how many of them are spare."""
+    lines = order(venue, rows)
+    return sum(line.count for line in lines), sum(line.spare for line in lines)
 
 
 def causes(row):
@@ -299,8 +325,14 @@ def height_label(row):
 
 
 def order_table(venue, rows):
-    lines = [[line.height, line.count, line.in_stock, ", ".join(line.rows)] for line in order(venue, rows)]
-    return [["Height", "To rent", "In stock", "Rows"]] + lines if lines else []
+    lines = [[line.height, line.count, *if_spares(venue, line.spare), line.in_stock, ", ".join(line.rows)]
+             for line in order(venue, rows)]
+    return [["Height", "To rent", *if_spares(venue, "Spare"), "In stock", "Rows"]] + lines if lines else []
+
+
+def below_order(venue, rows):
+    to_rent, spare = totals(venue, rows)
+    return if_spares(venue, [f"Rent {counted(to_rent, 'platform')}, {spare:,} of them spare."]) if to_rent else []
 
 
 def as_text(table):
@@ -321,16 +353,17 @@ def check_report(report, venue, rows):
            *if_seated(venue, len(seats_in(venue, row))),
            "-" if row.beam is None else row.beam, row.headroom] for row in rows),
         *([note] for note in notes(venue, rows)),
-        *order_table(venue, rows)]))
+        *order_table(venue, rows),
+        *below_order(venue, rows)]))
 
 
 def check_list(path, venue, rows):
     platforms = venue["platforms"]
     with open(path) as file:
         expect(list(csv.reader(file)), as_text([
-            ["height_mm", "width_mm", "depth_mm", "count", "in_stock", "rows"],
+            ["height_mm", "width_mm", "depth_mm", "count", "in_stock", "rows", *if_spares(venue, "spare")],
             *([line.height, platforms["width"], platforms["depth"], line.count, line.in_stock,
-               " ".join(line.rows)] for line in order(venue, rows))]))
+               " ".join(line.rows), *if_spares(venue, line.spare)] for line in order(venue, rows))]))
 
 
 def expect_pixels(actual, exact):
@@ -417,7 +450,8 @@ def check_section_words(drawing, venue, rows):
     header = [[f"{venue['name']}: sightline section"], *captions(venue, rows), ["Subtitles"]]
     expected = header + row_table
     if order(venue, rows):
-        expected += order_table(venue, rows) + [["Total", sum(row.count for row in rows)]]
+        to_rent, spare = totals(venue, rows)
+        expected += order_table(venue, rows) + [["Total", to_rent, *if_spares(venue, spare)]]
     expected += [[note] for note in notes(venue, rows)]
     if kept(rows) != rows:
         expected.append(["A dashed figure shows where a removed row would have sat."])
@@ -431,6 +465,12 @@ def check_section_words(drawing, venue, rows):
     # Each row's numbers are directly below it.
     for _heading, *cells in lines[len(header):][:len(row_table)]:
         expect_pixels([x for x, _ in cells], [drawing.views[0].pixel(row.distance, 0)[0] for row in rows])
+
+    # Each of the list's numbers and totals is under its heading.
+    if order(venue, rows):
+        headings, *entries = lines[len(header + row_table):][:len(order(venue, rows)) + 2]
+        for entry in entries:
+            expect([x for x, _ in entry], [x for x, _ in headings[:len(entry)]])
 
 
 def check_masking(drawing, venue):
@@ -589,6 +629,12 @@ def outcomes(venue, rows):
             yield "last of the stock"
         if len(line.rows) > 1:
             yield "rows share a height"
+        if wanted := venue["platforms"]["spares"]:
+            yield {0: "no spare left", wanted: "all the spares"}.get(line.spare, "some of the spares")
+            if line.spare == wanted and line.count == line.in_stock:
+                yield "just enough spares"
+    if venue["platforms"]["spares"] and not order(venue, rows):
+        yield "spares but no list"
     if any(row.height < other.height for row in tightest(venue, rows) for other in kept(rows)):
         yield "least headroom on a lower row"
     if lens < venue["room"]["length"] < lens + length:
@@ -639,3 +685,8 @@ assert all(seen[outcome] >= 5 for outcome in (
 seen = Counter(outcome for seed in range(400) for outcome in check(venue_with_seats(random.Random(seed))))
 assert all(seen[outcome] >= 5 for outcome in (
     "raised", "just sees", "no row is kept", "one seat", "staggered behind a gap")), seen
+
+seen = Counter(outcome for seed in range(400) for outcome in check(venue_with_spares(random.Random(seed))))
+assert all(seen[outcome] >= 5 for outcome in (
+    "all the spares", "just enough spares", "some of the spares", "no spare left", "spares but no list",
+    "rows share a height")), seen
