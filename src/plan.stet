@@ -1,7 +1,7 @@
 // The one answer that the report, the drawings and the platform list are all made from.
-import ./rows { Row, platforms_used, raise }
+import ./rows { Row, platforms_used, raise, spares_change_no_row }
 import ./units { Length, PositiveLength, max_length }
-import ./venue { Spares, Venue }
+import ./venue { Platforms, Spares, Venue }
 
 pub data OrderLine {
   height: PositiveLength,
@@ -120,12 +120,19 @@ pub fn Plan.platform_count(self) -> Int {
   proof order_adds_up(@order, @rows, @venue.seating.platforms_per_row(), max_length)
   prove platforms_up_to(@rows, @venue.seating.platforms_per_row(), max_length)
     <= @rows.size * max_length * max_length
+  prove every line in @order { line.count - line.spares > 0 }
   @order.sum(line => line.count - line.spares)
 }
 
 pub fn Plan.spare_count(self) -> Int { @order.sum(line => line.spares) }
 
-pub fn Plan.rental_count(self) -> Int { @platform_count() + @spare_count() }
+pub fn Plan.rental_count(self) -> Int {
+  claim never panics
+  claim result == @order.sum(line => line.count)
+  claim result - @spare_count() == @rows.sum(row => @platforms_under(row))
+
+  @platform_count() + @spare_count()
+}
 
 pub fn Plan.kept_count(self) -> Int { @rows.count(row => row.is_kept()) }
 
@@ -165,6 +172,18 @@ pub fn Plan.seat_count(self) -> Int {
   claim result == @rows.sum(row => @seat_edges(row).size)
 
   @rows.sum(row => @seats_in(row))
+}
+
+// With any number of spares, the room is built and seated as it is with none.
+pub proof fn spares_stay_in_the_van(venue: Venue, without: Venue) {
+  require without == Venue { ..venue, platforms: Platforms { ..venue.platforms, spares: 0 } }
+  claim Plan(venue).rows == Plan(without).rows
+  claim every row in Plan(venue).rows {
+    Plan(venue).platforms_under(row) == Plan(without).platforms_under(row)
+      and Plan(venue).seat_edges(row) == Plan(without).seat_edges(row)
+  }
+
+  spares_change_no_row(venue, without)
 }
 
 spec fn is_raised_up_to(row: Row, limit: Int) -> Bool {
