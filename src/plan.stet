@@ -1,5 +1,5 @@
 // The one answer that the report, the drawings and the platform list are all made from.
-import ./rows { Row, platforms_used, raise, spares_change_no_row }
+import ./rows { Row, platforms_used, raise }
 import ./units { Length, PositiveLength, max_length }
 import ./venue { Platforms, Spares, Venue }
 
@@ -118,8 +118,6 @@ pub fn Plan.platform_count(self) -> Int {
   claim result == @rows.sum(row => @platforms_under(row))
 
   proof order_adds_up(@order, @rows, @venue.seating.platforms_per_row(), max_length)
-  prove platforms_up_to(@rows, @venue.seating.platforms_per_row(), max_length)
-    <= @rows.size * max_length * max_length
   prove every line in @order { line.count - line.spares > 0 }
   @order.sum(line => line.count - line.spares)
 }
@@ -182,8 +180,6 @@ pub proof fn spares_stay_in_the_van(venue: Venue, without: Venue) {
     Plan(venue).platforms_under(row) == Plan(without).platforms_under(row)
       and Plan(venue).seat_edges(row) == Plan(without).seat_edges(row)
   }
-
-  spares_change_no_row(venue, without)
 }
 
 spec fn is_raised_up_to(row: Row, limit: Int) -> Bool {

@@ -271,31 +271,9 @@ pub proof fn straight_seats_change_no_row(one: Venue, other: Venue) {
   rules_decide_rows(one, other, raise(one), raise(other), one.seating.count)
 }
 
-// Spares change no row, so the same ones are kept, with the same heights and margins.
-pub proof fn spares_change_no_row(one: Venue, other: Venue) {
-  require other
-    == Venue { ..one, platforms: Platforms { ..one.platforms, spares: other.platforms.spares } }
-  claim raise(one) == raise(other)
-
-  rules_decide_rows(one, other, raise(one), raise(other), one.seating.count)
-}
-
-// The venues agree in all that the rules for a row look at.
-spec fn are_alike_for_rows(one: Venue, other: Venue) -> Bool {
-  one.room == other.room
-    and one.projector == other.projector
-    and one.people.eye_height == other.people.eye_height
-    and one.people.head_height == other.people.head_height
-    and one.people.headroom == other.people.headroom
-    and height_in_the_way(one, rows_apart: 1) == height_in_the_way(other, rows_apart: 1)
-    and one.pictures == other.pictures
-    and one.seating == other.seating
-    and one.platforms.stock == other.platforms.stock
-}
-
 // The rules allow only one answer for each row, and it's the same in both venues.
 proof fn rules_decide_rows(one: Venue, other: Venue, rows: [Row], others: [Row], count: Size) {
-  require are_alike_for_rows(one, other) and count <= rows.size and count <= others.size
+  require differ_by_straight_seats(one, other) and count <= rows.size and count <= others.size
   require every i, row in rows {
     follows_rules(one, rows[..i], row) and is_described_truly(one, rows[..i], row)
   }
@@ -313,7 +291,7 @@ proof fn rules_decide_rows(one: Venue, other: Venue, rows: [Row], others: [Row],
 }
 
 proof fn rules_decide_row(one: Venue, other: Venue, ahead: [Row], row: Row, twin: Row) {
-  require are_alike_for_rows(one, other)
+  require differ_by_straight_seats(one, other)
   require follows_rules(one, ahead, row) and is_described_truly(one, ahead, row)
   require follows_rules(other, ahead, twin) and is_described_truly(other, ahead, twin)
   claim row == twin

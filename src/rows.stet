@@ -1,7 +1,7 @@
 // Decides how high each row is, and which rows have to go.
 import ./geometry { Line, passes_over, passes_over_all_below }
 import ./units { Length, PositiveLength }
-import ./venue { Platforms, Venue }
+import ./venue { Venue }
 
 part row_rules
 
