@@ -12,7 +12,7 @@ It prints each row's height and any seats, the rows that had to go and why, and 
 - `section.svg`: the dimensioned section, with the projector, the beam, the sightlines and the platform list.
 - `masking.svg`: the screen's masking for each picture shape.
 - `seating.svg`: the dimensioned room from above, with the screen, the lens, each row and its platforms, and any seats with their numbers.
-- `platforms.csv`: how many platforms of each height to rent, and for which rows.
+- `platforms.csv`: how many platforms of each height to rent, and for which rows. If you ask for spares, `count` includes them, and a last column, `spare`, gives them.
 
 It exits with 0 for a plan, even if rows were removed, 1 for an invalid venue, 2 for a wrong command line or a file that can't be read, and 3 if the output can't be written.
 
@@ -35,6 +35,7 @@ It's JSON, like those in examples/. Lengths are whole millimetres, up to a kilom
 | `pictures[].subtitle_percent` | How far up the picture the subtitles' lower edge is, as a whole percentage | 5 |
 | `platforms.stock[].height`, `.count` | A height that can be rented, and how many there are | |
 | `platforms.width`, `.depth` | The footprint of one platform | 2000, 1000 |
+| `platforms.spares` | How many extra platforms to rent of each height that a kept row stands on, from 0 to 100 | 0 |
 | `rows.first` | The distance to the front edge of row 1 | the screen's width |
 | `rows.depth` | From one row to the next, which has to be a multiple of `platforms.depth` | one platform |
 | `rows.width` | Across a row. It's rounded up to whole platforms | the platforms that fit in the screen's width, at least one |
@@ -64,11 +65,16 @@ A row is as wide as its whole platforms, even on the floor. It holds as many who
 
 A venue is refused if no seat fits in a row, or fewer than two when they're staggered, or if keeping every row would give more than 10,000.
 
+## Spare platforms
+With `platforms.spares` above 0, *To rent* includes the spares, and a *Spare* column says how many they are. The report and the section total both. Spares aren't drawn, and aren't counted in the summary or in a row's *Platforms*.
+
+Spares never change a row or exceed the stock. So **if the rows leave too few of a height, it gets only the spares that are left,** which may be none. Its *To rent* then equals its *In stock*.
+
 ## What's proved and what's tested
 It's proved that a file's fields are accepted if the screen, the lens and the rows fit in the room, the projector's drop is no more than its height, rows are a whole number of platforms deep, eyes are no higher than heads nor heads than the headroom, there's at least one picture, each has a ratio and is at least a millimetre each way, no stock height is listed twice, and any shoulders are no higher than heads. With seats, one has to fit in a row, staggered ones need room for two and a shoulder height, and all the rows may hold at most 10,000. It's proved that any other seats are refused.
 
 Proved, for every venue that's accepted:
-- The plan is for the room, screen, projector, people, pictures, seats and stock that were read. Its rows are laid out as the table above says, on just enough whole platforms to cover them, and fit between the walls.
+- The plan is for the room, screen, projector, people, pictures, seats, stock and spares that were read. Its rows are laid out as the table above says, on just enough whole platforms to cover them, and fit between the walls.
 - Each picture is as large as the screen allows and centered, to a millimetre, and its masking covers exactly the rest. Its subtitle line is `subtitle_percent` of the way up it, rounded down to a millimetre.
 - Every kept row sees every picture's subtitle line over every kept head in front. If seats are staggered, shoulders take the place of heads for the row numbered just before it, and for no other. It stays under every picture's beam, and has room to stand up all along its depth, under the projector as well as the ceiling. The projector and the platforms aren't counted as blocking a view.
 - No lower available height would give it that view.
@@ -77,13 +83,15 @@ Proved, for every venue that's accepted:
 - A kept row has as many seats as fit between its aisles, or one fewer if it's staggered and even, and a removed row has none. They're side by side, centered to a millimetre, and clear of the aisles and of each other. The total is the number of seats that have a place in a row.
 - If they're staggered, each seat of an even row is midway between two of an odd row, to a millimetre.
 - Unless they're staggered, seats and shoulders change no row's height, *Needs* or margins, and so no platform count.
-- Each line of the platform list names just the kept rows on its height, and counts exactly what they stand on. Its *In stock* is the organizer's number, which the count never exceeds. No raised row is left off the list, and the total is the sum of the platforms under the rows.
+- Each line of the platform list names just the kept rows on its height, and less its spares, counts exactly what they stand on. Its *In stock* is the organizer's number, which the count never exceeds, even with its spares. No raised row is left off the list, and the total less the spares is the sum of the platforms under the rows.
+- Only a platform height that a kept row stands on has spares. It has as many as were asked for, or fewer only if all its stock is rented.
+- Spares change no row: the same ones are kept, with the same heights, *Needs*, margins, platforms and seats.
 - Working out the rows and the list always finishes. Neither that, nor checking the fields, nor adding up the list or the seats can overflow or crash, given enough memory.
 
 The proofs begin with the file's decoded fields, and end with the plan's numbers. What comes before and after is only tested:
-- Decoding the JSON and the ratios, the defaults outside `rows`, and the wording of a refusal.
-- That the report, the drawings and the CSV show the plan faithfully, with a sentence for each removed row that gives its causes. test/model.py reads them back for 1,300 random venues. About half are in round numbers that make ties, a third give the projector's length and drop, and 400 have seats. It compares every word and number, each object that's drawn to scale and the ends of each dimension with a separate model. That includes each seat in the seating drawing, its place along the row's depth and its number.
-- That labels can be read. For 1,700 crowded venues, test/labels.py checks that none covers another, leaves the sheet, or lies on the masking or the projector's black symbol, and that "Headroom" is clear of its body and of seated people. It works from Helvetica's letter widths and doesn't render the drawings. It allows a label to cross a line or a wall, and tries shapes only from 9:16 to 4:1.
+- Decoding the JSON and the ratios, the range of `platforms.spares`, the defaults outside `rows`, and the wording of a refusal.
+- That the report, the drawings and the CSV show the plan faithfully, with a sentence for each removed row that gives its causes. test/model.py reads them back for 1,700 random venues. About half are in round numbers that make ties, a third give the projector's length and drop, about 500 have seats, and 400 give `platforms.spares`. It compares every word and number, each object that's drawn to scale and the ends of each dimension with a separate model. That includes each seat in the seating drawing, its place along the row's depth and its number.
+- That labels can be read. For 1,800 crowded venues, test/labels.py checks that none covers another, leaves the sheet, or lies on the masking or the projector's black symbol, and that "Headroom" is clear of its body and of seated people. It works from Helvetica's letter widths and doesn't render the drawings. It allows a label to cross a line or a wall, and tries shapes only from 9:16 to 4:1.
 - That planning takes no longer for a row because there are many in front of it. test/largest.py plans 300,000 rows, and draws 10,000 seats.
 - That a saved `platforms.csv` belongs to the drawings beside it, even after a crash, a full disk or two runs at once, and that the venue file is never replaced.
 - That no input makes reading or drawing crash. There, arithmetic that isn't proved to fit is checked at run time.
