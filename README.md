@@ -71,22 +71,46 @@ With `platforms.spares` above 0, *To rent* includes the spares, and a *Spare* co
 Spares never change a row or exceed the stock. So **if the rows leave too few of a height, it gets only the spares that are left,** which may be none. Its *To rent* then equals its *In stock*.
 
 ## What's proved and what's tested
-It's proved that a file's fields are accepted if the screen, the lens and the rows fit in the room, the projector's drop is no more than its height, rows are a whole number of platforms deep, eyes are no higher than heads nor heads than the headroom, there's at least one picture, each has a ratio and is at least a millimetre each way, no stock height is listed twice, and any shoulders are no higher than heads. With seats, one has to fit in a row, staggered ones need room for two and a shoulder height, and all the rows may hold at most 10,000. It's proved that any other seats are refused.
+These rules are proved for every venue that's accepted. In all of them, a view is worked out from the side, and only people block it. The projector is only as big as you say it is.
 
-Proved, for every venue that's accepted:
-- The plan is for the room, screen, projector, people, pictures, seats, stock and spares that were read. Its rows are laid out as the table above says, on just enough whole platforms to cover them, and fit between the walls.
-- Each picture is as large as the screen allows and centered, to a millimetre, and its masking covers exactly the rest. Its subtitle line is `subtitle_percent` of the way up it, rounded down to a millimetre.
-- Every kept row sees every picture's subtitle line over every kept head in front. If seats are staggered, shoulders take the place of heads for the row numbered just before it, and for no other. It stays under every picture's beam, and has room to stand up all along its depth, under the projector as well as the ceiling. The projector and the platforms aren't counted as blocking a view.
-- No lower available height would give it that view.
-- A row is removed only if no available height gives it the view, or the lowest that does would break the beam or lack headroom. The plan blames the stock, the beam and a lack of headroom each exactly when it's at fault. It blames the projector exactly when someone standing in the row would reach above its underside while under it, whether or not the ceiling is too low as well.
-- Every row's *Needs* is the least height that gives it the view. Each margin is exactly how far it could rise, or would have to drop, in whole millimetres. For a row that isn't under the projector, only the ceiling limits the headroom. For one that is, the shortfall under the ceiling is exact too.
-- A kept row has as many seats as fit between its aisles, or one fewer if it's staggered and even, and a removed row has none. They're side by side, centered to a millimetre, and clear of the aisles and of each other. The total is the number of seats that have a place in a row.
+**Rows**
+- Every kept row sees every picture's subtitles over every head in front. If seats are staggered, shoulders take the place of heads for the row numbered just before it, and for no other.
+- No lower available height would give it that view. The front rows have first pick of the stock.
+- Its seated heads stay under every picture's beam. Someone who stands up may still cast a shadow.
+- It has room to stand up all along its depth, under the projector as well as the ceiling.
+- A row is removed only if no available height gives it the view, or the lowest that does would break the beam or lack headroom.
+- The stock is blamed exactly when no available height gives the view. So if a shortage pushes a row onto platforms that are too high, only the beam or the headroom is blamed, though more stock might save the row.
+- The beam and the headroom are each blamed exactly when their margin is negative. The projector is blamed exactly when someone standing up would hit it, even if the ceiling is too low as well.
+- *Needs* is the least height that gives the view. Each margin or shortfall is exactly how far the row could rise, or would have to drop, in whole millimetres.
+
+**Platforms**
+- Every raised row is on the list, and each line names just the kept rows on its height.
+- Less the spares, each line and the total count exactly the platforms that the rows stand on.
+- *In stock* is your number, and *To rent* never exceeds it, even with spares.
+- Only a height that a kept row stands on has spares. It has as many as you asked for, or fewer only if all its stock is rented.
+- Spares change no row: the same ones are kept, with the same heights, *Needs*, margins, platforms and seats.
+
+**Seats**
+- A kept row has as many seats as fit between its aisles, or one fewer if seats are staggered and its number is even. A removed row has none, and the total adds up.
+- Seats are side by side, centered to a millimetre, and clear of the aisles and of each other.
 - If they're staggered, each seat of an even row is midway between two of an odd row, to a millimetre.
 - Unless they're staggered, seats and shoulders change no row's height, *Needs* or margins, and so no platform count.
-- Each line of the platform list names just the kept rows on its height, and less its spares, counts exactly what they stand on. Its *In stock* is the organizer's number, which the count never exceeds, even with its spares. No raised row is left off the list, and the total less the spares is the sum of the platforms under the rows.
-- Only a platform height that a kept row stands on has spares. It has as many as were asked for, or fewer only if all its stock is rented.
-- Spares change no row: the same ones are kept, with the same heights, *Needs*, margins, platforms and seats.
-- Working out the rows and the list always finishes. Neither that, nor checking the fields, nor adding up the list or the seats can overflow or crash, given enough memory.
+
+**Pictures**
+- Each picture is as large as the screen allows and centered, to a millimetre, and its masking covers exactly the rest.
+- Its subtitles start `subtitle_percent` of the way up it, rounded down to a millimetre.
+
+**The whole plan**
+- It's for the room, screen, projector, people, pictures, seats, stock and spares that were read.
+- Its rows are laid out as the table above says, on just enough whole platforms to cover them, and fit between the walls.
+- Working out the rows and the list always finishes. Given enough memory, it can't overflow or crash, and nor can checking the fields or adding up the totals.
+
+It's also proved that, once its fields have been read, a venue is accepted if all of these hold:
+- The screen, the lens and the rows fit in the room, and the projector's drop is no more than its height.
+- Rows are a whole number of platforms deep, and no stock height is listed twice.
+- Eyes and shoulders are no higher than heads, and heads are no higher than the headroom.
+- There's at least one picture, and each has a ratio and is at least a millimetre each way.
+- If there are seats, at least one fits in a row, and all the rows hold at most 10,000. Staggered seats need room for two, and a shoulder height. It's proved that any other seats are refused.
 
 The proofs begin with the file's decoded fields, and end with the plan's numbers. What comes before and after is only tested:
 - Decoding the JSON and the ratios, the range of `platforms.spares`, the defaults outside `rows`, and the wording of a refusal.
