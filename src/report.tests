@@ -260,6 +260,7 @@ test "staggered, the gym keeps 11 rows and not 6" {
     Row 12 is removed: no height of 1032 mm or more has enough platforms left.
     Row 13 is removed: no height of 1211 mm or more has enough platforms left.
     Row 14 is removed: no height of 1256 mm or more has enough platforms left.
+    The subtitles show only between heads from rows 2, 4, 6, 8, 10. Check the view from each seat.
 
     Height  To rent  In stock  Rows
        200        8        12  3, 4
@@ -292,6 +293,7 @@ test "no head is excused for a row behind a removed one" {
 
     Row 3 is removed: on 200 mm platforms, headroom under the projector would be 200 mm short.
     From row 4 on, seats are past the lens. Check that the projector is clear of their view.
+    The subtitles show only between heads from rows 2, 5. Check the view from each seat.
 
     Height  To rent  In stock  Rows
        200        4         4  4, 5
@@ -324,6 +326,7 @@ test "a removed row counts in deciding which rows are even" {
 
     Row 2 is removed: on the floor, headroom under the projector would be 100 mm short.
     From row 3 on, seats are past the lens. Check that the projector is clear of their view.
+    The subtitles show only between heads from row 4. Check the view from each seat.
 
     Height  To rent  In stock  Rows
        400        4         4  3, 4
@@ -378,6 +381,7 @@ test "spares are in the list and the line under it, but not in the summary or th
     Row 12 is removed: no height of 1032 mm or more has enough platforms left.
     Row 13 is removed: no height of 1211 mm or more has enough platforms left.
     Row 14 is removed: no height of 1256 mm or more has enough platforms left.
+    The subtitles show only between heads from rows 2, 4, 6, 8, 10. Check the view from each seat.
 
     Height  To rent  Spare  In stock  Rows
        200        9      1        12  3, 4
@@ -505,4 +509,38 @@ test "the list says so if the stock leaves no spare" {
     Rent 1 platform, 0 of them spare.
 
     """
+}
+
+// The same with a higher ceiling and screen. Both pictures' subtitles are 1700 up.
+fn tall_hall(rows: Int, changes: [Change]) -> Venue {
+  taller: List<Change> = [("3400", "4000"), ("1350", "1600"), ("1.85:1", "2:1")]
+  stocked_hall(rows, taller + changes)
+}
+
+const staggered_seats: List<Change> = [
+  with_seats(`"width": 500, "staggered": true`),
+  with_shoulders(1000),
+]
+
+// Row 2's sightline just touches the heads of row 1.
+test "a staggered row is named only if it looks between heads" {
+  expect text(Plan(tall_hall(3, staggered_seats))) == """
+    School Hall
+    3 of 3 rows kept, on 0 platforms of 2000 x 1000. All lengths are in mm.
+    23 seats, 500 wide, staggered.
+
+    Row  Distance  Needs  Height  Platforms  Seats  Beam margin  Headroom margin
+      1      4500      0   floor          0      8          857             1900
+      2      5500      0   floor          0      7          984             1900
+      3      6500      0   floor          0      8         1111             1900
+
+    The subtitles show only between heads from row 3. Check the view from each seat.
+
+    """
+}
+
+test "a head is in the way once it's a millimetre above a sightline" {
+  expect notes(Plan(tall_hall(2, staggered_seats))).is_empty()
+  expect notes(Plan(tall_hall(2, staggered_seats + [("1250", "1251")])))
+    == ["The subtitles show only between heads from row 2. Check the view from each seat."]
 }
