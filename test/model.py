@@ -292,13 +292,38 @@ def removal(venue, row):
     return f"Row {row.number} is removed: {opening}{' and '.join(faults)}."
 
 
+def sightlines(venue, row, distance):
+    """How high a kept row's sightline to each picture is, at this distance from the screen."""
+    eyes = row.height + venue["people"]["eye_height"]
+    return [picture.subtitles + Fraction(eyes - picture.subtitles, row.distance) * distance
+            for picture in pictures(venue)]
+
+
+def gap_over_heads(venue, rows, row):
+    """The least that any of a kept row's sightlines has to spare over any head in front."""
+    return min((sightline - other.height - venue["people"]["head_height"]
+                for other in kept(rows[:row.number - 1]) for sightline in sightlines(venue, row, other.distance)),
+               default=math.inf)
+
+
+def naming(rows, sentence):
+    numbers = ", ".join(str(row.number) for row in rows)
+    return [sentence.format(f"{'row' if len(rows) == 1 else 'rows'} {numbers}")] if rows else []
+
+
+def view_warnings(venue, rows):
+    return naming([row for row in kept(rows) if gap_over_heads(venue, rows, row) < 0],
+                  "The subtitles show only between heads from {}. Check the view from each seat.")
+
+
 def notes(venue, rows):
     past_lens = [row for row in kept(rows)
                  if row.front + venue["rows"]["depth"] > venue["projector"]["distance"]]
     ending = "." if venue["projector"]["length"] else " and headroom."
     return [removal(venue, row) for row in rows if row.height is None] + [
         f"From row {row.number} on, seats are past the lens. "
-        f"Check that the projector is clear of their view{ending}" for row in past_lens[:1]]
+        f"Check that the projector is clear of their view{ending}" for row in past_lens[:1]
+    ] + view_warnings(venue, rows)
 
 
 def counted(count, noun):
@@ -618,6 +643,9 @@ def outcomes(venue, rows):
         if length and row.front == lens + length:
             yield "touches the body's back"
     for row in kept(rows):
+        over_heads = gap_over_heads(venue, rows, row)
+        if is_staggered(venue) and over_heads < math.inf:
+            yield "between heads" if over_heads < 0 else "touches a head" if over_heads == 0 else "over heads"
         cases = {"raised": row.height > 0, "just sees": row.height == row.needs > 0,
                  "touches the beam": row.beam == 0, "just has headroom": row.headroom == 0,
                  "starts at the lens": row.front == lens, "one seat": len(seats_in(venue, row)) == 1,
@@ -684,7 +712,8 @@ assert all(seen[outcome] >= 5 for outcome in (
 
 seen = Counter(outcome for seed in range(400) for outcome in check(venue_with_seats(random.Random(seed))))
 assert all(seen[outcome] >= 5 for outcome in (
-    "raised", "just sees", "no row is kept", "one seat", "staggered behind a gap")), seen
+    "raised", "just sees", "no row is kept", "one seat", "staggered behind a gap",
+    "between heads", "touches a head", "over heads")), seen
 
 seen = Counter(outcome for seed in range(400) for outcome in check(venue_with_spares(random.Random(seed))))
 assert all(seen[outcome] >= 5 for outcome in (
