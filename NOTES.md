@@ -15,6 +15,7 @@
 9. The seats counted are exactly those drawn. Each is wholly on a kept row, clear of its aisles and of other seats.
 10. Unless they're staggered, seats change no height, margin or platform count.
 11. Spares change no row: the same ones are kept, with the same heights, margins and seats.
+12. A kept row is said to see the subtitles only between heads exactly when one of its sightlines is below the top of a kept row's heads in front.
 
 ## Other rules
 - A row that no stock is high enough for is removed, and platforms are never stacked.

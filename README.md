@@ -50,6 +50,8 @@ From the front, each row gets the lowest available height from which it sees the
 
 If seats are staggered, a row has only to see over the shoulders of the row numbered just before it, and over the heads of every other kept row in front. That's worked out from the side, so it doesn't check how much of the screen's width shows between two heads.
 
+A row's *sightlines* run from its eyes to the lower edge of each picture's subtitles, and one that just touches something is clear. The report and the section name each kept row that has one below the top of a kept row's heads in front. Check the view from each of its seats, since one to the side may face a head.
+
 A row is removed if no available height is enough, if it lacks headroom, or if a seated head would reach the beam anywhere in the row's depth. It then uses no platforms and blocks nobody, and the rows behind it stay where they are.
 
 A row is under the projector if any of its depth is under the body. Merely touching either end doesn't count. With a length of 0, it's under the projector if the lens is over its depth or its front edge, but not its back edge. Such a row's headroom is measured to the underside, and any other row's to the ceiling. If the ceiling is too low as well as the projector, the row's sentence gives both shortfalls.

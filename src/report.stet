@@ -3,6 +3,7 @@ import unicode
 import ./plan { OrderLine, Plan }
 import ./rows { Row }
 import ./seats { Seats }
+import ./sightlines
 
 pub fn text(plan: Plan) -> Text {
   var sections: List<Text> = ["{plan.venue.name}\n{summary(plan).join("\n")}\n", row_table(plan)]
@@ -30,7 +31,7 @@ fn seats_line(plan: Plan, seats: Seats) -> Text {
   "{plan.seat_count().with_noun("seat", "seats")}, {seats.width} wide{staggered}."
 }
 
-// A sentence for each removed row, and then any warning.
+// A sentence for each removed row, and then any warnings.
 pub fn notes(plan: Plan) -> List<Text> {
   var sentences = plan.rows.filter(row => not row.is_kept()).map(row => removal(plan, row))
 
@@ -47,7 +48,21 @@ pub fn notes(plan: Plan) -> List<Text> {
     )
   }
 
+  if named_rows(sightlines.between_heads(plan)) is some(named) {
+    sentences.push(
+      "The subtitles show only between heads from {named}. Check the view from each seat."
+    )
+  }
+
   sentences
+}
+
+fn named_rows(numbers: [Int]) -> Text? {
+  match numbers {
+    [] => none
+    [number] => "row {number}"
+    else => "rows {number_list(numbers)}"
+  }
 }
 
 fn removal(plan: Plan, row: Row) -> Text {
