@@ -99,6 +99,21 @@ def venue_with_spares(rng):
     return venue
 
 
+def venue_with_low_body(rng):
+    """Its projector is in front of the rows, and hangs to within a millimetre of a sightline at either end."""
+    venue = rng.choice([random_venue, round_venue, venue_with_seats])(rng)
+    lens, first = venue["projector"], with_defaults(venue)["rows"]["first"]
+    lens.update(distance=rng.randrange(500, first, 500), height=venue["room"]["height"], drop=0)
+    lens["length"] = rng.choice([0, first - lens["distance"], 9000])
+    plain = with_defaults(venue)
+    if seated := kept(plan_rows(plain)):
+        row = rng.choice(seated)
+        end = min(lens["distance"] + rng.choice([0, lens["length"]]), row.distance)
+        underside = math.floor(rng.choice(sightlines(plain, row, end))) + rng.choice([-1, 0, 1])
+        lens["drop"] = max(lens["height"] - underside, 0)
+    return venue
+
+
 def with_defaults(given):
     """Fills in what a file leaves out, as README.md's table says."""
     screen = given["screen"]
@@ -306,14 +321,23 @@ def gap_over_heads(venue, rows, row):
                default=math.inf)
 
 
+def gaps_under_projector(venue, row):
+    """What a kept row's sightlines have to spare, at each end of the part of the body that they pass."""
+    lens, length = venue["projector"]["distance"], venue["projector"]["length"]
+    ends = [lens, min(lens + length, row.distance)] if row.distance > lens else []
+    return [underside_height(venue) - max(sightlines(venue, row, end)) for end in ends]
+
+
 def naming(rows, sentence):
     numbers = ", ".join(str(row.number) for row in rows)
     return [sentence.format(f"{'row' if len(rows) == 1 else 'rows'} {numbers}")] if rows else []
 
 
 def view_warnings(venue, rows):
-    return naming([row for row in kept(rows) if gap_over_heads(venue, rows, row) < 0],
-                  "The subtitles show only between heads from {}. Check the view from each seat.")
+    hidden = [row for row in kept(rows) if any(gap < 0 for gap in gaps_under_projector(venue, row))]
+    between = [row for row in kept(rows) if gap_over_heads(venue, rows, row) < 0]
+    return (naming(hidden, "The projector may hide the subtitles from {}.")
+            + naming(between, "The subtitles show only between heads from {}. Check the view from each seat."))
 
 
 def notes(venue, rows):
@@ -646,6 +670,10 @@ def outcomes(venue, rows):
         over_heads = gap_over_heads(venue, rows, row)
         if is_staggered(venue) and over_heads < math.inf:
             yield "between heads" if over_heads < 0 else "touches a head" if over_heads == 0 else "over heads"
+        if gaps := gaps_under_projector(venue, row):
+            yield "over the underside" if min(gaps) < 0 else "on the underside" if min(gaps) == 0 else "under the body"
+            if min(gaps) < 0 <= max(gaps):
+                yield "over only at the lens" if gaps[0] < 0 else "over only at the back"
         cases = {"raised": row.height > 0, "just sees": row.height == row.needs > 0,
                  "touches the beam": row.beam == 0, "just has headroom": row.headroom == 0,
                  "starts at the lens": row.front == lens, "one seat": len(seats_in(venue, row)) == 1,
@@ -719,3 +747,8 @@ seen = Counter(outcome for seed in range(400) for outcome in check(venue_with_sp
 assert all(seen[outcome] >= 5 for outcome in (
     "all the spares", "just enough spares", "some of the spares", "no spare left", "spares but no list",
     "rows share a height")), seen
+
+seen = Counter(outcome for seed in range(300) for outcome in check(venue_with_low_body(random.Random(seed))))
+assert all(seen[outcome] >= 5 for outcome in (
+    "over the underside", "on the underside", "under the body", "over only at the lens",
+    "over only at the back")), seen
