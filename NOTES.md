@@ -16,6 +16,7 @@
 10. Unless they're staggered, seats change no height, margin or platform count.
 11. Spares change no row: the same ones are kept, with the same heights, margins and seats.
 12. A kept row is said to see the subtitles only between heads exactly when one of its sightlines is below the top of a kept row's heads in front.
+13. I'm told that the projector may hide the subtitles from a kept row exactly when its eyes are behind the lens, and one of its sightlines is above the underside anywhere along the body, or at the lens if the length is 0.
 
 ## Other rules
 - A row that no stock is high enough for is removed, and platforms are never stacked.
@@ -23,8 +24,8 @@
 - Spares that one height lacks aren't made up from another. If `platforms.spares` is above 0, the list has its *Spare* column and the line under it even if the stock leaves no spares at all.
 - The beam is checked against seated heads.
 - Rows fill the room unless the organizer says otherwise, and there's no least row depth.
-- Only people block a view. Neither the projector nor a platform's edge does.
-- A sightline that just touches a head or a shoulder is clear. So is a head that just touches the beam, and headroom that's exactly enough.
+- A head that just touches the beam is clear, and headroom that's exactly enough will do.
+- A sightline ends at the eyes, so the part of the projector's body that's behind them hides nothing from that row.
 - A picture's size and its subtitle line are rounded down to a millimetre. An odd millimetre of masking goes to the top or the right.
 - A venue is refused if it has an unknown field, lists a stock height twice, has a screen, lens or row outside the room, or has eyes above heads or heads above the headroom. Nothing is saved then.
 - A name with control characters is refused, and so is a picture that would be less than a millimetre wide or high.

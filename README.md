@@ -58,7 +58,9 @@ A row is under the projector if any of its depth is under the body. Merely touch
 
 In the report, *Distance* is from the screen to the eyes, and *Needs* is the exact height that would do. *Beam margin* is what's to spare under the beam, after the clearance. *Headroom margin* is what's to spare after `people.headroom`, under the projector if the row is under it, and otherwise under the ceiling. They're for the lowest available height that gives the view, or for *Needs* if there's none. A row that's wholly behind the lens has no beam margin.
 
-Only people block a view. Neither the projector nor a platform's edge is counted, though either could hide the subtitles. So if any seats are past the lens, a warning asks you to check their view, and their headroom too if the projector has no length.
+Rows are raised only to see over people. Neither the projector nor a platform's edge is counted, though either could hide the subtitles. So if any seats are past the lens, a warning asks you to check their view, and their headroom too if the projector has no length.
+
+Another line names each kept row whose eyes are behind the lens, and that has a sightline above the underside anywhere along the body, or at the lens if the length is 0. **The projector's top and width aren't known, so a sightline over the lens counts too.** A row that's named may be able to see over it or round it.
 
 The projector has no width here, so one that's too low removes the whole row. Center aisles, steps and guard rails aren't planned.
 

@@ -48,6 +48,10 @@ pub fn notes(plan: Plan) -> List<Text> {
     )
   }
 
+  if named_rows(sightlines.through_projector(plan)) is some(named) {
+    sentences.push("The projector may hide the subtitles from {named}.")
+  }
+
   if named_rows(sightlines.between_heads(plan)) is some(named) {
     sentences.push(
       "The subtitles show only between heads from {named}. Check the view from each seat."

@@ -19,6 +19,24 @@ fn looks_between_heads(plan: Plan, row: Row, subtitles: Level) -> Bool {
   line.highest_below(before.distance) < theirs + plan.venue.people.head_height
 }
 
+// The numbers of the rows that have a sightline above the projector's underside. Its top and its
+// width aren't known, so they may be able to see over it or round it.
+pub fn through_projector(plan: Plan) -> List<Int> {
+  highest = plan.venue.highest_subtitle_line()
+  plan.rows.filter(row => looks_through_projector(plan.venue, row, highest)).map(row => row.number)
+}
+
+// A sightline ends at the eyes. It's straight, so of the part that passes the body, one end is
+// highest.
+fn looks_through_projector(venue: Venue, row: Row, subtitles: Level) -> Bool {
+  lens = venue.projector
+  if row.distance <= lens.distance { return false }
+
+  line = sightline(venue, row, subtitles) else return false
+  back = min(lens.distance + lens.length, row.distance)
+  max(line.lowest_above(lens.distance), line.lowest_above(back)) > lens.underside()
+}
+
 // A removed row has none.
 fn sightline(venue: Venue, row: Row, subtitles: Level) -> Line? {
   height = try row.height()

@@ -111,6 +111,10 @@ pub fn Venue.lowest_subtitles(self) -> read Picture {
   @pictures.min_by(picture => picture.subtitle_line) else never
 }
 
+pub fn Venue.highest_subtitle_line(self) -> Level {
+  (@pictures.max_by(picture => picture.subtitle_line) else never).subtitle_line
+}
+
 // Where the underside of the lowest beam meets the screen.
 pub fn Venue.beam_bottom(self) -> Level {
   claim any picture in @pictures { result == picture.bottom }

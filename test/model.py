@@ -100,17 +100,16 @@ def venue_with_spares(rng):
 
 
 def venue_with_low_body(rng):
-    """Its projector is in front of the rows, and hangs to within a millimetre of a sightline at either end."""
+    """Its lens is in front of the rows, and its underside is on a sightline or within a millimetre of one."""
     venue = rng.choice([random_venue, round_venue, venue_with_seats])(rng)
     lens, first = venue["projector"], with_defaults(venue)["rows"]["first"]
     lens.update(distance=rng.randrange(500, first, 500), height=venue["room"]["height"], drop=0)
     lens["length"] = rng.choice([0, first - lens["distance"], 9000])
     plain = with_defaults(venue)
-    if seated := kept(plan_rows(plain)):
-        row = rng.choice(seated)
-        end = min(lens["distance"] + rng.choice([0, lens["length"]]), row.distance)
-        underside = math.floor(rng.choice(sightlines(plain, row, end))) + rng.choice([-1, 0, 1])
-        lens["drop"] = max(lens["height"] - underside, 0)
+    gaps = [min(gaps_under_projector(plain, row)) for row in kept(plan_rows(plain))]
+    if gaps:
+        ties = [gap for gap in gaps if gap.denominator == 1]
+        lens["drop"] = max(math.floor(rng.choice(ties or gaps)) + rng.choice([0, 0, 1]), 0)
     return venue
 
 
