@@ -2,15 +2,16 @@
 import server/scenarios { CommandResult, check_concurrent, read_file, run_command, write_file }
 import ./floor_plan
 import ./masking
-import ./samples { studio_file, with_seats, with_shoulders, with_spares }
+import ./samples { studio, studio_file, warehouse, with_seats, with_shoulders, with_spares }
 import ./section
+import ./venue { Stock }
 
 fn with_tool(scene: fn()) {
-  studio = studio_file()
+  usual = studio_file()
   tall = studio_file([("1100", "2001")])
   cramped = studio_file([("1320", `1320, "headroom": 3101`), ("Studio", "Cellar")])
   files: [(Str, [u8])] = [
-    ("studio.json", studio.bytes),
+    ("studio.json", usual.bytes),
     ("tall.json", tall.bytes),
     ("cramped.json", cramped.bytes),
   ]
@@ -160,6 +161,27 @@ test "whatever fails, a saved list belongs to the drawings beside it" with scena
 
 test "two runs at once don't mix their files" with scenarios {
   with_tool(() => check_concurrent("studio.json -o plans", "cramped.json -o plans"))
+}
+
+test "both drawings say that rails aren't planned, and the report doesn't" {
+  plan = Plan(warehouse())
+  svg = each(section.draw(plan), floor_plan.draw(plan))
+  expect svg.count(">Steps and guard rails aren&#39;t planned. The highest row is 1400 mm up.<")
+    == 1
+  expect not report.text(plan).contains("rails")
+}
+
+test "the line about rails gives the highest kept row, even if that isn't the last" {
+  var venue = studio([("1100", "1900"), ("1320", "1400"), (`"count": 4`, `"count": 6`)])
+  venue.platforms.stock = [Stock { height: 150, count: 2 }]
+  plan = Plan(venue)
+  expect plan.rows.map(row => row.height()) == [0, 150, none, none, none, 0]
+  expect each(section.draw(plan), floor_plan.draw(plan)).contains("The highest row is 150 mm up.")
+}
+
+test "rails aren't mentioned if only removed rows would be raised" {
+  plan = Plan(studio([("1320", `1320, "headroom": 4000`)]))
+  expect not each(section.draw(plan), floor_plan.draw(plan)).contains("rails")
 }
 
 // Makes all the outputs, unless the venue is refused. Returns whether it was accepted.
