@@ -349,6 +349,11 @@ def notes(venue, rows):
     ] + view_warnings(venue, rows)
 
 
+def rail_warning(rows):
+    highest = sorted(row.height for row in rows if row.height)[-1:]
+    return [f"Steps and guard rails aren't planned. The highest row is {height} mm up." for height in highest]
+
+
 def counted(count, noun):
     return f"{count:,} {noun}{'' if count == 1 else 's'}"
 
@@ -500,7 +505,7 @@ def check_section_words(drawing, venue, rows):
     if order(venue, rows):
         to_rent, spare = totals(venue, rows)
         expected += order_table(venue, rows) + [["Total", to_rent, *if_spares(venue, spare)]]
-    expected += [[note] for note in notes(venue, rows)]
+    expected += [[note] for note in notes(venue, rows) + rail_warning(rows)]
     if kept(rows) != rows:
         expected.append(["A dashed figure shows where a removed row would have sat."])
     expected.append(["Sightlines run to the lower edge of the lowest subtitles, "
@@ -642,6 +647,7 @@ def check_seating(drawing, venue, rows):
     expect([y - HALF_DIGIT for _, y, _ in labels],
            [middle_pixel(view, 0, length - row.front - depth, across, depth)[1] for row in rows])
     check_seat_numbers(drawing, seat_places(venue, rows))
+    expect([text[2] for text in drawing.texts_of("alert") if text not in labels], rail_warning(rows))
     expect([[words] for _, _, words in drawing.texts_of("title") + drawing.texts_of("quiet")], [
         [f"{venue['name']}: seating"],
         *captions(venue, rows),
@@ -696,6 +702,10 @@ def outcomes(venue, rows):
         yield "body through the wall"
     if not kept(rows):
         yield "no row is kept"
+    elif not order(venue, rows):
+        yield "all on the floor"
+    if any(row.height > kept(rows)[-1].height for row in kept(rows)):
+        yield "last row isn't highest"
     if lowest_subtitles(venue).bottom > min(picture.bottom for picture in pictures(venue)):
         yield "beam and subtitles of different pictures"
 
@@ -730,7 +740,7 @@ seen += Counter(outcome for seed in range(300) for outcome in check(round_venue(
 assert all(seen[outcome] >= 5 for outcome in (
     "every cause", "just sees", "touches the beam", "just has headroom", "starts at the lens",
     "last of the stock", "rows share a height", "no row is kept", "least headroom on a lower row",
-    "beam and subtitles of different pictures")), seen
+    "beam and subtitles of different pictures", "all on the floor", "last row isn't highest")), seen
 
 seen = Counter(outcome for seed in range(300) for outcome in check(venue_with_body(random.Random(seed))))
 assert all(seen[outcome] >= 5 for outcome in (
