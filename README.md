@@ -62,7 +62,7 @@ Rows are raised only to see over people. Neither the projector nor a platform's 
 
 Another line names each kept row whose eyes are behind the lens, and that has a sightline above the underside anywhere along the body, or at the lens if the length is 0. **The projector's top and width aren't known, so a sightline over the lens counts too.** A row that's named may be able to see over it or round it.
 
-The projector has no width here, so one that's too low removes the whole row. Center aisles, steps and guard rails aren't planned.
+The projector has no width here, so one that's too low removes the whole row. Center aisles, steps and guard rails aren't planned. If any kept row is raised, the section and the seating drawing warn the crew about the steps and rails, and give the highest kept row's height.
 
 ## How seats are counted
 A row is as wide as its whole platforms, even on the floor. It holds as many whole seats as fit between its aisles, side by side and centered. If they're staggered, even-numbered rows hold one fewer. Row numbers count removed rows, which have no seats.

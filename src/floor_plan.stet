@@ -50,6 +50,11 @@ pub fn draw(plan: Plan) -> Text {
   body += dimensions(view, venue) + to_first_seats
 
   var bottom = view.base + offset(to_first_seats.size + 1)
+  if report.rail_warning(plan) is some(warning) {
+    bottom += line_height
+    body.push(text("alert", margin, bottom, warning))
+  }
+
   for note in notes(plan) {
     bottom += line_height
     body.push(text("quiet", margin, bottom, note))

@@ -69,6 +69,12 @@ fn named_rows(numbers: [Int]) -> Text? {
   }
 }
 
+// This is for the crew, so it goes on the section and the seating drawing, and not in the report.
+pub fn rail_warning(plan: Plan) -> Text? {
+  highest = try plan.order.last()
+  "Steps and guard rails aren't planned. The highest row is {highest.height} mm up."
+}
+
 fn removal(plan: Plan, row: Row) -> Text {
   var faults = List<Text>()
   if row.beam_margin is some(margin) and row.breaks_beam() {

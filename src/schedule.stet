@@ -91,6 +91,7 @@ fn Schedule.add_order_line(edit self, class: Str, columns: Int, numbers: [Text],
 fn Schedule.add_notes(edit self, plan: Plan) {
   @bottom += line_height
   for note in report.notes(plan) { @add_sentence("alert", note) }
+  if report.rail_warning(plan) is some(warning) { @add_sentence("alert", warning) }
   if plan.kept_count() < plan.rows.size {
     @add_sentence("quiet", "A dashed figure shows where a removed row would have sat.")
   }

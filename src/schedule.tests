@@ -12,8 +12,10 @@ test "the rows, the list and the notes agree" {
   expect words_of(plan, "row-height") == ["floor", "150", "400", "removed"]
   expect words_of(plan, "row-count") == ["0", "2", "2", "0"]
   expect words_of(plan, "order") == ["150", "2", "2", "2", "400", "2", "5", "3"]
-  expect words_of(plan, "alert")
-    == ["Row 4 is removed: on 900 mm platforms, headroom would be 1 mm short."]
+  expect words_of(plan, "alert") == [
+    "Row 4 is removed: on 900 mm platforms, headroom would be 1 mm short.",
+    "Steps and guard rails aren&#39;t planned. The highest row is 400 mm up.",
+  ]
 }
 
 test "each row has its front edge and the height that it needs" {

@@ -113,6 +113,17 @@ def venue_with_low_body(rng):
     return venue
 
 
+def venue_with_high_screen(rng):
+    """Far enough back, its rows can look up over raised ones from the floor."""
+    venue = random_venue(rng)
+    venue["room"]["height"] += 2000
+    venue["screen"]["bottom"] = rng.randint(1700, 2200)
+    venue["projector"]["height"] = venue["room"]["height"]
+    venue["people"]["head_height"] += 100
+    venue["platforms"]["stock"] = [dict(height=100, count=12)]
+    return venue
+
+
 def with_defaults(given):
     """Fills in what a file leaves out, as README.md's table says."""
     screen = given["screen"]
@@ -740,7 +751,7 @@ seen += Counter(outcome for seed in range(300) for outcome in check(round_venue(
 assert all(seen[outcome] >= 5 for outcome in (
     "every cause", "just sees", "touches the beam", "just has headroom", "starts at the lens",
     "last of the stock", "rows share a height", "no row is kept", "least headroom on a lower row",
-    "beam and subtitles of different pictures", "all on the floor", "last row isn't highest")), seen
+    "beam and subtitles of different pictures")), seen
 
 seen = Counter(outcome for seed in range(300) for outcome in check(venue_with_body(random.Random(seed))))
 assert all(seen[outcome] >= 5 for outcome in (
@@ -761,3 +772,6 @@ seen = Counter(outcome for seed in range(300) for outcome in check(venue_with_lo
 assert all(seen[outcome] >= 5 for outcome in (
     "over the underside", "on the underside", "under the body", "over only at the lens",
     "over only at the back")), seen
+
+seen = Counter(outcome for seed in range(100) for outcome in check(venue_with_high_screen(random.Random(seed))))
+assert all(seen[outcome] >= 5 for outcome in ("all on the floor", "last row isn't highest")), seen
