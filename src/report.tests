@@ -651,3 +651,81 @@ test "the part of the body that's behind a row's eyes hides nothing from it" {
   expect notes_for([(`10000, "height": 3500`, `6600, "length": 90000, "height": 3000`)])
     == ["From row 4 on, seats are past the lens. Check that the projector is clear of their view."]
 }
+
+test "a row that's lost for want of one platform says so" {
+  hall = school_hall(far_lens, rows: 9, changes: [(`1200, "count": 2`, `1200, "count": 1`)])
+  expect text(Plan(hall)) == """
+    School Hall
+    6 of 9 rows kept, on 10 platforms of 2000 x 1000. All lengths are in mm.
+
+    Row  Distance  Needs   Height  Platforms  Beam margin  Headroom margin
+      1      4500      0    floor          0          687             1300
+      2      5500     56      200          2          634             1100
+      3      6500    300      400          2          580              900
+      4      7500    531      600          2          527              700
+      5      8500    754      800          2          474              500
+      6      9500    971     1000          2          421              300
+      7     10500   1185  removed          0          168             -100
+      8     11500   1269  removed          0          315             -100
+      9     12500   1353  removed          0          461             -300
+
+    Row 7 is removed: on 1400 mm platforms, headroom would be 100 mm short. It would fit on 1200 mm platforms, but the stock has 1 left and it takes 2.
+    Row 8 is removed: on 1400 mm platforms, headroom would be 100 mm short.
+    Row 9 is removed: on 1400 mm platforms, headroom under the projector would be 300 mm short (100 mm short under the ceiling).
+
+    Height  To rent  In stock  Rows
+       200        2         4  2
+       400        2         4  3
+       600        2         4  4
+       800        2         2  5
+      1000        2         2  6
+
+    """
+}
+
+test "the lowest height that would fit is named, even if there are none of it" {
+  var hall = school_hall(`"distance": 12600, "height": 2000`, rows: 7)
+  counts = [(200, 2), (300, 0), (400, 1), (700, 1), (1200, 2)]
+  hall.platforms.stock = counts.map(((height, count)) => Stock { height, count })
+  expect text(Plan(hall)) == """
+    School Hall
+    2 of 7 rows kept, on 2 platforms of 2000 x 1000. All lengths are in mm.
+
+    Row  Distance  Needs   Height  Platforms  Beam margin  Headroom margin
+      1      4500      0    floor          0          306             1300
+      2      5500     56      200          2          157             1100
+      3      6500    300  removed          0         -791              100
+      4      7500    300  removed          0         -739              100
+      5      8500    300  removed          0         -688              100
+      6      9500    300  removed          0         -636              100
+      7     10500    300  removed          0         -585              100
+
+    Row 3 is removed: on 1200 mm platforms, heads would be 791 mm into the beam. It would fit on 300 mm platforms, but the stock has 0 left and it takes 2.
+    Row 4 is removed: on 1200 mm platforms, heads would be 739 mm into the beam. It would fit on 300 mm platforms, but the stock has 0 left and it takes 2.
+    Row 5 is removed: on 1200 mm platforms, heads would be 688 mm into the beam. It would fit on 300 mm platforms, but the stock has 0 left and it takes 2.
+    Row 6 is removed: on 1200 mm platforms, heads would be 636 mm into the beam. It would fit on 300 mm platforms, but the stock has 0 left and it takes 2.
+    Row 7 is removed: on 1200 mm platforms, heads would be 585 mm into the beam. It would fit on 300 mm platforms, but the stock has 0 left and it takes 2.
+
+    Height  To rent  In stock  Rows
+       200        2         2  2
+
+    """
+}
+
+// Row 4 needs 607, and the lowest available height is 900.
+test "a lower height is named only if it fits to the millimetre" {
+  sold_out = (`600, "count": 2`, `750, "count": 0`)
+  (before, field, most) = each(("1320", "headroom", 3250), (`"height": 3500`, "clearance", 590))
+  excess = each(0, 1)
+  sentences = notes_for([sold_out, (before, "{before}, \"{field}\": {most + excess}")])
+  expect sentences[0].contains("It would fit on 750 mm platforms") == (excess == 0)
+}
+
+// Each row takes 8,000 platforms. Row 3 stands on those of 200, which leaves too few for row 4.
+test "what's left of a height is after the rows in front, with no spares and no commas" {
+  var venue =
+    gym([with_spares(100), (`"stock"`, `"width": 1, "stock"`), ("1270", `1270, "headroom": 5200`)])
+  venue.platforms.stock = [Stock { height: 200, count: 15_999 }, Stock { height: 400, count: 8000 }]
+  expect notes(Plan(venue))[0]
+    == "Row 4 is removed: on 400 mm platforms, headroom would be 100 mm short. It would fit on 200 mm platforms, but the stock has 7999 left and it takes 8000."
+}
