@@ -160,7 +160,8 @@ def lowest_subtitles(venue):
 
 # `platform` is the lowest available height with a view, and `height` is the same if the row is kept.
 # Either may be None. `level` is the height that the margins are for, and `count` is of platforms.
-Row = namedtuple("Row", "number front distance needs platform level beam headroom height count")
+# `lower_fits` has each listed height below `platform` that would suit the row, and how many are left.
+Row = namedtuple("Row", "number front distance needs platform level beam headroom height count lower_fits")
 OrderLine = namedtuple("OrderLine", "height count spare in_stock rows")
 
 
@@ -181,10 +182,15 @@ def overhead(venue, front):
     return underside_height(venue) if is_under_projector(venue, front) else venue["room"]["height"]
 
 
+def platforms_per_row(venue):
+    return math.prod(len(range(0, venue["rows"][side], venue["platforms"][side])) for side in ("width", "depth"))
+
+
 def plan_rows(venue):
     layout, people, lens = venue["rows"], venue["people"], venue["projector"]
     levels = [(picture.bottom, picture.subtitles) for picture in pictures(venue)]
-    per_row = math.prod(len(range(0, layout[side], venue["platforms"][side])) for side in ("width", "depth"))
+    per_row = platforms_per_row(venue)
+    listed = [(stock["height"], stock["count"]) for stock in venue["platforms"]["stock"]]
     rows, used = [], Counter()
 
     def in_the_way(row):
@@ -225,8 +231,13 @@ def plan_rows(venue):
         headroom = overhead(venue, front) - level - people["headroom"]
         height = platform if (beam is None or beam >= 0) and headroom >= 0 else None
         count = per_row if height else 0
+        lower_fits = tuple(
+            (lower, total - used[lower]) for lower, total in listed
+            if platform is not None and lower < platform and sees(distance, lower)
+            and (beam is None or beam_margin(front, lower) >= 0)
+            and lower + people["headroom"] <= overhead(venue, front))
         used[height] += count
-        rows.append(Row(index + 1, front, distance, needs, platform, level, beam, headroom, height, count))
+        rows.append(Row(index + 1, front, distance, needs, platform, level, beam, headroom, height, count, lower_fits))
 
     return rows
 
@@ -314,7 +325,12 @@ def removal(venue, row):
         opening = f"no height of {row.needs} mm or more has enough platforms left"
         if faults:
             opening += ". Even with them, "
-    return f"Row {row.number} is removed: {opening}{' and '.join(faults)}."
+    sentence = f"Row {row.number} is removed: {opening}{' and '.join(faults)}."
+    if row.lower_fits:
+        height, left = min(row.lower_fits)
+        sentence += (f" It would fit on {height} mm platforms, "
+                     f"but the stock has {left} left and it takes {platforms_per_row(venue)}.")
+    return sentence
 
 
 def sightlines(venue, row, distance):
@@ -676,6 +692,10 @@ def outcomes(venue, rows):
         yield from ["platforms left"] if row.platform is None else causes(row)
         if len(causes(row)) == 3:
             yield "every cause"
+        if row.lower_fits:
+            yield "fits one lower height" if len(row.lower_fits) == 1 else "fits several lower heights"
+            if any(other.height == min(row.lower_fits)[0] for other in rows):
+                yield "rows in front took its height"
         if is_under_projector(venue, row.front):
             yield "hits the projector" if row.headroom < 0 else "stands under the projector"
         if length and row.front + venue["rows"]["depth"] == lens:
@@ -751,7 +771,8 @@ seen += Counter(outcome for seed in range(300) for outcome in check(round_venue(
 assert all(seen[outcome] >= 5 for outcome in (
     "every cause", "just sees", "touches the beam", "just has headroom", "starts at the lens",
     "last of the stock", "rows share a height", "no row is kept", "least headroom on a lower row",
-    "beam and subtitles of different pictures")), seen
+    "beam and subtitles of different pictures", "fits one lower height", "fits several lower heights",
+    "rows in front took its height")), seen
 
 seen = Counter(outcome for seed in range(300) for outcome in check(venue_with_body(random.Random(seed))))
 assert all(seen[outcome] >= 5 for outcome in (
