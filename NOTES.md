@@ -17,6 +17,7 @@
 11. Spares change no row: the same ones are kept, with the same heights, margins and seats.
 12. A kept row is said to see the subtitles only between heads exactly when one of its sightlines is below the top of a kept row's heads in front.
 13. I'm told that the projector may hide the subtitles from a kept row exactly when its eyes are behind the lens, and one of its sightlines is above the underside anywhere along the body, or at the lens if the length is 0.
+14. A removed row is said to fit on a lower height exactly when it's removed from an available one, and a lower one in my stock list would give it the view, clear the beam and leave headroom.
 
 ## Other rules
 - A row that no stock is high enough for is removed, and platforms are never stacked.

@@ -54,6 +54,8 @@ A row's *sightlines* run from its eyes to the lower edge of each picture's subti
 
 A row is removed if no available height is enough, if it lacks headroom, or if a seated head would reach the beam anywhere in the row's depth. It then uses no platforms and blocks nobody, and the rows behind it stay where they are.
 
+If a row is removed from an available height, and a lower one in your stock list would give it the view, clear the beam and leave headroom, its line names the lowest such height, even if its count is 0. It says how many of those the kept rows in front leave, ignoring spares, and how many a row takes. Each row is judged alone, so saving one may raise or remove those behind it.
+
 A row is under the projector if any of its depth is under the body. Merely touching either end doesn't count. With a length of 0, it's under the projector if the lens is over its depth or its front edge, but not its back edge. Such a row's headroom is measured to the underside, and any other row's to the ceiling. If the ceiling is too low as well as the projector, the row's sentence gives both shortfalls.
 
 In the report, *Distance* is from the screen to the eyes, and *Needs* is the exact height that would do. *Beam margin* is what's to spare under the beam, after the clearance. *Headroom margin* is what's to spare after `people.headroom`, under the projector if the row is under it, and otherwise under the ceiling. They're for the lowest available height that gives the view, or for *Needs* if there's none. A row that's wholly behind the lens has no beam margin.

@@ -91,7 +91,10 @@ fn removal(plan: Plan, row: Row) -> Text {
     none => "{shortage(row)}. Even with them, {faults.join(" and ")}"
   }
 
-  "Row {row.number} is removed: {cause}."
+  sentence = "Row {row.number} is removed: {cause}."
+  fit = row.lower_fit else return sentence
+  per_row = plan.venue.seating.platforms_per_row()
+  "{sentence} It would fit on {fit.height} mm platforms, but the stock has {fit.left} left and it takes {per_row}."
 }
 
 fn headroom_fault(row: Row) -> Text {

@@ -1,7 +1,7 @@
 // Decides how high each row is, and which rows have to go.
 import ./geometry { Line, passes_over, passes_over_all_below }
 import ./units { Length, PositiveLength }
-import ./venue { Venue }
+import ./venue { Stock, Venue }
 
 part row_rules
 
@@ -22,7 +22,12 @@ pub data Row {
   headroom_margin: Int,
   // What the headroom margin would be with no projector.
   ceiling_margin: Int,
+  // If `platform` is too high, the lowest height in the stock list that would save the row.
+  lower_fit: LowerFit?,
 }
+
+// `left` is how many the kept rows in front leave, which is too few for another.
+pub data LowerFit { height: PositiveLength, left: Int }
 
 pub fn Row.breaks_beam(self) -> Bool { @beam_margin is some(margin) and margin < 0 }
 
@@ -87,6 +92,10 @@ type Tally {
 
 fn Tally.rows_on(self, height: Int) -> Size { @rows_by_height.get(height) else 0 }
 
+fn Tally.left_of(self, venue: Venue, stock: Stock) -> Int {
+  stock.count - @rows_on(stock.height) * venue.seating.platforms_per_row()
+}
+
 fn Tally.add(edit self, venue: Venue, ahead: [Row], row: Row) {
   proved require has_true_head(venue, ahead, self) and has_true_counts(ahead, self)
   proved require ahead.size < venue.seating.count
@@ -135,15 +144,25 @@ fn next_row(venue: Venue, ahead: [Row], tally: Tally) -> Row {
   level = platform else needed
   is_under_projector = venue.projector.is_over(front, front + venue.seating.depth)
   overhead = if is_under_projector { venue.projector.underside() } else { venue.room.height }
+  under_beam = beam_margin(venue, front, level)
+  headroom_margin = overhead - level - venue.people.headroom
+  least_margin = min(under_beam else headroom_margin, headroom_margin)
+  lower_fit = if platform is not none and least_margin < 0 {
+    lowest_listed(venue, tally, from: needed, to: level + least_margin)
+  } else {
+    none
+  }
+
   Row {
     number,
     distance,
     needed,
     platform,
     is_under_projector,
-    beam_margin: beam_margin(venue, front, level),
-    headroom_margin: overhead - level - venue.people.headroom,
+    beam_margin: under_beam,
+    headroom_margin,
     ceiling_margin: venue.room.height - level - venue.people.headroom,
+    lower_fit,
   }
 }
 
@@ -197,11 +216,18 @@ fn lowest_available(venue: Venue, ahead: [Row], tally: Tally, needed: Size) -> L
 
   for stock in venue.platforms.stock {
     if stock.height < needed { continue }
-    left = stock.count - tally.rows_on(stock.height) * venue.seating.platforms_per_row()
-    if left >= venue.seating.platforms_per_row() { return stock.height }
+    if tally.left_of(venue, stock) >= venue.seating.platforms_per_row() { return stock.height }
   }
 
   none
+}
+
+// The lowest height of the stock list in this range, however few of it are left.
+fn lowest_listed(venue: Venue, tally: Tally, from: Int, to: Int) -> LowerFit? {
+  listed = venue.platforms.stock
+  stock = try listed.get(listed.partition_point(stock => stock.height < from))
+  if stock.height > to { return none }
+  LowerFit { height: stock.height, left: tally.left_of(venue, stock) }
 }
 
 // People lean, so a head has to clear the beam anywhere in the row's depth. The beam's underside is
