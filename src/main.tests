@@ -87,6 +87,21 @@ test "the drawings and the list are saved in a new folder" with scenarios {
   })
 }
 
+test "a folder is the same however its path ends" with scenarios {
+  folder = each("plans", "new", "new/hall", ".")
+  ending = each("/", "/.", "/./", "/./.", "//.")
+  with_tool(() => {
+    expect run_command("studio.json -o usual").exit_code == 0
+    expect run_command("cramped.json -o plans").exit_code == 0
+    write_file("plans/crew.txt", "Load in at 8.\n")
+
+    expect run_command("studio.json --out {folder}{ending}")
+      == CommandResult { stdout: studio_report }
+    expect files_in(folder) == files_in("usual")
+    expect read_file("plans/crew.txt") == "Load in at 8.\n"
+  })
+}
+
 test "the saved list counts the spares, and gives them in its last column" with scenarios {
   with_tool(() => {
     write_file("spares.json", studio_file([with_spares(2)]))
@@ -130,10 +145,11 @@ test "a venue that's refused leaves the last plan alone" with scenarios {
 
 test "the venue file is never replaced" with scenarios {
   name = each("section.svg", "masking.svg", "seating.svg", "platforms.csv")
+  folder = each(".", "./.")
   with_tool(() => {
     write_file(name, studio_file())
     before = files_in(".")
-    expect run_command("{name} -o .") == CommandResult {
+    expect run_command("{name} -o {folder}") == CommandResult {
       exit_code: 3,
       stderr: "sightline: the output would replace the venue file\n",
     }
@@ -160,7 +176,8 @@ test "whatever fails, a saved list belongs to the drawings beside it" with scena
 }
 
 test "two runs at once don't mix their files" with scenarios {
-  with_tool(() => check_concurrent("studio.json -o plans", "cramped.json -o plans"))
+  folder = each("plans", "plans/.")
+  with_tool(() => check_concurrent("studio.json -o plans", "cramped.json -o {folder}"))
 }
 
 test "both drawings say that rails aren't planned, and the report doesn't" {

@@ -30,6 +30,9 @@ expect_text plans/hall/platforms.csv '1200,2000,1000,2,2,7'
 expect_exit 0 "$PROGRAM" "$examples/gym.json" --out plans/gym
 expect_text plans/gym/seating.svg '127 seats, 500 wide, staggered.'
 
+expect_exit 0 "$PROGRAM" "$examples/gym.json" --out new/.
+diff -r plans/gym new
+
 # The longest room, filled with shallow rows, and a thousand heights to choose from.
 stock=$(seq 500 500 500000 | sed 's/.*/{"height": &, "count": 8}/' | paste -sd, -)
 cat > hangar.json <<END
