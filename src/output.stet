@@ -22,8 +22,7 @@ pub fn save(plan: Plan, folder: Path, input: Path) {
   section_svg = section.draw(plan)
   masking_svg = masking.draw(plan.venue)
   seating_svg = floor_plan.draw(plan)
-  io.make_folders(folder)
-  _lock = io.lock("{folder}/")
+  _lock = io.Folder.open_or_create(folder).lock()
 
   // The old list goes first and the new one comes last. So wherever this is cut off, it doesn't
   // leave one plan's list beside another's drawings.
