@@ -23,6 +23,7 @@ spec fn is_described_truly(venue: Venue, ahead: [Row], row: Row) -> Bool {
   has_true_need(venue, ahead, row)
     and has_true_margins(venue, ahead.size, row)
     and has_true_causes(venue, ahead, row)
+    and has_true_lower_fit(venue, ahead, row)
 }
 
 // The needed height gives the view, as does any above it, and none below it does.
@@ -61,6 +62,34 @@ spec fn has_true_causes(venue: Venue, ahead: [Row], row: Row) -> Bool {
     and row.is_under_projector == hits_projector(venue, front, venue.room.height)
     and (row.platform is none) == sold_out
     and if in_beam or cramped { row.height() is none } else { row.height() == row.platform }
+}
+
+// A lower height is named exactly if one in the stock list would save the row. It's the lowest that
+// would, and what's left of it is after the kept rows in front.
+spec fn has_true_lower_fit(venue: Venue, ahead: [Row], row: Row) -> Bool {
+  (every stock in venue.platforms.stock {
+    if would_save(venue, ahead, row, stock.height) {
+      row.lower_fit is some(fit) and fit.height <= stock.height
+    }
+  })
+    and if row.lower_fit is some(fit) {
+      would_save(venue, ahead, row, fit.height) and is_left_in_stock(venue, ahead, fit)
+    }
+}
+
+spec fn would_save(venue: Venue, ahead: [Row], row: Row, height: Int) -> Bool {
+  not row.is_kept()
+    and row.platform is some(chosen)
+    and height < chosen
+    and sees_subtitles(venue, ahead, row.distance, height)
+    and fits_room(venue, ahead.size, height)
+}
+
+spec fn is_left_in_stock(venue: Venue, ahead: [Row], fit: LowerFit) -> Bool {
+  any stock in venue.platforms.stock {
+    stock.height == fit.height
+      and platforms_for(venue, rows_at(ahead, fit.height)) + fit.left == stock.count
+  }
 }
 
 spec fn judged_height(row: Row) -> Int { row.platform else row.needed }
@@ -243,6 +272,13 @@ proof fn ends_decide_beam(venue: Venue, bottom: Int, front: Int, back: Int, heig
     == (is_under_beam(venue, bottom, front, height) and is_under_beam(venue, bottom, back, height))
 }
 
+// If a row just fits the room, it fits at every lower height and at no higher one.
+proof fn fits_up_to(venue: Venue, index: Int, highest: Int) {
+  require index >= 0
+  require fits_room(venue, index, highest) and not fits_room(venue, index, highest + 1)
+  claim every height: Int { fits_room(venue, index, height) == (height <= highest) }
+}
+
 // A row that's built on an available height leaves the plan within the stock.
 proof fn stays_within_stock(venue: Venue, ahead: [Row], row: Row) {
   require is_within_stock(venue, ahead)
@@ -304,4 +340,17 @@ proof fn rules_decide_row(one: Venue, other: Venue, ahead: [Row], row: Row, twin
   prove row.needed == twin.needed
   prove row.platform == twin.platform
   prove row.beam_margin == twin.beam_margin
+  prove every height: Int {
+    would_save(one, ahead, row, height) == would_save(other, ahead, twin, height)
+  }
+
+  prove row.lower_fit?.height == twin.lower_fit?.height
+
+  // No height is listed twice, so the same number are left of it.
+  listed = one.platforms.stock
+  prove every j in 0..listed.size {
+    every i in 0..j { listed[i].height < listed[j].height }
+  }
+
+  prove row.lower_fit?.left == twin.lower_fit?.left
 }

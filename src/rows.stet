@@ -59,6 +59,11 @@ pub fn raise(venue: Venue) -> List<Row> {
 
   claim is_within_stock(venue, result)
 
+  // Nobody is sent to find more platforms for a row that's kept, or that the stock has enough for.
+  claim every row in result {
+    if row.lower_fit is some(fit) { not row.is_kept() and fit.left < platforms_for(venue, 1) }
+  }
+
   var rows = List<Row>(), tally = Tally { highest_head: none, rows_by_height: Map() }
   for index in 0..venue.seating.count {
     // Each turn adds one row, and never overdraws the stock.
@@ -147,8 +152,9 @@ fn next_row(venue: Venue, ahead: [Row], tally: Tally) -> Row {
   under_beam = beam_margin(venue, front, level)
   headroom_margin = overhead - level - venue.people.headroom
   least_margin = min(under_beam else headroom_margin, headroom_margin)
+  proof fits_up_to(venue, ahead.size, level + least_margin)
   lower_fit = if platform is not none and least_margin < 0 {
-    lowest_listed(venue, tally, from: needed, to: level + least_margin)
+    lowest_listed(venue, ahead, tally, from: needed, to: level + least_margin)
   } else {
     none
   }
@@ -223,7 +229,16 @@ fn lowest_available(venue: Venue, ahead: [Row], tally: Tally, needed: Size) -> L
 }
 
 // The lowest height of the stock list in this range, however few of it are left.
-fn lowest_listed(venue: Venue, tally: Tally, from: Int, to: Int) -> LowerFit? {
+fn lowest_listed(venue: Venue, ahead: [Row], tally: Tally, from: Int, to: Int) -> LowerFit? {
+  proved require ahead.size < venue.seating.count and has_true_counts(ahead, tally)
+  claim if result is some(fit) {
+    from <= fit.height <= to and is_left_in_stock(venue, ahead, fit)
+  }
+
+  claim every stock in venue.platforms.stock {
+    if from <= stock.height <= to { result is some(fit) and fit.height <= stock.height }
+  }
+
   listed = venue.platforms.stock
   stock = try listed.get(listed.partition_point(stock => stock.height < from))
   if stock.height > to { return none }
