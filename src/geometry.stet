@@ -21,6 +21,10 @@ pub fn Line.lowest_above(self, distance: PositiveLength) -> Int {
     (height >= result) == passes_over(@on_screen, distance, height, @distance, @height)
   }
 
+  claim every height: Int {
+    (height >= result) == passes_under(@on_screen, @distance, @height, distance, height)
+  }
+
   @on_screen + ((@height - @on_screen) * distance).ceil_div(@distance)
 }
 
@@ -36,6 +40,17 @@ pub spec fn passes_over(
   on_screen * (end_distance - distance) + end_height * distance >= height * end_distance
 }
 
+// Whether that line touches or passes below the other point.
+pub spec fn passes_under(
+  on_screen: Int,
+  end_distance: Int,
+  end_height: Int,
+  distance: Int,
+  height: Int,
+) -> Bool {
+  on_screen * (end_distance - distance) + end_height * distance <= height * end_distance
+}
+
 // A line that passes over a point passes over all that's below the line through that point.
 pub proof fn passes_over_all_below(
   on_screen: Int,
@@ -48,6 +63,25 @@ pub proof fn passes_over_all_below(
   claim every other_distance: PositiveLength, other_height: Int {
     if passes_over(on_screen, distance, height, other_distance, other_height) {
       passes_over(on_screen, end_distance, end_height, other_distance, other_height)
+    }
+  }
+}
+
+// If a line is no higher than `height` at two distances, nor is it anywhere between them, even if
+// it starts lower on the screen.
+pub proof fn is_highest_at_an_end(
+  line: Line,
+  near: PositiveLength,
+  far: PositiveLength,
+  height: Int,
+) {
+  require near <= far <= line.distance
+  claim if passes_under(line.on_screen, line.distance, line.height, near, height)
+      and passes_under(line.on_screen, line.distance, line.height, far, height) {
+    every on_screen in 0..=line.on_screen {
+      every distance in near..=far {
+        passes_under(on_screen, line.distance, line.height, distance, height)
+      }
     }
   }
 }

@@ -18,6 +18,7 @@ pub type Plan {
   // The platforms to rent, lowest first.
   pub readonly order: List<OrderLine>,
 }
+  claim @rows == raise(@venue)
   claim @rows.size == @venue.seating.count
 
   // Less its spares, the order has just the platforms that the kept rows stand on, and each height

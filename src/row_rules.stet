@@ -262,6 +262,26 @@ proof fn two_lines_decide_view(
   }
 }
 
+// A head can be above one of a kept row's sightlines only if seats are staggered and it's in the
+// row just before. It's then above the lowest sightline too.
+pub proof fn only_last_heads_hide(venue: Venue, ahead: [Row], row: Row) {
+  require row.is_kept() and follows_rules(venue, ahead, row)
+  require every other in ahead { other.distance < row.distance }
+  claim every picture in venue.pictures {
+    every i, other in ahead {
+      if other.height() is some(theirs) {
+        eyes = judged_height(row) + venue.people.eye_height
+        head = theirs + venue.people.head_height
+        lowest = venue.lowest_subtitles().subtitle_line
+        passes_over(picture.subtitle_line, row.distance, eyes, other.distance, head)
+          or (venue.is_staggered()
+            and i == ahead.size - 1
+            and not passes_over(lowest, row.distance, eyes, other.distance, head))
+      }
+    }
+  }
+}
+
 // Heads clear every beam all along a row exactly if they clear the lowest one at both of its ends.
 proof fn ends_decide_beam(venue: Venue, bottom: Int, front: Int, back: Int, height: Int) {
   require 0 < front < venue.projector.distance

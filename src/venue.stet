@@ -112,6 +112,9 @@ pub fn Venue.lowest_subtitles(self) -> read Picture {
 }
 
 pub fn Venue.highest_subtitle_line(self) -> Level {
+  claim any picture in @pictures { result == picture.subtitle_line }
+  claim every picture in @pictures { result >= picture.subtitle_line }
+
   (@pictures.max_by(picture => picture.subtitle_line) else never).subtitle_line
 }
 
