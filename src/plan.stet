@@ -1,5 +1,5 @@
 // The one answer that the report, the drawings and the platform list are all made from.
-import ./rows { Row, platforms_used, raise }
+import ./rows { Row, follows_rules, platforms_used, raise }
 import ./units { Length, PositiveLength, max_length }
 import ./venue { Platforms, Spares, Venue }
 
@@ -18,8 +18,8 @@ pub type Plan {
   // The platforms to rent, lowest first.
   pub readonly order: List<OrderLine>,
 }
-  claim @rows == raise(@venue)
   claim @rows.size == @venue.seating.count
+  claim every i, row in @rows { follows_rules(@venue, @rows[..i], row) }
 
   // Less its spares, the order has just the platforms that the kept rows stand on, and each height
   // once.

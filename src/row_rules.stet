@@ -3,7 +3,7 @@ part of rows
 
 // A row gets the lowest available height that has a view, and is kept exactly if that fits the
 // room.
-spec fn follows_rules(venue: Venue, ahead: [Row], row: Row) -> Bool {
+pub spec fn follows_rules(venue: Venue, ahead: [Row], row: Row) -> Bool {
   row.number == ahead.size + 1
     and row.distance == front_edge(venue, ahead.size) + venue.seating.depth / 2
     and (every height: Size {
