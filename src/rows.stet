@@ -71,6 +71,8 @@ pub fn raise(venue: Venue) -> List<Row> {
 
     // Every head so far is in front of the next row.
     invariant every row in rows { row.distance < front_edge(venue, index) }
+
+    // A row's rules look only at those in front, so adding another can't break them.
     invariant every i, row in rows { follows_rules(venue, rows[..i], row) }
     invariant every i, row in rows { is_described_truly(venue, rows[..i], row) }
 
