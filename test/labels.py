@@ -224,6 +224,11 @@ venues = [
     # The longest kind of sentence: row 18 has every fault, under both the projector and the ceiling.
     hall(screen=dict(width=4000, height=2000, bottom=0), rows=dict(first=1000),
          projector=dict(distance=18500, height=4000, clearance=100)),
+    # Both warnings about the view name hundreds of rows.
+    hall(room=dict(length=400_000, width=12000, height=9000), screen=dict(width=4000, height=2000, bottom=1050),
+         rows=dict(count=300), projector=dict(distance=3000, height=2000, drop=2000),
+         people=dict(eye_height=1150, head_height=1151, shoulder_height=1000), seats=dict(width=2000, staggered=True),
+         platforms=dict(stock=[dict(height=height, count=8) for height in range(10, 6000, 10)])),
     *(random_hall(random.Random(seed)) for seed in range(500)),
     *(hall_with_projector_in_the_way(random.Random(seed)) for seed in range(500, 1000)),
     *(hall_of_any_shape(random.Random(seed)) for seed in range(1000, 1400)),

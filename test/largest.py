@@ -23,20 +23,26 @@ def check(expected, screen_bottom, stock, **projector):
     report = subprocess.check_output([os.environ["PROGRAM"], "largest.json"], text=True, timeout=20)
     summary = report.split("\n", 2)[1]
     assert summary.startswith(expected), summary
+    return report
 
 
 # Every row sees from the floor.
 check("300,000 of 300,000 rows kept, on 0 platforms", screen_bottom=2000, stock=[])
 # Every row is in the beam.
 check("0 of 300,000 rows kept, on 0 platforms", screen_bottom=0, stock=[], height=0)
-# A third of the rows are where the projector stands.
-check("200,000 of 300,000 rows kept, on 0 platforms", screen_bottom=2000, stock=[],
-      distance=600_000, length=100_000, drop=KILOMETRE)
+# A third of the rows are where the projector stands, and another third look through it.
+report = check("200,000 of 300,000 rows kept, on 0 platforms", screen_bottom=2000, stock=[],
+               distance=600_000, length=100_000, drop=KILOMETRE)
+assert f"may hide the subtitles from rows {', '.join(map(str, range(200_001, ROWS + 1)))}.\n" in report
 # Every row but the first needs a platform, and there are none.
 check("1 of 300,000 rows kept, on 0 platforms", screen_bottom=0, stock=[(height, 0) for height in range(1, 101)])
 # Each height is used up by one row, and the rest of the rows find them all gone.
 check("101 of 300,000 rows kept, on 100 platforms", screen_bottom=0,
       stock=[(height, 1) for height in range(10, 1010, 10)])
+# Every row but the first would fit on a height that's sold out.
+report = check("1 of 300,000 rows kept, on 0 platforms", screen_bottom=0,
+               stock=[(height, 0) for height in range(10, 1010, 10)] + [(KILOMETRE, 1)])
+assert report.count(" It would fit on ") == ROWS - 1
 
 
 def check_most_seats():
