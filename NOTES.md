@@ -1,7 +1,7 @@
 # Notes
 
 ## Open questions about the spec
-- What should happen when a height's stock covers its rows, but not all of `platforms.spares` as well? The ticket asks for that many spares, but rule 5 forbids renting more than the stock, and rule 11 forbids taking platforms from a row. So that height gets only the spares that are left, which may be none, and its *Spare* column shows how many. There's no other warning. Would you like one?
+None.
 
 ## Rules that must always hold
 1. Everyone who has a seat can read the subtitles of every picture shape, over every head in front. If seats are staggered, it's over the shoulders of the row numbered just before, and the heads of all the others.
@@ -18,6 +18,7 @@
 12. A kept row is said to see the subtitles only between heads exactly when one of its sightlines is below the top of a kept row's heads in front.
 13. I'm told that the projector may hide the subtitles from a kept row exactly when its eyes are behind the lens, and one of its sightlines is above the underside anywhere along the body, or at the lens if the length is 0.
 14. A removed row is said to fit on a lower height exactly when it's removed from an available one, and a lower one in my stock list would give it the view, clear the beam and leave headroom.
+15. Spares are cut to the stock: a height gets only those that its rows leave, which may be none. Its *Spare* column is the only warning.
 
 ## Other rules
 - A row that no stock is high enough for is removed, and platforms are never stacked.

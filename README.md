@@ -48,6 +48,8 @@ It's JSON, like those in examples/. Lengths are whole millimetres, up to a kilom
 ## How rows are planned
 From the front, each row gets the lowest available height from which it sees the lowest subtitles over every head in front. The floor is always available, and a platform height is while enough are left for a whole row. People sit halfway along a row's depth, directly behind one another.
 
+**Planning from the front may not keep the most rows.** A front row on platforms that are much higher than it needs can hide the subtitles from every row behind it, so renting fewer may keep more.
+
 If seats are staggered, a row has only to see over the shoulders of the row numbered just before it, and over the heads of every other kept row in front. That's worked out from the side, so it doesn't check how much of the screen's width shows between two heads.
 
 A row's *sightlines* run from its eyes to the lower edge of each picture's subtitles, and one that just touches something is clear. The report and the section name each kept row that has one below the top of a kept row's heads in front. Check the view from each of its seats, since one to the side may face a head.
@@ -77,7 +79,7 @@ With `platforms.spares` above 0, *To rent* includes the spares, and a *Spare* co
 Spares never change a row or exceed the stock. So **if the rows leave too few of a height, it gets only the spares that are left,** which may be none. Its *To rent* then equals its *In stock*.
 
 ## What's proved and what's tested
-These rules are proved for every venue that's accepted. In all of them, a view is worked out from the side, and only people block it. The projector is only as big as you say it is.
+These rules are proved for every venue that's accepted. In all of them, a view is worked out from the side, and only people block it, apart from the warning about the projector. The projector is only as big as you say it is.
 
 **Rows**
 - Every kept row sees every picture's subtitles over every head in front. If seats are staggered, shoulders take the place of heads for the row numbered just before it, and for no other.
@@ -85,9 +87,14 @@ These rules are proved for every venue that's accepted. In all of them, a view i
 - Its seated heads stay under every picture's beam. Someone who stands up may still cast a shadow.
 - It has room to stand up all along its depth, under the projector as well as the ceiling.
 - A row is removed only if no available height gives it the view, or the lowest that does would break the beam or lack headroom.
-- The stock is blamed exactly when no available height gives the view. So if a shortage pushes a row onto platforms that are too high, only the beam or the headroom is blamed, though more stock might save the row.
+- A row is said to have no height with enough platforms left exactly when no available height gives the view.
+- A row that's removed from an available height is said to fit on a lower one exactly when one in the stock list would give it the view, clear the beam and leave headroom. It's the lowest that would. What's left of it is your count less the kept rows in front, and is too few for a row. No other row is said to fit.
 - The beam and the headroom are each blamed exactly when their margin is negative. The projector is blamed exactly when someone standing up would hit it, even if the ceiling is too low as well.
 - *Needs* is the least height that gives the view. Each margin or shortfall is exactly how far the row could rise, or would have to drop, in whole millimetres.
+
+**Warnings about the view**
+- The rows that see only between heads are exactly the kept ones with any picture's sightline below any kept row's heads in front. There are none unless seats are staggered.
+- The rows from which the projector may hide the subtitles are exactly the kept ones with their eyes behind the lens, and any picture's sightline above the underside at the lens or along the body. So every kept row behind a projector's stand is named.
 
 **Platforms**
 - Every raised row is on the list, and each line names just the kept rows on its height.
@@ -120,7 +127,7 @@ It's also proved that, once its fields have been read, a venue is accepted if al
 
 The proofs begin with the file's decoded fields, and end with the plan's numbers. What comes before and after is only tested:
 - Decoding the JSON and the ratios, the range of `platforms.spares`, the defaults outside `rows`, and the wording of a refusal.
-- That the report, the drawings and the CSV show the plan faithfully, with a sentence for each removed row that gives its causes. test/model.py reads them back for 1,700 random venues. About half are in round numbers that make ties, a third give the projector's length and drop, about 500 have seats, and 400 give `platforms.spares`. It compares every word and number, each object that's drawn to scale and the ends of each dimension with a separate model. That includes each seat in the seating drawing, its place along the row's depth and its number.
+- That the report, the drawings and the CSV show the plan faithfully, with a sentence for each removed row that gives its causes, and the line about rails. test/model.py reads them back for 2,100 random venues. About half are in round numbers that make ties, about 850 give the projector's length and drop, about 600 have seats, and 400 give `platforms.spares`. It compares every word and number, each object that's drawn to scale and the ends of each dimension with a separate model. That includes each seat in the seating drawing, its place along the row's depth and its number.
 - That labels can be read. For 1,800 crowded venues, test/labels.py checks that none covers another, leaves the sheet, or lies on the masking or the projector's black symbol, and that "Headroom" is clear of its body and of seated people. It works from Helvetica's letter widths and doesn't render the drawings. It allows a label to cross a line or a wall, and tries shapes only from 9:16 to 4:1.
 - That planning takes no longer for a row because there are many in front of it. test/largest.py plans 300,000 rows, and draws 10,000 seats.
 - That a saved `platforms.csv` belongs to the drawings beside it, even after a crash, a full disk or two runs at once, and that the venue file is never replaced.

@@ -1,5 +1,7 @@
 # Reviews
 
+The owner has settled items 1 to 8 below, and the bug in `--out` is fixed. README.md and NOTES.md say what holds now.
+
 ## 2027-01-08, of 2bf259b (spare platforms)
 **No bug found.**
 
