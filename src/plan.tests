@@ -1,8 +1,8 @@
-import ./samples { gym, studio, with_spares }
+import ./sample_venues { cramped_studio, gym, studio }
 import ./venue { Stock }
 
 test "the order leaves out the floor, and heights that aren't used" {
-  plan = Plan(studio())
+  plan = studio().plan()
   expect plan.order == [
     OrderLine { height: 150, count: 2, in_stock: 2, row_numbers: [2] },
     OrderLine { height: 400, count: 2, in_stock: 5, row_numbers: [3] },
@@ -14,28 +14,29 @@ test "the order leaves out the floor, and heights that aren't used" {
 
 // Rows 3 and 4 would need 260 and 170 to see over row 2, but row 5 is far enough back to need 80.
 test "a line names all the kept rows on its height, and may take the last of the stock" {
-  var venue = studio([("1100", "1900"), ("1320", "1400"), (`"count": 4`, `"count": 5`)])
-  venue.platforms.stock = [Stock { height: 150, count: 4 }]
-  expect Plan(venue).order
-    == [OrderLine { height: 150, count: 4, in_stock: 4, row_numbers: [2, 5] }]
+  plan = studio()
+    .set("screen.bottom", 1900)
+    .set("people.head_height", 1400)
+    .set("rows.count", 5)
+    .set("platforms.stock", [Stock { height: 150, count: 4 }])
+    .plan()
+  expect plan.order == [OrderLine { height: 150, count: 4, in_stock: 4, row_numbers: [2, 5] }]
 }
 
 test "nothing is rented for a removed row" {
-  plan = Plan(studio([("1320", `1320, "headroom": 3101`)]))
+  plan = cramped_studio().plan()
   expect plan.order.map(line => line.height) == [150, 400]
   expect plan.rows.map(row => plan.platforms_under(row)) == [0, 2, 2, 0]
   expect plan.kept_count() == 3
 }
 
 test "with no stock, only rows that can see from the floor stay" {
-  var venue = studio()
-  venue.platforms.stock = []
-  plan = Plan(venue)
+  plan = studio().set_json("platforms.stock", "[]").plan()
   expect (plan.kept_count(), plan.platform_count()) == (1, 0)
 }
 
 test "each height in use gets its spares once, however many rows share it" {
-  plan = Plan(gym([with_spares(3)]))
+  plan = gym().set("platforms.spares", 3).plan()
   expect plan.order.map(line => (line.count, line.spares))
     == [(11, 3), (11, 3), (11, 3), (11, 3), (7, 3)]
   expect (plan.platform_count(), plan.spare_count(), plan.rental_count()) == (36, 15, 51)
@@ -44,11 +45,11 @@ test "each height in use gets its spares once, however many rows share it" {
 // The rows leave three platforms of 400, and none of 150 or 900. No row stands on those of 600.
 test "spares come only from the stock that the rows leave" {
   (wanted, spares) = each((2, 2), (3, 3), (4, 3), (100, 3))
-  plan = Plan(studio([with_spares(wanted)]))
+  plan = studio().set("platforms.spares", wanted).plan()
   expect plan.order == [
     OrderLine { height: 150, count: 2, spares: 0, in_stock: 2, row_numbers: [2] },
     OrderLine { height: 400, count: 2 + spares, spares, in_stock: 5, row_numbers: [3] },
     OrderLine { height: 900, count: 2, spares: 0, in_stock: 2, row_numbers: [4] },
   ]
-  expect plan.rows == Plan(studio()).rows
+  expect plan.rows == studio().plan().rows
 }
