@@ -1,8 +1,8 @@
-import ./samples { gym, studio, with_seats }
+import ./sample_venues { cramped_studio, gym, studio }
 
 // Row 2 runs from 4500 to 5500, in a room that's 10000 long and 6000 wide.
 test "each platform is drawn under its row, centered across the room" {
-  svg = draw(Plan(studio()))
+  svg = draw(studio().plan())
   expect svg.count("class='platform'") == 6
   expect svg.contains("<rect class='platform' x='1000' y='4500' width='2000' height='1000'/>")
   expect svg.contains("<rect class='platform' x='3000' y='4500' width='2000' height='1000'/>")
@@ -10,7 +10,7 @@ test "each platform is drawn under its row, centered across the room" {
 }
 
 test "a removed row is only an outline" {
-  svg = draw(Plan(studio([("1320", `1320, "headroom": 3101`)])))
+  svg = draw(cramped_studio().plan())
   expect svg.count("class='platform'") == 4
   expect svg.contains("<rect class='removed-row' x='1000' y='2500' width='4000' height='1000'/>")
 }
@@ -28,28 +28,29 @@ test "the room is dimensioned, and the rows are labeled" {
     "Row 11: 1000",
     "Row 14: removed",
   )
-  expect draw(Plan(gym())).contains(">{label}</text>")
+  expect draw(gym().plan()).contains(">{label}</text>")
 }
 
 test "only a large room leaves out the labels of shallow rows" {
-  shallow = (`"stock"`, `"depth": 10, "stock"`)
-  expect draw(Plan(gym([shallow]))).count("class='row-label") == 14
-  expect draw(Plan(gym([shallow, ("22000", "30001")]))).count("class='row-label") == 1
+  shallow = gym().set("platforms.depth", 10)
+  expect draw(shallow.plan()).count("class='row-label") == 14
+  expect draw(shallow.set("room.length", 30_001).plan()).count("class='row-label") == 1
 }
 
 test "millions of platforms are the tiles of a pattern" {
-  svg = draw(Plan(studio([
-    (`"stock"`, `"width": 2, "depth": 1, "stock"`),
-    (`"count": 4`, `"count": 4, "depth": 1000`),
-    (`"count": 5`, `"count": 2000000`),
-  ])))
+  tiny_platforms = studio()
+    .set("platforms.width", 2)
+    .set("platforms.depth", 1)
+    .set("rows.depth", 1000)
+    .with_stock(height: 400, count: 2_000_000)
+  svg = draw(tiny_platforms.plan())
   expect svg.contains("patternUnits='userSpaceOnUse' x='1000' y='5500' width='2' height='1'")
   expect svg.contains("<rect class='tiled-row' x='1000' y='4500' width='4000' height='1000'/>")
   expect svg.count("class='platform'") == 1
 }
 
 test "each seat that's counted is drawn and numbered" {
-  svg = draw(Plan(gym()))
+  svg = draw(gym().plan())
   expect svg.contains(">127 seats, 500 wide, staggered.</text>")
   expect (svg.count("class='seat'"), svg.count("class='seat-number'")) == (127, 127)
   expect svg.contains("<rect class='seat' x='3000' y='16250' width='500' height='500'/>")
@@ -57,20 +58,20 @@ test "each seat that's counted is drawn and numbered" {
 }
 
 test "the distance to seat 1 is given for each kind of row, even if it's 0" {
-  staggered = draw(Plan(gym()))
+  staggered = draw(gym().plan())
   expect staggered.contains(">Odd rows: end to seat 1 = 1000</text>")
   expect staggered.contains(">Even rows: end to seat 1 = 1250</text>")
 
-  straight = draw(Plan(studio([with_seats(`"width": 500`)])))
+  straight = draw(studio().set("seats.width", 500).plan())
   expect straight.contains(">Each row: end to seat 1 = 0</text>") and straight.count("seat 1") == 1
 }
 
 test "only a large room leaves out seat numbers, and it still draws the seats" {
-  narrow = Plan(gym([(`"width": 500,`, `"width": 10,`)]))
+  narrow = gym().set("seats.width", 10).plan()
   expect draw(narrow).count("class='seat-number'") == narrow.seat_count()
-  expect draw(Plan(gym([("22000", "200000")]))).count("class='seat-number'") == 127
+  expect draw(gym().set("room.length", 200_000).plan()).count("class='seat-number'") == 127
 
-  hangar = draw(Plan(gym([("22000", "400000")])))
+  hangar = draw(gym().set("room.length", 400_000).plan())
   expect (hangar.count("class='seat'"), hangar.count("class='seat-number'")) == (127, 0)
   expect hangar.count("class='row-label") == 14
 }

@@ -1,7 +1,7 @@
-import ./samples { studio, warehouse }
+import ./sample_venues { studio, warehouse }
 
 test "each shape is drawn in its place on the screen" {
-  svg = draw(warehouse())
+  svg = draw(warehouse().venue())
   expect svg.count("<rect class='masking' x='0' y='0' width='6400' height='3200'/>") == 4
   expect svg.contains("<rect class='picture' x='0' y='261' width='6400' height='2677'/>")
   expect svg.contains("Mask 262 at the top and 261 at the bottom.")
@@ -18,39 +18,40 @@ fn measures(svg: Str) -> List<Text> {
 
 // The screen is 4000 x 2000, and 1100 above the floor.
 test "a wide picture and its subtitles are measured from above the bottom masking" {
-  svg = draw(studio([("2:1", "3:1")]))
+  svg = draw(studio().set("pictures[0].shape", "3:1").venue())
   expect measures(svg) == ["4000", "333", "1333", "334"]
   expect svg.contains("<line class='subtitle-line' x1='0' y1='399' x2='4000' y2='399'/>")
   expect svg.contains(">Above the floor: picture 1433 to 2766, subtitles from 1499.<")
 }
 
 test "a narrow picture and its subtitles are measured between the side masking" {
-  svg = draw(studio([("2:1", "2:3")]))
+  svg = draw(studio().set("pictures[0].shape", "2:3").venue())
   expect measures(svg) == ["1333", "1333", "1334", "2000"]
   expect svg.contains("<line class='subtitle-line' x1='1333' y1='100' x2='2666' y2='100'/>")
   expect svg.contains(">Mask 1333 at the left and 1334 at the right.<")
 }
 
 test "a picture that fills the screen has no masking to dimension" {
-  svg = draw(studio())
+  svg = draw(studio().venue())
   expect svg.contains("No masking is needed.")
   expect svg.count("<text class='measure'") == 2
 }
 
 test "names can't become markup" {
-  svg = draw(studio([("Studio", "Q&A </title>"), ("Wide", "<script>")]))
+  svg = draw(studio().set("name", "Q&A </title>").set("pictures[0].name", "<script>").venue())
   expect svg.contains("<title>Q&amp;A &lt;/title&gt;: screen masking</title>")
   expect not svg.contains("<script>")
 }
 
 test "a long name is shortened, and keeps its ratio" {
-  expect draw(studio([("Wide", "W".repeat(48))])).contains(">{"W".repeat(48)} (2:1)<")
-  expect draw(studio([("Wide", "W".repeat(49))])).contains(">{"W".repeat(47)}… (2:1)<")
+  (name, shown) = each(("W".repeat(48), "W".repeat(48)), ("W".repeat(49), "W".repeat(47) + "…"))
+  expect draw(studio().set("pictures[0].name", name).venue()).contains(">{shown} (2:1)<")
 }
 
 // The baseline of the word "Subtitles", in pixels below the top of the screen, which is 240 high.
 fn subtitles_label_depth(percent: Int) -> Int? {
-  svg = draw(studio([(`"2:1"`, `"4:1", "subtitle_percent": ` + "{percent}")]))
+  strip = studio().set("pictures[0].shape", "4:1").set("pictures[0].subtitle_percent", percent)
+  svg = draw(strip.venue())
   label = try svg.lines().first_where(part => part.ends_with(">Subtitles</text>"))
   (try (try label.cut_text("y='").1).cut('\'').0.to_int()) - sheet.header_height - above_screen
 }

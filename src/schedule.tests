@@ -1,4 +1,4 @@
-import ./samples { studio, with_seats, with_shoulders, with_spares }
+import ./sample_venues { cramped_studio, studio }
 
 // The words of each text whose class begins with this.
 fn words_of(plan: Plan, class: Str) -> List<Text> {
@@ -8,7 +8,7 @@ fn words_of(plan: Plan, class: Str) -> List<Text> {
 }
 
 test "the rows, the list and the notes agree" {
-  plan = Plan(studio([("1320", `1320, "headroom": 3101`)]))
+  plan = cramped_studio().plan()
   expect words_of(plan, "row-height") == ["floor", "150", "400", "removed"]
   expect words_of(plan, "row-count") == ["0", "2", "2", "0"]
   expect words_of(plan, "order") == ["150", "2", "2", "2", "400", "2", "5", "3"]
@@ -19,16 +19,16 @@ test "the rows, the list and the notes agree" {
 }
 
 test "each row has its front edge and the height that it needs" {
-  expect words_of(Plan(studio()), "quiet middle")
+  expect words_of(studio().plan(), "quiet middle")
     == ["3500", "0", "4500", "150", "5500", "324", "6500", "607"]
 }
 
 test "the total is of platforms" {
-  expect words_of(Plan(studio()), "strong end") == ["Total", "6"]
+  expect words_of(studio().plan(), "strong end") == ["Total", "6"]
 }
 
 test "spares have a column and a total" {
-  plan = Plan(studio([with_spares(1)]))
+  plan = studio().set("platforms.spares", 1).plan()
   expect words_of(plan, "quiet end") == ["Height", "To rent", "Spare", "In stock"]
   expect words_of(plan, "order end")
     == ["150", "2", "0", "2", "400", "3", "1", "5", "900", "2", "0", "2"]
@@ -36,20 +36,19 @@ test "spares have a column and a total" {
 }
 
 test "only a removed row's column is red" {
-  plan = Plan(studio([("1320", `1320, "headroom": 3101`)]))
+  plan = cramped_studio().plan()
   expect words_of(plan, "strong middle alert") == ["4"]
 }
 
 test "each row has its seats, if the venue gives them" {
-  plan = Plan(studio([("1320", `1320, "headroom": 3101`), with_seats(`"width": 500`)]))
+  plan = cramped_studio().set("seats.width", 500).plan()
   expect words_of(plan, "row-seats") == ["8", "8", "8", "0"]
-  expect words_of(Plan(studio()), "row-seats").is_empty()
+  expect words_of(studio().plan(), "row-seats").is_empty()
 }
 
 test "a note explains the sightlines of staggered seats" {
   staggered = each(true, false)
-  plan =
-    Plan(studio([with_seats("\"width\": 500, \"staggered\": {staggered}"), with_shoulders(1000)]))
+  plan = studio().with_staggered_seats().set("seats.staggered", staggered).plan()
   note = "Seats are staggered, so sightlines pass between the heads of the row directly ahead."
   expect words_of(plan, "quiet").has(note) == staggered
 }

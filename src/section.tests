@@ -1,7 +1,7 @@
-import ./samples { school_hall, studio, with_seats }
+import ./sample_venues { cramped_studio, school_hall, studio }
 
 test "a raised row has a platform, a person and a sightline" {
-  svg = draw(Plan(studio()))
+  svg = draw(studio().plan())
   expect svg.count("class='platform'") == 3
   expect svg.count("class='sightline'") == 4
   expect svg.contains("<rect class='platform' x='5500' y='0' width='1000' height='400'/>")
@@ -10,11 +10,12 @@ test "a raised row has a platform, a person and a sightline" {
 }
 
 test "the beam runs from the lens to the picture" {
-  expect draw(Plan(studio([("2:1", "4:1")]))).contains("points='0,1600 10000,3500 0,2600'")
+  plan = studio().set("pictures[0].shape", "4:1").plan()
+  expect draw(plan).contains("points='0,1600 10000,3500 0,2600'")
 }
 
 test "a removed row is only an outline" {
-  svg = draw(Plan(studio([("1320", `1320, "headroom": 3101`)])))
+  svg = draw(cramped_studio().plan())
   expect svg.count("class='platform'") == 2
   expect svg.count("class='sightline'") == 3
   expect svg.contains("<g class='removed' transform='translate(7000 900) ")
@@ -34,52 +35,57 @@ test "the room is dimensioned" {
     "Ceiling 4000",
     "Headroom 3100",
   )
-  expect draw(Plan(studio())).contains(">{label}</text>")
+  expect draw(studio().plan()).contains(">{label}</text>")
 }
 
 // Row 3 is 400 up and under the lens. Row 4 is 600 up, which is 2800 below the ceiling.
 test "the headroom is dimensioned where it's least" {
-  (lens, label) = each((3199, "Headroom 2799"), (3201, "Headroom 2800"))
-  hall = school_hall("\"distance\": 6000, \"height\": {lens}", rows: 4)
-  expect draw(Plan(hall)).contains(">{label}</text>")
+  (height, label) = each((3199, "Headroom 2799"), (3201, "Headroom 2800"))
+  plan = school_hall(rows: 4).set("projector", Projector { distance: 6000, height }).plan()
+  expect draw(plan).contains(">{label}</text>")
 }
 
 test "of two rows with the same headroom, the rear one is dimensioned" {
-  hall = school_hall(`"distance": 6000, "height": 3200`, rows: 4)
-  at_row_4 = view_of(Plan(hall)).dimensions_up(8000, 0, [Span(2800, "Headroom")], start: 600)
-  expect draw(Plan(hall)).contains(at_row_4.text())
+  projector = Projector { distance: 6000, height: 3200 }
+  plan = school_hall(rows: 4).set("projector", projector).plan()
+  at_row_4 = view_of(plan).dimensions_up(8000, 0, [Span(2800, "Headroom")], start: 600)
+  expect draw(plan).contains(at_row_4.text())
 }
 
 test "the projector's body is drawn to scale, as far as the back wall" {
-  hall = school_hall(`"distance": 12600, "height": 3200, "length": 900, "drop": 200`, rows: 9)
-  svg = draw(Plan(hall))
+  projector = Projector { distance: 12600, height: 3200, length: 900, drop: 200 }
+  plan = school_hall(rows: 9).set("projector", projector).plan()
+  svg = draw(plan)
   expect svg.contains("class='projector-body' points='12600,3000 13000,3000 13000,3200 12600,3200'")
   expect svg.contains(">Underside 3000</text>")
 }
 
 test "an underside that's on the floor is dimensioned too" {
-  hall = school_hall(`"distance": 6000, "height": 1700, "length": 1000, "drop": 1700`, rows: 4)
-  expect draw(Plan(hall)).contains(">Underside 0</text>")
+  projector = Projector { distance: 6000, height: 1700, length: 1000, drop: 1700 }
+  plan = school_hall(rows: 4).set("projector", projector).plan()
+  expect draw(plan).contains(">Underside 0</text>")
 }
 
 test "a projector with no length is only a symbol" {
-  svg = draw(Plan(school_hall(`"distance": 6000, "height": 3200, "drop": 300`, rows: 4)))
+  projector = Projector { distance: 6000, height: 3200, drop: 300 }
+  svg = draw(school_hall(rows: 4).set("projector", projector).plan())
   expect not svg.contains("class='projector-body'") and not svg.contains("Underside")
   expect svg.contains(">Headroom 2500</text>")
 }
 
 // Row 1 runs from 3500 to 5500, and its label would reach the projector from its back edge.
 test "the headroom's dimension moves to the row's front edge to avoid the projector" {
-  venue = studio([
-    (`"length": 10000`, `"length": 80000`),
-    (`10000, "height": 3500`, `4900, "height": 2200`),
-    (`"count": 4`, `"count": 1, "depth": 2000`),
-  ])
-  view = view_of(Plan(venue))
+  plan = studio()
+    .set("room.length", 80_000)
+    .set("projector", Projector { distance: 4900, height: 2200 })
+    .set("rows.count", 1)
+    .set("rows.depth", 2000)
+    .plan()
+  view = view_of(plan)
   at_front = view.dimensions_up(5500, view.x(3500) - view.x(5500), [Span(2200, "Headroom")])
-  expect draw(Plan(venue)).contains(at_front.text())
+  expect draw(plan).contains(at_front.text())
 }
 
 test "the report's line of seats is below its summary" {
-  expect draw(Plan(studio([with_seats(`"width": 500`)]))).contains(">32 seats, 500 wide.</text>")
+  expect draw(studio().set("seats.width", 500).plan()).contains(">32 seats, 500 wide.</text>")
 }
