@@ -2,14 +2,14 @@
 import server/scenarios { CommandResult, check_concurrent, read_file, run_command, write_file }
 import ./floor_plan
 import ./masking
-import ./samples { studio, studio_file, warehouse, with_seats, with_shoulders, with_spares }
+import ./sample_venues { cramped_studio, studio, warehouse }
 import ./section
-import ./venue { Stock }
+import ./venue { Projector, Stock }
 
 fn with_tool(scene: fn()) {
-  usual = studio_file()
-  tall = studio_file([("1100", "2001")])
-  cramped = studio_file([("1320", `1320, "headroom": 3101`), ("Studio", "Cellar")])
+  usual = studio().file()
+  tall = studio().set("screen.bottom", 2001).file()
+  cramped = cramped_studio().set("name", "Cellar").file()
   files: [(Str, [u8])] = [
     ("studio.json", usual.bytes),
     ("tall.json", tall.bytes),
@@ -55,9 +55,8 @@ test "a venue that's invalid or missing is refused" with scenarios {
 
 test "a projector that reaches below the floor is refused" with scenarios {
   with_tool(() => {
-    write_file("sunk.json", studio_file([
-      (`10000, "height": 3500`, `5900, "height": 1700, "drop": 1701`),
-    ]))
+    projector = Projector { distance: 5900, height: 1700, drop: 1701 }
+    write_file("sunk.json", studio().set("projector", projector).file())
     expect run_command("sunk.json") == CommandResult {
       exit_code: 1,
       stderr: "sightline: sunk.json: projector.drop (1701) exceeds projector.height (1700)\n",
@@ -104,7 +103,7 @@ test "a folder is the same however its path ends" with scenarios {
 
 test "the saved list counts the spares, and gives them in its last column" with scenarios {
   with_tool(() => {
-    write_file("spares.json", studio_file([with_spares(2)]))
+    write_file("spares.json", studio().set("platforms.spares", 2).file())
     expect run_command("spares.json -o plans").exit_code == 0
     expect read_file("plans/platforms.csv") == """
       height_mm,width_mm,depth_mm,count,in_stock,rows,spare
@@ -118,7 +117,7 @@ test "the saved list counts the spares, and gives them in its last column" with 
 
 test "an empty saved list still has the heading for spares" with scenarios {
   with_tool(() => {
-    write_file("flat.json", studio_file([with_spares(2), (`"count": 4`, `"count": 1`)]))
+    write_file("flat.json", studio().set("platforms.spares", 2).set("rows.count", 1).file())
     expect run_command("flat.json -o plans").exit_code == 0
     expect read_file("plans/platforms.csv")
       == "height_mm,width_mm,depth_mm,count,in_stock,rows,spare\n"
@@ -127,7 +126,7 @@ test "an empty saved list still has the heading for spares" with scenarios {
 
 test "too many spares make a venue invalid" with scenarios {
   with_tool(() => {
-    write_file("spares.json", studio_file([with_spares(101)]))
+    write_file("spares.json", studio().set("platforms.spares", 101).file())
     outcome = run_command("spares.json")
     expect outcome.exit_code == 1 and outcome.stdout == ""
     expect outcome.stderr.contains("platforms.spares")
@@ -147,14 +146,14 @@ test "the venue file is never replaced" with scenarios {
   name = each("section.svg", "masking.svg", "seating.svg", "platforms.csv")
   folder = each(".", "./.")
   with_tool(() => {
-    write_file(name, studio_file())
+    write_file(name, studio().file())
     before = files_in(".")
     expect run_command("{name} -o {folder}") == CommandResult {
       exit_code: 3,
       stderr: "sightline: the output would replace the venue file\n",
     }
 
-    expect read_file(name) == studio_file()
+    expect read_file(name) == studio().file()
     expect files_in(".") == before
   })
 }
@@ -181,7 +180,7 @@ test "two runs at once don't mix their files" with scenarios {
 }
 
 test "both drawings say that rails aren't planned, and the report doesn't" {
-  plan = Plan(warehouse())
+  plan = warehouse().plan()
   svg = each(section.draw(plan), floor_plan.draw(plan))
   expect svg.count(">Steps and guard rails aren&#39;t planned. The highest row is 1400 mm up.<")
     == 1
@@ -189,15 +188,18 @@ test "both drawings say that rails aren't planned, and the report doesn't" {
 }
 
 test "the line about rails gives the highest kept row, even if that isn't the last" {
-  var venue = studio([("1100", "1900"), ("1320", "1400"), (`"count": 4`, `"count": 6`)])
-  venue.platforms.stock = [Stock { height: 150, count: 2 }]
-  plan = Plan(venue)
+  plan = studio()
+    .set("screen.bottom", 1900)
+    .set("people.head_height", 1400)
+    .set("rows.count", 6)
+    .set("platforms.stock", [Stock { height: 150, count: 2 }])
+    .plan()
   expect plan.rows.map(row => row.height()) == [0, 150, none, none, none, 0]
   expect each(section.draw(plan), floor_plan.draw(plan)).contains("The highest row is 150 mm up.")
 }
 
 test "rails aren't mentioned if only removed rows would be raised" {
-  plan = Plan(studio([("1320", `1320, "headroom": 4000`)]))
+  plan = studio().set("people.headroom", 4000).plan()
   expect not each(section.draw(plan), floor_plan.draw(plan)).contains("rails")
 }
 
@@ -214,8 +216,8 @@ fn is_planned(source: [u8]) -> Bool {
 }
 
 test "a damaged file is planned or refused" (position: u16, new_byte: u8?, has_seats: Bool) {
-  seats = [with_seats(`"width": 500, "aisle": 900, "staggered": true`), with_shoulders(1000)]
-  var source = (if has_seats { studio_file(seats) } else { studio_file() }).into_bytes()
+  sample = if has_seats { studio().with_staggered_seats(aisle: 900) } else { studio() }
+  var source = sample.file().into_bytes()
   index = Int(position) % source.size
   if new_byte is some(byte) { source[index] = byte } else { source.truncate(index) }
   _ = is_planned(source)
