@@ -1,41 +1,41 @@
-import ./samples { Change, gym, school_hall, studio, with_seats, with_shoulders, with_spares }
-import ./venue { Stock, Venue }
-
-fn notes_for(changes: [Change]) -> List<Text> { notes(Plan(studio(changes))) }
+import ./sample_venues { Sample, gym, school_hall, stocked_hall, studio }
+import ./venue { Projector, Stock }
 
 test "a removal says how much headroom is missing" {
-  expect notes_for([("1320", `1320, "headroom": 3130`)])
+  expect notes(studio().set("people.headroom", 3130).plan())
     == ["Row 4 is removed: on 900 mm platforms, headroom would be 30 mm short."]
 }
 
 test "a removal says how much of the beam's clearance is missing" {
-  expect notes_for([(`"height": 3500`, `"height": 3500, "clearance": 700`)])
+  expect notes(studio().set("projector.clearance", 700).plan())
     == ["Row 1 is removed: on the floor, heads would be 80 mm too near the beam."]
 }
 
 test "a removal gives both causes" {
-  expect notes_for([("1320", `1320, "headroom": 3130`), (`"height": 3500`, `"height": 2700`)])[0]
+  plan = studio().set("people.headroom", 3130).set("projector.height", 2700).plan()
+  expect notes(plan)[0]
     .ends_with("heads would be 80 mm into the beam and headroom would be 30 mm short.")
 }
 
 test "a shortage says whether more platforms would help" {
-  sold_out = (`900, "count": 2`, `900, "count": 1`)
+  sold_out = studio().with_stock(height: 900, count: 1)
   sentence = "Row 4 is removed: no height of 607 mm or more has enough platforms left."
-  expect notes_for([sold_out]) == [sentence]
-  expect notes_for([sold_out, ("1320", `1320, "headroom": 3400`)])
+  expect notes(sold_out.plan()) == [sentence]
+  expect notes(sold_out.set("people.headroom", 3400).plan())
     == ["{sentence} Even with them, headroom would be 7 mm short."]
 }
 
 test "rows under or behind the projector get a warning" {
-  lens = each(`"distance": 5500`, `"distance": 6499`)
-  expect notes_for([(`"distance": 10000`, lens)]) == [
+  plan = studio().set("projector.distance", each(5500, 6499)).plan()
+  expect notes(plan) == [
     "From row 3 on, seats are past the lens. Check that the projector is clear of their view and headroom.",
   ]
 }
 
 test "a row with no room to stand under the lens is removed" {
-  hall = school_hall(`"distance": 5900, "height": 1700`, rows: 9)
-  expect text(Plan(hall)) == """
+  projector = Projector { distance: 5900, height: 1700 }
+  hall = school_hall(rows: 9).set("projector", projector)
+  expect text(hall.plan()) == """
     School Hall
     7 of 9 rows kept, on 12 platforms of 2000 x 1000. All lengths are in mm.
 
@@ -67,8 +67,9 @@ test "a row with no room to stand under the lens is removed" {
 }
 
 test "a lens between two rows takes headroom from the one behind" {
-  hall = school_hall(`"distance": 6000, "height": 3200`, rows: 4)
-  expect text(Plan(hall)) == """
+  projector = Projector { distance: 6000, height: 3200 }
+  hall = school_hall(rows: 4).set("projector", projector)
+  expect text(hall.plan()) == """
     School Hall
     4 of 4 rows kept, on 6 platforms of 2000 x 1000. All lengths are in mm.
 
@@ -89,8 +90,9 @@ test "a lens between two rows takes headroom from the one behind" {
 }
 
 test "every row under the body is measured to its underside" {
-  hall = school_hall(`"distance": 5800, "height": 2450, "length": 500, "drop": 150`, rows: 5)
-  expect text(Plan(hall)) == """
+  projector = Projector { distance: 5800, height: 2450, length: 500, drop: 150 }
+  hall = school_hall(rows: 5).set("projector", projector)
+  expect text(hall.plan()) == """
     School Hall
     4 of 5 rows kept, on 6 platforms of 2000 x 1000. All lengths are in mm.
 
@@ -113,8 +115,9 @@ test "every row under the body is measured to its underside" {
 }
 
 test "a projector on a stand spares the rows that only touch its ends" {
-  hall = school_hall(`"distance": 6000, "height": 1700, "length": 1000, "drop": 1700`, rows: 4)
-  expect text(Plan(hall)) == """
+  projector = Projector { distance: 6000, height: 1700, length: 1000, drop: 1700 }
+  hall = school_hall(rows: 4).set("projector", projector)
+  expect text(hall.plan()) == """
     School Hall
     3 of 4 rows kept, on 4 platforms of 2000 x 1000. All lengths are in mm.
 
@@ -136,8 +139,9 @@ test "a projector on a stand spares the rows that only touch its ends" {
 }
 
 test "a millimetre under the body counts, and the beam may be at fault too" {
-  hall = school_hall(`"distance": 5900, "height": 1400, "length": 101`, rows: 4)
-  expect text(Plan(hall)) == """
+  projector = Projector { distance: 5900, height: 1400, length: 101 }
+  hall = school_hall(rows: 4).set("projector", projector)
+  expect text(hall.plan()) == """
     School Hall
     2 of 4 rows kept, on 0 platforms of 2000 x 1000. All lengths are in mm.
 
@@ -155,8 +159,9 @@ test "a millimetre under the body counts, and the beam may be at fault too" {
 }
 
 test "a body may run past the back wall, over a row that has no platform" {
-  hall = school_hall(`"distance": 12600, "height": 3200, "length": 900, "drop": 200`, rows: 9)
-  expect text(Plan(hall)) == """
+  projector = Projector { distance: 12600, height: 3200, length: 900, drop: 200 }
+  hall = school_hall(rows: 9).set("projector", projector)
+  expect text(hall.plan()) == """
     School Hall
     7 of 9 rows kept, on 12 platforms of 2000 x 1000. All lengths are in mm.
 
@@ -186,7 +191,8 @@ test "a body may run past the back wall, over a row that has no platform" {
 }
 
 test "a drop counts even with no length" {
-  expect notes(Plan(school_hall(`"distance": 6000, "height": 3200, "drop": 701`, rows: 4))) == [
+  projector = Projector { distance: 6000, height: 3200, drop: 701 }
+  expect notes(school_hall(rows: 4).set("projector", projector).plan()) == [
     "Row 3 is removed: on 400 mm platforms, headroom under the projector would be 1 mm short.",
     "From row 4 on, seats are past the lens. Check that the projector is clear of their view and headroom.",
   ]
@@ -196,20 +202,18 @@ test "a drop counts even with no length" {
 test "the ceiling is named beside the projector only if it's too low as well" {
   (headroom, shortfall) =
     each((3100, "500 mm short"), (3101, "501 mm short (1 mm short under the ceiling)"))
-  people = "1320, \"headroom\": {headroom}"
-  expect notes_for([(`"distance": 10000`, `"distance": 7000`), ("1320", people)])
+  plan = studio().set("projector.distance", 7000).set("people.headroom", headroom).plan()
+  expect notes(plan)
     == ["Row 4 is removed: on 900 mm platforms, headroom under the projector would be {shortfall}."]
 }
 
-const far_lens = `"distance": 12600, "height": 3200`
-
 test "seats fill a row's whole platforms, and unstaggered they ignore shoulders" {
-  hall = school_hall(far_lens, rows: 4, changes: [
-    (`"rows": {`, `"rows": {"width": 4100, `),
-    with_seats(`"width": 520, "aisle": 900`),
-    with_shoulders(1000),
-  ])
-  expect text(Plan(hall)) == """
+  hall = school_hall(rows: 4)
+    .set("rows.width", 4100)
+    .set("seats.width", 520)
+    .set("seats.aisle", 900)
+    .set("people.shoulder_height", 1000)
+  expect text(hall.plan()) == """
     School Hall
     4 of 4 rows kept, on 9 platforms of 2000 x 1000. All lengths are in mm.
     32 seats, 520 wide.
@@ -229,16 +233,16 @@ test "seats fill a row's whole platforms, and unstaggered they ignore shoulders"
 }
 
 test "the line of seats counts one or thousands" {
-  one = studio([with_seats(`"width": 4000`), (`"count": 4`, `"count": 1`)])
-  expect summary(Plan(one))[1] == "1 seat, 4000 wide."
+  one = studio().set("seats.width", 4000).set("rows.count", 1)
+  expect summary(one.plan())[1] == "1 seat, 4000 wide."
 
-  many = studio([with_seats(`"width": 10, "staggered": true`), with_shoulders(1000)])
-  expect summary(Plan(many))[1] == "1,598 seats, 10 wide, staggered."
+  many = studio().with_staggered_seats(width: 10)
+  expect summary(many.plan())[1] == "1,598 seats, 10 wide, staggered."
 }
 
 test "staggered, the gym keeps 11 rows and not 6" {
-  expect Plan(gym([("true", "false")])).kept_count() == 6
-  expect text(Plan(gym())) == """
+  expect gym().set("seats.staggered", false).plan().kept_count() == 6
+  expect text(gym().plan()) == """
     Gym
     11 of 14 rows kept, on 36 platforms of 2000 x 1000. All lengths are in mm.
     127 seats, 500 wide, staggered.
@@ -275,12 +279,9 @@ test "staggered, the gym keeps 11 rows and not 6" {
 }
 
 test "no head is excused for a row behind a removed one" {
-  hall = school_hall(
-    `"distance": 6000, "height": 2300, "length": 600, "drop": 200`,
-    rows: 6,
-    changes: [with_seats(`"width": 500, "staggered": true`), with_shoulders(1000)],
-  )
-  expect text(Plan(hall)) == """
+  projector = Projector { distance: 6000, height: 2300, length: 600, drop: 200 }
+  hall = school_hall(rows: 6).set("projector", projector).with_staggered_seats()
+  expect text(hall.plan()) == """
     School Hall
     5 of 6 rows kept, on 6 platforms of 2000 x 1000. All lengths are in mm.
     37 seats, 500 wide, staggered.
@@ -305,17 +306,12 @@ test "no head is excused for a row behind a removed one" {
 }
 
 test "a removed row counts in deciding which rows are even" {
-  var hall = school_hall(
-    `"distance": 5000, "height": 2200, "length": 600, "drop": 200`,
-    rows: 4,
-    changes: [
-      ("1350", "1300"),
-      with_seats(`"width": 500, "aisle": 1500, "staggered": true`),
-      with_shoulders(1000),
-    ],
-  )
-  hall.platforms.stock = [Stock { height: 400, count: 4 }]
-  expect text(Plan(hall)) == """
+  hall = school_hall(rows: 4)
+    .set("projector", Projector { distance: 5000, height: 2200, length: 600, drop: 200 })
+    .set("screen.bottom", 1300)
+    .set("platforms.stock", [Stock { height: 400, count: 4 }])
+    .with_staggered_seats(aisle: 1500)
+  expect text(hall.plan()) == """
     School Hall
     3 of 4 rows kept, on 4 platforms of 2000 x 1000. All lengths are in mm.
     5 seats, 500 wide, staggered.
@@ -337,11 +333,8 @@ test "a removed row counts in deciding which rows are even" {
 }
 
 test "staggering lowers no row if shoulders are as high as heads" {
-  hall = school_hall(far_lens, rows: 3, changes: [
-    with_seats(`"width": 450, "staggered": true`),
-    with_shoulders(1250),
-  ])
-  expect text(Plan(hall)) == """
+  hall = school_hall(rows: 3).with_staggered_seats(width: 450, shoulder_height: 1250)
+  expect text(hall.plan()) == """
     School Hall
     3 of 3 rows kept, on 4 platforms of 2000 x 1000. All lengths are in mm.
     23 seats, 450 wide, staggered.
@@ -359,7 +352,7 @@ test "staggering lowers no row if shoulders are as high as heads" {
 }
 
 test "spares are in the list and the line under it, but not in the summary or the rows" {
-  expect text(Plan(gym([with_spares(1)]))) == """
+  expect text(gym().set("platforms.spares", 1).plan()) == """
     Gym
     11 of 14 rows kept, on 36 platforms of 2000 x 1000. All lengths are in mm.
     127 seats, 500 wide, staggered.
@@ -396,15 +389,8 @@ test "spares are in the list and the line under it, but not in the summary or th
     """
 }
 
-// The school hall, with this many platforms of each height up to 1000.
-fn stocked_hall(rows: Int, changes: [Change], count: Size = 10) -> Venue {
-  var hall = school_hall(far_lens, rows, changes)
-  hall.platforms.stock = [200, 400, 600, 800, 1000].map(height => Stock { height, count })
-  hall
-}
-
 test "the floor and unused heights get no spares" {
-  expect text(Plan(stocked_hall(4, [with_spares(2)]))) == """
+  expect text(stocked_hall(rows: 4).set("platforms.spares", 2).plan()) == """
     School Hall
     4 of 4 rows kept, on 6 platforms of 2000 x 1000. All lengths are in mm.
 
@@ -424,8 +410,8 @@ test "the floor and unused heights get no spares" {
 }
 
 test "a height that only removed rows would use gets no spares" {
-  hall = stocked_hall(7, [with_spares(1), ("1250", `1250, "headroom": 2900`)])
-  expect text(Plan(hall)) == """
+  hall = stocked_hall(rows: 7).set("platforms.spares", 1).set("people.headroom", 2900)
+  expect text(hall.plan()) == """
     School Hall
     3 of 7 rows kept, on 4 platforms of 2000 x 1000. All lengths are in mm.
 
@@ -452,7 +438,7 @@ test "a height that only removed rows would use gets no spares" {
 }
 
 test "with no raised row, there's no list and no line of spares" {
-  expect text(Plan(stocked_hall(1, [with_spares(3)]))) == """
+  expect text(stocked_hall(rows: 1).set("platforms.spares", 3).plan()) == """
     School Hall
     1 of 1 row kept, on 0 platforms of 2000 x 1000. All lengths are in mm.
 
@@ -463,7 +449,7 @@ test "with no raised row, there's no list and no line of spares" {
 }
 
 test "with 0 spares, the report doesn't mention them" {
-  expect text(Plan(stocked_hall(4, [with_spares(0)]))) == """
+  expect text(stocked_hall(rows: 4).set("platforms.spares", 0).plan()) == """
     School Hall
     4 of 4 rows kept, on 6 platforms of 2000 x 1000. All lengths are in mm.
 
@@ -482,9 +468,12 @@ test "with 0 spares, the report doesn't mention them" {
 }
 
 test "the line of spares has commas" {
-  tiny = (`"stock"`, `"width": 100, "depth": 100, "stock"`)
-  deep_rows = (`"rows": {`, `"rows": {"depth": 1000, `)
-  expect text(Plan(stocked_hall(4, [with_spares(100), tiny, deep_rows], count: 900))) == """
+  hall = stocked_hall(rows: 4, count: 900)
+    .set("platforms.spares", 100)
+    .set("platforms.width", 100)
+    .set("platforms.depth", 100)
+    .set("rows.depth", 1000)
+  expect text(hall.plan()) == """
     School Hall
     4 of 4 rows kept, on 1,200 platforms of 100 x 100. All lengths are in mm.
 
@@ -504,8 +493,8 @@ test "the line of spares has commas" {
 }
 
 test "the list says so if the stock leaves no spare" {
-  one_platform = (`"rows": {`, `"rows": {"width": 2000, `)
-  expect order_table(Plan(stocked_hall(2, [with_spares(1), one_platform], count: 1))) == """
+  hall = stocked_hall(rows: 2, count: 1).set("platforms.spares", 1).set("rows.width", 2000)
+  expect order_table(hall.plan()) == """
     Height  To rent  Spare  In stock  Rows
        200        1      0         1  2
     Rent 1 platform, 0 of them spare.
@@ -513,20 +502,17 @@ test "the list says so if the stock leaves no spare" {
     """
 }
 
-// The same with a higher ceiling and screen. Both pictures' subtitles are 1700 up.
-fn tall_hall(rows: Int, changes: [Change]) -> Venue {
-  taller: List<Change> = [("3400", "4000"), ("1350", "1600"), ("1.85:1", "2:1")]
-  stocked_hall(rows, taller + changes)
+// Both pictures' subtitles are 1700 up.
+fn tall_hall(rows: Int) -> Sample {
+  stocked_hall(rows)
+    .set("room.height", 4000)
+    .set("screen.bottom", 1600)
+    .set("pictures[0].shape", "2:1")
 }
-
-const staggered_seats: List<Change> = [
-  with_seats(`"width": 500, "staggered": true`),
-  with_shoulders(1000),
-]
 
 // Row 2's sightline just touches the heads of row 1.
 test "a staggered row is named only if it looks between heads" {
-  expect text(Plan(tall_hall(3, staggered_seats))) == """
+  expect text(tall_hall(rows: 3).with_staggered_seats().plan()) == """
     School Hall
     3 of 3 rows kept, on 0 platforms of 2000 x 1000. All lengths are in mm.
     23 seats, 500 wide, staggered.
@@ -542,14 +528,15 @@ test "a staggered row is named only if it looks between heads" {
 }
 
 test "a head is in the way once it's a millimetre above a sightline" {
-  expect notes(Plan(tall_hall(2, staggered_seats))).is_empty()
-  expect notes(Plan(tall_hall(2, staggered_seats + [("1250", "1251")])))
+  hall = tall_hall(rows: 2).with_staggered_seats()
+  expect notes(hall.plan()).is_empty()
+  expect notes(hall.set("people.head_height", 1251).plan())
     == ["The subtitles show only between heads from row 2. Check the view from each seat."]
 }
 
 test "rows that look through the projector's stand are named before those between heads" {
-  on_stand = (`21000, "height": 4200`, `9200, "height": 2600, "drop": 2600, "length": 700`)
-  expect text(Plan(gym([on_stand]))) == """
+  on_stand = Projector { distance: 9200, height: 2600, length: 700, drop: 2600 }
+  expect text(gym().set("projector", on_stand).plan()) == """
     Gym
     11 of 14 rows kept, on 36 platforms of 2000 x 1000. All lengths are in mm.
     126 seats, 500 wide, staggered.
@@ -587,13 +574,15 @@ test "rows that look through the projector's stand are named before those betwee
     """
 }
 
-// This lowers one picture's subtitles in the tall hall to 1600.
-const low_subtitles: Change = (`"4:3"`, `"2:1", "subtitle_percent": 0`)
+// One picture's subtitles are 1700 up, and the other's are 1600.
+fn hall_with_two_sightlines(rows: Int) -> Sample {
+  tall_hall(rows).set("pictures[1].shape", "2:1").set("pictures[1].subtitle_percent", 0)
+}
 
 // Row 3's higher sightline just touches the underside, and row 4's lower one is well below it.
 test "the sightline to any picture may meet the projector" {
-  lens = `"distance": 3250, "height": 1825, "drop": 200, "length": 500`
-  expect text(Plan(tall_hall(5, [(far_lens, lens), low_subtitles]))) == """
+  projector = Projector { distance: 3250, height: 1825, length: 500, drop: 200 }
+  expect text(hall_with_two_sightlines(rows: 5).set("projector", projector).plan()) == """
     School Hall
     5 of 5 rows kept, on 8 platforms of 2000 x 1000. All lengths are in mm.
 
@@ -617,8 +606,8 @@ test "the sightline to any picture may meet the projector" {
 }
 
 test "a projector with no length may hide the subtitles from a row that looks over its lens" {
-  lens = `"distance": 3250, "height": 1625`
-  expect text(Plan(tall_hall(4, [(far_lens, lens), low_subtitles]))) == """
+  projector = Projector { distance: 3250, height: 1625 }
+  expect text(hall_with_two_sightlines(rows: 4).set("projector", projector).plan()) == """
     School Hall
     4 of 4 rows kept, on 6 platforms of 2000 x 1000. All lengths are in mm.
 
@@ -641,20 +630,21 @@ test "a projector with no length may hide the subtitles from a row that looks ov
 
 // Row 4's sightline is 1380 up at the lens, and 1650 at the back of the body.
 test "a sightline that's clear of the lens may meet the back of the body" {
-  lens = `10000, "height": 3500`
-  expect notes_for([(lens, `1400, "length": 2100, "height": 1650`)])[1..].is_empty()
-  expect notes_for([(lens, `1400, "length": 2100, "height": 1649`)])[1..]
+  touching = studio().set("projector", Projector { distance: 1400, height: 1650, length: 2100 })
+  expect notes(touching.plan())[1..].is_empty()
+  expect notes(touching.set("projector.height", 1649).plan())[1..]
     == ["The projector may hide the subtitles from row 4."]
 }
 
 test "the part of the body that's behind a row's eyes hides nothing from it" {
-  expect notes_for([(`10000, "height": 3500`, `6600, "length": 90000, "height": 3000`)])
+  projector = Projector { distance: 6600, height: 3000, length: 90_000 }
+  expect notes(studio().set("projector", projector).plan())
     == ["From row 4 on, seats are past the lens. Check that the projector is clear of their view."]
 }
 
 test "a row that's lost for want of one platform says so" {
-  hall = school_hall(far_lens, rows: 9, changes: [(`1200, "count": 2`, `1200, "count": 1`)])
-  expect text(Plan(hall)) == """
+  hall = school_hall(rows: 9).with_stock(height: 1200, count: 1)
+  expect text(hall.plan()) == """
     School Hall
     6 of 9 rows kept, on 10 platforms of 2000 x 1000. All lengths are in mm.
 
@@ -684,10 +674,10 @@ test "a row that's lost for want of one platform says so" {
 }
 
 test "the lowest height that would fit is named, even if there are none of it" {
-  var hall = school_hall(`"distance": 12600, "height": 2000`, rows: 7)
   counts = [(200, 2), (300, 0), (400, 1), (700, 1), (1200, 2)]
-  hall.platforms.stock = counts.map(((height, count)) => Stock { height, count })
-  expect text(Plan(hall)) == """
+  stock = counts.map(((height, count)) => Stock { height, count })
+  hall = school_hall(rows: 7).set("projector.height", 2000).set("platforms.stock", stock)
+  expect text(hall.plan()) == """
     School Hall
     2 of 7 rows kept, on 2 platforms of 2000 x 1000. All lengths are in mm.
 
@@ -714,18 +704,22 @@ test "the lowest height that would fit is named, even if there are none of it" {
 
 // Row 4 needs 607, and the lowest available height is 900.
 test "a lower height is named only if it fits to the millimetre" {
-  sold_out = (`600, "count": 2`, `750, "count": 0`)
-  (before, field, most) = each(("1320", "headroom", 3250), (`"height": 3500`, "clearance", 590))
+  sold_out = studio().without_stock(height: 600).with_stock(height: 750, count: 0)
+  (field, most) = each(("people.headroom", 3250), ("projector.clearance", 590))
   excess = each(0, 1)
-  sentences = notes_for([sold_out, (before, "{before}, \"{field}\": {most + excess}")])
+  sentences = notes(sold_out.set(field, most + excess).plan())
   expect sentences[0].contains("It would fit on 750 mm platforms") == (excess == 0)
 }
 
 // Each row takes 8,000 platforms. Row 3 stands on those of 200, which leaves too few for row 4.
 test "what's left of a height is after the rows in front, with no spares and no commas" {
-  var venue =
-    gym([with_spares(100), (`"stock"`, `"width": 1, "stock"`), ("1270", `1270, "headroom": 5200`)])
-  venue.platforms.stock = [Stock { height: 200, count: 15_999 }, Stock { height: 400, count: 8000 }]
-  expect notes(Plan(venue))[0]
+  stock = [Stock { height: 200, count: 15_999 }, Stock { height: 400, count: 8000 }]
+  plan = gym()
+    .set("people.headroom", 5200)
+    .set("platforms.width", 1)
+    .set("platforms.spares", 100)
+    .set("platforms.stock", stock)
+    .plan()
+  expect notes(plan)[0]
     == "Row 4 is removed: on 400 mm platforms, headroom would be 100 mm short. It would fit on 200 mm platforms, but the stock has 7999 left and it takes 8000."
 }
