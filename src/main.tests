@@ -1,10 +1,7 @@
 // These tests run the real main on a simulated machine.
 import server/scenarios { CommandResult, check_concurrent, read_file, run_command, write_file }
-import ./floor_plan
-import ./masking
-import ./sample_venues { cramped_studio, studio, warehouse }
-import ./section
-import ./venue { Projector, Stock }
+import ./sample_venues { cramped_studio, studio }
+import ./venue { Projector }
 
 fn with_tool(scene: fn()) {
   usual = studio().file()
@@ -177,75 +174,4 @@ test "whatever fails, a saved list belongs to the drawings beside it" with scena
 test "two runs at once don't mix their files" with scenarios {
   folder = each("plans", "plans/.")
   with_tool(() => check_concurrent("studio.json -o plans", "cramped.json -o {folder}"))
-}
-
-test "both drawings say that rails aren't planned, and the report doesn't" {
-  plan = warehouse().plan()
-  svg = each(section.draw(plan), floor_plan.draw(plan))
-  expect svg.count(">Steps and guard rails aren&#39;t planned. The highest row is 1400 mm up.<")
-    == 1
-  expect not report.text(plan).contains("rails")
-}
-
-test "the line about rails gives the highest kept row, even if that isn't the last" {
-  plan = studio()
-    .set("screen.bottom", 1900)
-    .set("people.head_height", 1400)
-    .set("rows.count", 6)
-    .set("platforms.stock", [Stock { height: 150, count: 2 }])
-    .plan()
-  expect plan.rows.map(row => row.height()) == [0, 150, none, none, none, 0]
-  expect each(section.draw(plan), floor_plan.draw(plan)).contains("The highest row is 150 mm up.")
-}
-
-test "rails aren't mentioned if only removed rows would be raised" {
-  plan = studio().set("people.headroom", 4000).plan()
-  expect not each(section.draw(plan), floor_plan.draw(plan)).contains("rails")
-}
-
-// Makes all the outputs, unless the venue is refused. Returns whether it was accepted.
-fn is_planned(source: [u8]) -> Bool {
-  plan = Plan(venue_file.parse(source) catch _ { return false })
-  expect report.text(plan).count(" is removed: ") == plan.rows.size - plan.kept_count()
-  expect section.draw(plan).count("class='sightline'") == plan.kept_count()
-  expect masking.draw(plan.venue).count("class='picture'") == plan.venue.pictures.size
-  seating = floor_plan.draw(plan)
-  expect seating.count("class='removed-row'") == plan.rows.size - plan.kept_count()
-  expect seating.count("class='seat'") == plan.seat_count()
-  true
-}
-
-test "a damaged file is planned or refused" (position: u16, new_byte: u8?, has_seats: Bool) {
-  sample = if has_seats { studio().with_staggered_seats(aisle: 900) } else { studio() }
-  var source = sample.file().into_bytes()
-  index = Int(position) % source.size
-  if new_byte is some(byte) { source[index] = byte } else { source.truncate(index) }
-  _ = is_planned(source)
-}
-
-test "lengths at the ends of their range are planned and drawn" {
-  depth = each(1, 333_333)
-  first = each(1, 1_000_000 - 3 * depth)
-  screen = each(1, 1_000_000)
-  bottom = each(0, 1_000_000 - screen)
-  (eye, head) = each((1, 1), (1, 500_000), (1_000_000, 1_000_000))
-  (throw, lens) = (each(1, 1_000_000), each(0, 1_000_000))
-  (length, drop) = each((0, 0), (1, 0), (1_000_000, lens))
-  seats = each("null", `{"width": 1000000}`, `{"width": 1, "aisle": 499999, "staggered": true}`)
-  source = """
-    \{
-      "room": \{"length": 1000000, "width": 1000000, "height": 1000000},
-      "screen": \{"width": {screen}, "height": {screen}, "bottom": {bottom}},
-      "projector": \{"distance": {throw}, "height": {lens}, "length": {length}, "drop": {drop}},
-      "people": \{"eye_height": {eye}, "head_height": {head}, "shoulder_height": 0, "headroom": {head}},
-      "seats": {seats},
-      "pictures": [\{"name": "Square", "shape": "1000000:1000000"}],
-      "rows": \{"first": {first}, "depth": {depth}, "width": 1000000, "count": 3},
-      "platforms": \{"width": 1, "depth": 1, "stock": [
-        \{"height": 500000, "count": 1000000000000000},
-        \{"height": 1000000, "count": 1000000000000000}
-      ]}
-    }
-    """
-  expect is_planned(source)
 }

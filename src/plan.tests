@@ -1,4 +1,5 @@
-import ./sample_venues { cramped_studio, gym, studio }
+import ./report
+import ./sample_venues { cramped_studio, gym, stocked_hall, studio }
 import ./venue { Stock }
 
 test "the order leaves out the floor, and heights that aren't used" {
@@ -52,4 +53,52 @@ test "spares come only from the stock that the rows leave" {
     OrderLine { height: 900, count: 2, spares: 0, in_stock: 2, row_numbers: [4] },
   ]
   expect plan.rows == studio().plan().rows
+}
+
+test "the floor and unused heights get no spares" {
+  expect report.text(stocked_hall(rows: 4).set("platforms.spares", 2).plan()) == """
+    School Hall
+    4 of 4 rows kept, on 6 platforms of 2000 x 1000. All lengths are in mm.
+
+    Row  Distance  Needs  Height  Platforms  Beam margin  Headroom margin
+      1      4500      0   floor          0          687             1300
+      2      5500     56     200          2          634             1100
+      3      6500    300     400          2          580              900
+      4      7500    531     600          2          527              700
+
+    Height  To rent  Spare  In stock  Rows
+       200        4      2        10  2
+       400        4      2        10  3
+       600        4      2        10  4
+    Rent 12 platforms, 6 of them spare.
+
+    """
+}
+
+test "a height that only removed rows would use gets no spares" {
+  hall = stocked_hall(rows: 7).set("platforms.spares", 1).set("people.headroom", 2900)
+  expect report.text(hall.plan()) == """
+    School Hall
+    3 of 7 rows kept, on 4 platforms of 2000 x 1000. All lengths are in mm.
+
+    Row  Distance  Needs   Height  Platforms  Beam margin  Headroom margin
+      1      4500      0    floor          0          687              500
+      2      5500     56      200          2          634              300
+      3      6500    300      400          2          580              100
+      4      7500    531  removed          0          527             -100
+      5      8500    562  removed          0          674             -100
+      6      9500    593  removed          0          821             -100
+      7     10500    624  removed          0          768             -300
+
+    Row 4 is removed: on 600 mm platforms, headroom would be 100 mm short.
+    Row 5 is removed: on 600 mm platforms, headroom would be 100 mm short.
+    Row 6 is removed: on 600 mm platforms, headroom would be 100 mm short.
+    Row 7 is removed: on 800 mm platforms, headroom would be 300 mm short.
+
+    Height  To rent  Spare  In stock  Rows
+       200        3      1        10  2
+       400        3      1        10  3
+    Rent 6 platforms, 2 of them spare.
+
+    """
 }

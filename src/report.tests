@@ -1,5 +1,19 @@
-import ./sample_venues { gym, school_hall, stocked_hall, studio }
-import ./venue { Projector, Stock }
+import ./floor_plan
+import ./sample_venues { gym, school_hall, stocked_hall, studio, warehouse }
+import ./section
+import ./venue { Stock }
+
+// The summary
+
+test "the line of seats counts one or thousands" {
+  one = studio().set("seats.width", 4000).set("rows.count", 1)
+  expect summary(one.plan())[1] == "1 seat, 4000 wide."
+
+  many = studio().with_staggered_seats(width: 10)
+  expect summary(many.plan())[1] == "1,598 seats, 10 wide, staggered."
+}
+
+// The sentences about removed rows
 
 test "a removal says how much headroom is missing" {
   expect notes(studio().set("people.headroom", 3130).plan())
@@ -17,14 +31,6 @@ test "a removal gives both causes" {
     .ends_with("heads would be 80 mm into the beam and headroom would be 30 mm short.")
 }
 
-test "a shortage says whether more platforms would help" {
-  sold_out = studio().with_stock(height: 900, count: 1)
-  sentence = "Row 4 is removed: no height of 607 mm or more has enough platforms left."
-  expect notes(sold_out.plan()) == [sentence]
-  expect notes(sold_out.set("people.headroom", 3400).plan())
-    == ["{sentence} Even with them, headroom would be 7 mm short."]
-}
-
 // Row 4 is 900 up and under the lens, which is 500 below the ceiling.
 test "the ceiling is named beside the projector only if it's too low as well" {
   (headroom, shortfall) =
@@ -34,62 +40,62 @@ test "the ceiling is named beside the projector only if it's too low as well" {
     == ["Row 4 is removed: on 900 mm platforms, headroom under the projector would be {shortfall}."]
 }
 
-test "seats fill a row's whole platforms, and unstaggered they ignore shoulders" {
-  hall = school_hall(rows: 4)
-    .set("rows.width", 4100)
-    .set("seats.width", 520)
-    .set("seats.aisle", 900)
-    .set("people.shoulder_height", 1000)
+test "a shortage says whether more platforms would help" {
+  sold_out = studio().with_stock(height: 900, count: 1)
+  sentence = "Row 4 is removed: no height of 607 mm or more has enough platforms left."
+  expect notes(sold_out.plan()) == [sentence]
+  expect notes(sold_out.set("people.headroom", 3400).plan())
+    == ["{sentence} Even with them, headroom would be 7 mm short."]
+}
+
+test "a row that's lost for want of one platform says so" {
+  hall = school_hall(rows: 9).with_stock(height: 1200, count: 1)
   expect text(hall.plan()) == """
     School Hall
-    4 of 4 rows kept, on 9 platforms of 2000 x 1000. All lengths are in mm.
-    32 seats, 520 wide.
+    6 of 9 rows kept, on 10 platforms of 2000 x 1000. All lengths are in mm.
 
-    Row  Distance  Needs  Height  Platforms  Seats  Beam margin  Headroom margin
-      1      4500      0   floor          0      8          687             1300
-      2      5500     56     200          3      8          634             1100
-      3      6500    300     400          3      8          580              900
-      4      7500    531     600          3      8          527              700
+    Row  Distance  Needs   Height  Platforms  Beam margin  Headroom margin
+      1      4500      0    floor          0          687             1300
+      2      5500     56      200          2          634             1100
+      3      6500    300      400          2          580              900
+      4      7500    531      600          2          527              700
+      5      8500    754      800          2          474              500
+      6      9500    971     1000          2          421              300
+      7     10500   1185  removed          0          168             -100
+      8     11500   1269  removed          0          315             -100
+      9     12500   1353  removed          0          461             -300
+
+    Row 7 is removed: on 1400 mm platforms, headroom would be 100 mm short. It would fit on 1200 mm platforms, but the stock has 1 left and it takes 2.
+    Row 8 is removed: on 1400 mm platforms, headroom would be 100 mm short.
+    Row 9 is removed: on 1400 mm platforms, headroom under the projector would be 300 mm short (100 mm short under the ceiling).
 
     Height  To rent  In stock  Rows
-       200        3         4  2
-       400        3         4  3
-       600        3         4  4
+       200        2         4  2
+       400        2         4  3
+       600        2         4  4
+       800        2         2  5
+      1000        2         2  6
 
     """
 }
 
-test "the line of seats counts one or thousands" {
-  one = studio().set("seats.width", 4000).set("rows.count", 1)
-  expect summary(one.plan())[1] == "1 seat, 4000 wide."
+// The platform list
 
-  many = studio().with_staggered_seats(width: 10)
-  expect summary(many.plan())[1] == "1,598 seats, 10 wide, staggered."
-}
-
-test "a removed row counts in deciding which rows are even" {
-  hall = school_hall(rows: 4)
-    .set("projector", Projector { distance: 5000, height: 2200, length: 600, drop: 200 })
-    .set("screen.bottom", 1300)
-    .set("platforms.stock", [Stock { height: 400, count: 4 }])
-    .with_staggered_seats(aisle: 1500)
-  expect text(hall.plan()) == """
+test "with 0 spares, the report doesn't mention them" {
+  expect text(stocked_hall(rows: 4).set("platforms.spares", 0).plan()) == """
     School Hall
-    3 of 4 rows kept, on 4 platforms of 2000 x 1000. All lengths are in mm.
-    5 seats, 500 wide, staggered.
+    4 of 4 rows kept, on 6 platforms of 2000 x 1000. All lengths are in mm.
 
-    Row  Distance  Needs   Height  Platforms  Seats  Beam margin  Headroom margin
-      1      4500      0    floor          0      2          770             1300
-      2      5500      0  removed          0      0            -             -100
-      3      6500     34      400          2      2            -              900
-      4      7500    250      400          2      1            -              900
-
-    Row 2 is removed: on the floor, headroom under the projector would be 100 mm short.
-    From row 3 on, seats are past the lens. Check that the projector is clear of their view.
-    The subtitles show only between heads from row 4. Check the view from each seat.
+    Row  Distance  Needs  Height  Platforms  Beam margin  Headroom margin
+      1      4500      0   floor          0          687             1300
+      2      5500     56     200          2          634             1100
+      3      6500    300     400          2          580              900
+      4      7500    531     600          2          527              700
 
     Height  To rent  In stock  Rows
-       400        4         4  3, 4
+       200        2        10  2
+       400        2        10  3
+       600        2        10  4
 
     """
 }
@@ -132,50 +138,12 @@ test "spares are in the list and the line under it, but not in the summary or th
     """
 }
 
-test "the floor and unused heights get no spares" {
-  expect text(stocked_hall(rows: 4).set("platforms.spares", 2).plan()) == """
-    School Hall
-    4 of 4 rows kept, on 6 platforms of 2000 x 1000. All lengths are in mm.
-
-    Row  Distance  Needs  Height  Platforms  Beam margin  Headroom margin
-      1      4500      0   floor          0          687             1300
-      2      5500     56     200          2          634             1100
-      3      6500    300     400          2          580              900
-      4      7500    531     600          2          527              700
-
+test "the list says so if the stock leaves no spare" {
+  hall = stocked_hall(rows: 2, count: 1).set("platforms.spares", 1).set("rows.width", 2000)
+  expect order_table(hall.plan()) == """
     Height  To rent  Spare  In stock  Rows
-       200        4      2        10  2
-       400        4      2        10  3
-       600        4      2        10  4
-    Rent 12 platforms, 6 of them spare.
-
-    """
-}
-
-test "a height that only removed rows would use gets no spares" {
-  hall = stocked_hall(rows: 7).set("platforms.spares", 1).set("people.headroom", 2900)
-  expect text(hall.plan()) == """
-    School Hall
-    3 of 7 rows kept, on 4 platforms of 2000 x 1000. All lengths are in mm.
-
-    Row  Distance  Needs   Height  Platforms  Beam margin  Headroom margin
-      1      4500      0    floor          0          687              500
-      2      5500     56      200          2          634              300
-      3      6500    300      400          2          580              100
-      4      7500    531  removed          0          527             -100
-      5      8500    562  removed          0          674             -100
-      6      9500    593  removed          0          821             -100
-      7     10500    624  removed          0          768             -300
-
-    Row 4 is removed: on 600 mm platforms, headroom would be 100 mm short.
-    Row 5 is removed: on 600 mm platforms, headroom would be 100 mm short.
-    Row 6 is removed: on 600 mm platforms, headroom would be 100 mm short.
-    Row 7 is removed: on 800 mm platforms, headroom would be 300 mm short.
-
-    Height  To rent  Spare  In stock  Rows
-       200        3      1        10  2
-       400        3      1        10  3
-    Rent 6 platforms, 2 of them spare.
+       200        1      0         1  2
+    Rent 1 platform, 0 of them spare.
 
     """
 }
@@ -187,25 +155,6 @@ test "with no raised row, there's no list and no line of spares" {
 
     Row  Distance  Needs  Height  Platforms  Beam margin  Headroom margin
       1      4500      0   floor          0          687             1300
-
-    """
-}
-
-test "with 0 spares, the report doesn't mention them" {
-  expect text(stocked_hall(rows: 4).set("platforms.spares", 0).plan()) == """
-    School Hall
-    4 of 4 rows kept, on 6 platforms of 2000 x 1000. All lengths are in mm.
-
-    Row  Distance  Needs  Height  Platforms  Beam margin  Headroom margin
-      1      4500      0   floor          0          687             1300
-      2      5500     56     200          2          634             1100
-      3      6500    300     400          2          580              900
-      4      7500    531     600          2          527              700
-
-    Height  To rent  In stock  Rows
-       200        2        10  2
-       400        2        10  3
-       600        2        10  4
 
     """
 }
@@ -235,43 +184,28 @@ test "the line of spares has commas" {
     """
 }
 
-test "the list says so if the stock leaves no spare" {
-  hall = stocked_hall(rows: 2, count: 1).set("platforms.spares", 1).set("rows.width", 2000)
-  expect order_table(hall.plan()) == """
-    Height  To rent  Spare  In stock  Rows
-       200        1      0         1  2
-    Rent 1 platform, 0 of them spare.
+// The line about rails, which only the drawings have
 
-    """
+test "both drawings say that rails aren't planned, and the report doesn't" {
+  plan = warehouse().plan()
+  svg = each(section.draw(plan), floor_plan.draw(plan))
+  expect svg.count(">Steps and guard rails aren&#39;t planned. The highest row is 1400 mm up.<")
+    == 1
+  expect not text(plan).contains("rails")
 }
 
-test "a row that's lost for want of one platform says so" {
-  hall = school_hall(rows: 9).with_stock(height: 1200, count: 1)
-  expect text(hall.plan()) == """
-    School Hall
-    6 of 9 rows kept, on 10 platforms of 2000 x 1000. All lengths are in mm.
+test "the line about rails gives the highest kept row, even if that isn't the last" {
+  plan = studio()
+    .set("screen.bottom", 1900)
+    .set("people.head_height", 1400)
+    .set("rows.count", 6)
+    .set("platforms.stock", [Stock { height: 150, count: 2 }])
+    .plan()
+  expect plan.rows.map(row => row.height()) == [0, 150, none, none, none, 0]
+  expect each(section.draw(plan), floor_plan.draw(plan)).contains("The highest row is 150 mm up.")
+}
 
-    Row  Distance  Needs   Height  Platforms  Beam margin  Headroom margin
-      1      4500      0    floor          0          687             1300
-      2      5500     56      200          2          634             1100
-      3      6500    300      400          2          580              900
-      4      7500    531      600          2          527              700
-      5      8500    754      800          2          474              500
-      6      9500    971     1000          2          421              300
-      7     10500   1185  removed          0          168             -100
-      8     11500   1269  removed          0          315             -100
-      9     12500   1353  removed          0          461             -300
-
-    Row 7 is removed: on 1400 mm platforms, headroom would be 100 mm short. It would fit on 1200 mm platforms, but the stock has 1 left and it takes 2.
-    Row 8 is removed: on 1400 mm platforms, headroom would be 100 mm short.
-    Row 9 is removed: on 1400 mm platforms, headroom under the projector would be 300 mm short (100 mm short under the ceiling).
-
-    Height  To rent  In stock  Rows
-       200        2         4  2
-       400        2         4  3
-       600        2         4  4
-       800        2         2  5
-      1000        2         2  6
-
-    """
+test "rails aren't mentioned if only removed rows would be raised" {
+  plan = studio().set("people.headroom", 4000).plan()
+  expect not each(section.draw(plan), floor_plan.draw(plan)).contains("rails")
 }

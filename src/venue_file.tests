@@ -1,4 +1,9 @@
+import ./floor_plan
+import ./masking
+import ./plan { Plan }
+import ./report
 import ./sample_venues { Sample, school_hall, studio, warehouse }
+import ./section
 import ./venue { Stock }
 
 fn refusal_of(sample: Sample) -> Text {
@@ -163,4 +168,53 @@ test "any other spares are refused by name" {
   spares = each("-1", "101", "1.5", `"2"`, "null", "true", "[1]", "99999999999999999999", "1e400")
   sample = studio().set_json("platforms.spares", spares)
   expect refusal_of(sample).starts_with(`"platforms.spares": `)
+}
+
+// Whatever is accepted can be planned, reported and drawn.
+
+// Makes all the outputs, unless the venue is refused. Returns whether it was accepted.
+fn is_planned(source: [u8]) -> Bool {
+  plan = Plan(parse(source) catch _ { return false })
+  expect report.text(plan).count(" is removed: ") == plan.rows.size - plan.kept_count()
+  expect section.draw(plan).count("class='sightline'") == plan.kept_count()
+  expect masking.draw(plan.venue).count("class='picture'") == plan.venue.pictures.size
+  seating = floor_plan.draw(plan)
+  expect seating.count("class='removed-row'") == plan.rows.size - plan.kept_count()
+  expect seating.count("class='seat'") == plan.seat_count()
+  true
+}
+
+test "a damaged file is planned or refused" (position: u16, new_byte: u8?, has_seats: Bool) {
+  sample = if has_seats { studio().with_staggered_seats(aisle: 900) } else { studio() }
+  var source = sample.file().into_bytes()
+  index = Int(position) % source.size
+  if new_byte is some(byte) { source[index] = byte } else { source.truncate(index) }
+  _ = is_planned(source)
+}
+
+test "lengths at the ends of their range are planned and drawn" {
+  depth = each(1, 333_333)
+  first = each(1, 1_000_000 - 3 * depth)
+  screen = each(1, 1_000_000)
+  bottom = each(0, 1_000_000 - screen)
+  (eye, head) = each((1, 1), (1, 500_000), (1_000_000, 1_000_000))
+  (throw, lens) = (each(1, 1_000_000), each(0, 1_000_000))
+  (length, drop) = each((0, 0), (1, 0), (1_000_000, lens))
+  seats = each("null", `{"width": 1000000}`, `{"width": 1, "aisle": 499999, "staggered": true}`)
+  source = """
+    \{
+      "room": \{"length": 1000000, "width": 1000000, "height": 1000000},
+      "screen": \{"width": {screen}, "height": {screen}, "bottom": {bottom}},
+      "projector": \{"distance": {throw}, "height": {lens}, "length": {length}, "drop": {drop}},
+      "people": \{"eye_height": {eye}, "head_height": {head}, "shoulder_height": 0, "headroom": {head}},
+      "seats": {seats},
+      "pictures": [\{"name": "Square", "shape": "1000000:1000000"}],
+      "rows": \{"first": {first}, "depth": {depth}, "width": 1000000, "count": 3},
+      "platforms": \{"width": 1, "depth": 1, "stock": [
+        \{"height": 500000, "count": 1000000000000000},
+        \{"height": 1000000, "count": 1000000000000000}
+      ]}
+    }
+    """
+  expect is_planned(source)
 }
