@@ -1,6 +1,6 @@
 // These tests run the real main on a simulated machine.
 import server/scenarios { CommandResult, check_concurrent, read_file, run_command, write_file }
-import ./sample_venues { cramped_studio, studio }
+import ./sample_venues { cramped_studio, one_picture_hall, studio }
 import ./venue { Projector }
 
 fn with_tool(scene: fn()) {
@@ -45,8 +45,10 @@ test "a venue that's invalid or missing is refused" with scenarios {
       stderr: "sightline: tall.json: the top of the screen (4001) exceeds room.height (4000)\n",
     }
 
-    expect run_command("x")
-      == CommandResult { exit_code: 2, stderr: "sightline: \"x\": no such file or folder\n" }
+    expect run_command("missing.json") == CommandResult {
+      exit_code: 2,
+      stderr: "sightline: \"missing.json\": no such file or folder\n",
+    }
   })
 }
 
@@ -57,6 +59,16 @@ test "a projector that reaches below the floor is refused" with scenarios {
     expect run_command("sunk.json") == CommandResult {
       exit_code: 1,
       stderr: "sightline: sunk.json: projector.drop (1701) exceeds projector.height (1700)\n",
+    }
+  })
+}
+
+test "rows that aren't a whole number of platforms deep are refused" with scenarios {
+  with_tool(() => {
+    write_file("venue.json", one_picture_hall(rows: 3).set("rows.depth", 900).file())
+    expect run_command("venue.json") == CommandResult {
+      exit_code: 1,
+      stderr: "sightline: venue.json: rows.depth (900) must be a multiple of platforms.depth (1000)\n",
     }
   })
 }

@@ -1,5 +1,5 @@
 import ./report
-import ./sample_venues { cramped_studio, gym, stocked_hall, studio }
+import ./sample_venues { cramped_studio, gym, one_picture_hall, stocked_hall, studio }
 import ./venue { Stock }
 
 test "the order leaves out the floor, and heights that aren't used" {
@@ -99,6 +99,32 @@ test "a height that only removed rows would use gets no spares" {
        200        3      1        10  2
        400        3      1        10  3
     Rent 6 platforms, 2 of them spare.
+
+    """
+}
+
+test "one height may get all its spares, while others get some or none" {
+  stock = [(200, 5), (400, 3), (600, 2)].map(((height, count)) => Stock { height, count })
+  hall = one_picture_hall(rows: 4)
+    .set("platforms.stock", stock)
+    .set("platforms.spares", 2)
+    .set("seats.width", 500)
+  expect report.text(hall.plan()) == """
+    School Hall
+    4 of 4 rows kept, on 6 platforms of 2000 x 1000. All lengths are in mm.
+    32 seats, 500 wide.
+
+    Row  Distance  Needs  Height  Platforms  Seats  Beam margin  Headroom margin
+      1      4500      0   floor          0      8          687             1300
+      2      5500     56     200          2      8          634             1100
+      3      6500    300     400          2      8          580              900
+      4      7500    531     600          2      8          527              700
+
+    Height  To rent  Spare  In stock  Rows
+       200        4      2         5  2
+       400        3      1         3  3
+       600        2      0         2  4
+    Rent 9 platforms, 3 of them spare.
 
     """
 }

@@ -1,5 +1,5 @@
 import ./floor_plan
-import ./sample_venues { gym, school_hall, stocked_hall, studio, warehouse }
+import ./sample_venues { gym, one_picture_hall, school_hall, stocked_hall, studio, warehouse }
 import ./section
 import ./venue { Stock }
 
@@ -11,6 +11,27 @@ test "the line of seats counts one or thousands" {
 
   many = studio().with_staggered_seats(width: 10)
   expect summary(many.plan())[1] == "1,598 seats, 10 wide, staggered."
+}
+
+test "if no row is kept, there are no seats, platforms or spares" {
+  hall = stocked_hall(rows: 2)
+    .without("pictures[1]")
+    .set("people.headroom", 3401)
+    .set("platforms.spares", 1)
+    .set("seats.width", 500)
+  expect text(hall.plan()) == """
+    School Hall
+    0 of 2 rows kept, on 0 platforms of 2000 x 1000. All lengths are in mm.
+    0 seats, 500 wide.
+
+    Row  Distance  Needs   Height  Platforms  Seats  Beam margin  Headroom margin
+      1      4500      0  removed          0      0          687               -1
+      2      5500      0  removed          0      0          834               -1
+
+    Row 1 is removed: on the floor, headroom would be 1 mm short.
+    Row 2 is removed: on the floor, headroom would be 1 mm short.
+
+    """
 }
 
 // The sentences about removed rows
@@ -46,6 +67,27 @@ test "a shortage says whether more platforms would help" {
   expect notes(sold_out.plan()) == [sentence]
   expect notes(sold_out.set("people.headroom", 3400).plan())
     == ["{sentence} Even with them, headroom would be 7 mm short."]
+}
+
+test "a shortage gives both of the faults that more platforms would leave" {
+  hall = one_picture_hall(rows: 3)
+    .set("projector.height", 1350)
+    .set("projector.clearance", 50)
+    .set("people.headroom", 3350)
+    .set_json("platforms.stock", "[]")
+  expect text(hall.plan()) == """
+    School Hall
+    1 of 3 rows kept, on 0 platforms of 2000 x 1000. All lengths are in mm.
+
+    Row  Distance  Needs   Height  Platforms  Beam margin  Headroom margin
+      1      4500      0    floor          0           50               50
+      2      5500     56  removed          0           -6               -6
+      3      6500     12  removed          0           38               38
+
+    Row 2 is removed: no height of 56 mm or more has enough platforms left. Even with them, heads would be 6 mm too near the beam and headroom would be 6 mm short.
+    Row 3 is removed: no height of 12 mm or more has enough platforms left.
+
+    """
 }
 
 test "a row that's lost for want of one platform says so" {

@@ -1,5 +1,5 @@
 import ./report
-import ./sample_venues { Sample, gym, school_hall, studio }
+import ./sample_venues { Sample, gym, one_picture_hall, school_hall, stocked_hall, studio }
 import ./venue { Projector }
 
 fn rows_of(sample: Sample) -> List<Row> { raise(sample.venue()) }
@@ -41,6 +41,29 @@ test "a row is removed if nothing in stock is high enough" {
   expect (rows[3].needed, rows[3].platform) == (607, none)
 }
 
+test "a front row has first pick, even of a height that hides the view from the rest" {
+  hall = one_picture_hall(rows: 4)
+    .set("rows.width", 2000)
+    .set("platforms.stock", [Stock { height: 600, count: 1 }])
+  expect report.text(hall.plan()) == """
+    School Hall
+    2 of 4 rows kept, on 1 platform of 2000 x 1000. All lengths are in mm.
+
+    Row  Distance  Needs   Height  Platforms  Beam margin  Headroom margin
+      1      4500      0    floor          0          687             1300
+      2      5500     56      600          1          234              700
+      3      6500    773  removed          0          207              527
+      4      7500    846  removed          0          281              454
+
+    Row 3 is removed: no height of 773 mm or more has enough platforms left.
+    Row 4 is removed: no height of 846 mm or more has enough platforms left.
+
+    Height  To rent  In stock  Rows
+       600        1         1  2
+
+    """
+}
+
 // The ceiling and the beam
 
 test "a row is removed if it lacks a millimetre of headroom" {
@@ -67,6 +90,32 @@ test "rows behind the lens can't break the beam, and get the platforms of a remo
 
   few = rows_of(low_lens.without_stock(height: 150).with_stock(height: 180, count: 2))
   expect (few[1].platform, few[1].height(), few[2].height()) == (180, none, 180)
+}
+
+test "heads that just keep their clearance stay, on both sides of a removed row" {
+  hall = stocked_hall(rows: 4)
+    .without("name")
+    .without("pictures[1]")
+    .without("rows")
+    .set("room.length", 8500)
+    .set("projector", Projector { distance: 8000, height: 2150, clearance: 400 })
+  expect report.text(hall.plan()) == """
+    Screening room
+    3 of 4 rows kept, on 4 platforms of 2000 x 1000. All lengths are in mm.
+
+    Row  Distance  Needs   Height  Platforms  Beam margin  Headroom margin
+      1      4500      0    floor          0          100             1300
+      2      5500     56      200          2            0             1100
+      3      6500    300  removed          0         -100              900
+      4      7500    300      400          2            0              900
+
+    Row 3 is removed: on 400 mm platforms, heads would be 100 mm too near the beam.
+
+    Height  To rent  In stock  Rows
+       200        2        10  2
+       400        2        10  4
+
+    """
 }
 
 // Headroom under the projector

@@ -47,6 +47,9 @@ pub fn school_hall(rows: Int) -> Sample {
   Sample(school_hall_json).set("projector.distance", 12600).set("rows.count", rows)
 }
 
+// The school hall, with only its 1.85:1 picture.
+pub fn one_picture_hall(rows: Int) -> Sample { school_hall(rows).without("pictures[1]") }
+
 // The school hall, with this many platforms of each height up to 1000.
 pub fn stocked_hall(rows: Int, count: Size = 10) -> Sample {
   stock = [200, 400, 600, 800, 1000].map(height => Stock { height, count })
