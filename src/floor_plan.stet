@@ -290,7 +290,7 @@ fn notes(plan: Plan) -> List<Text> {
     "A row's label gives its height. Each brown rectangle is one platform.",
   ]
   if plan.kept_count() < plan.rows.size { sentences.push("A dashed outline is a removed row.") }
-  if plan.venue.seat_layout is not none {
+  if plan.venue.has_seats() {
     sentences.push("Seats are numbered in each row from 1, at the left as you face the screen.")
   }
 

@@ -112,32 +112,35 @@ fn shortage(row: Row) -> Text {
   "no height of {row.needed} mm or more has enough platforms left"
 }
 
-const seats_column = 5
+table RowColumn   | heading: Str {
+  number          | "Row"
+  distance        | "Distance"
+  needed          | "Needs"
+  height          | "Height"
+  platforms       | "Platforms"
+  seats           | "Seats"
+  beam_margin     | "Beam margin"
+  headroom_margin | "Headroom margin"
+}
+
+fn RowColumn.cell(self, plan: Plan, row: Row) -> Text {
+  match self {
+    :number => "{row.number}"
+    :distance => "{row.distance}"
+    :needed => "{row.needed}"
+    :height => height_label(row)
+    :platforms => "{plan.platforms_under(row)}"
+    :seats => "{plan.seats_in(row)}"
+    :beam_margin => if row.beam_margin is some(margin) { "{margin}" } else { "-" }
+    :headroom_margin => "{row.headroom_margin}"
+  }
+}
 
 fn row_table(plan: Plan) -> Text {
-  var lines: List<List<Text>> = [
-    ["Row", "Distance", "Needs", "Height", "Platforms", "Beam margin", "Headroom margin"],
-  ]
-  for row in plan.rows {
-    lines.push([
-      "{row.number}",
-      "{row.distance}",
-      "{row.needed}",
-      height_label(row),
-      "{plan.platforms_under(row)}",
-      if row.beam_margin is some(margin) { "{margin}" } else { "-" },
-      "{row.headroom_margin}",
-    ])
-  }
-
-  if plan.venue.seat_layout is not none {
-    lines[0].insert(seats_column, "Seats")
-    for row in plan.rows {
-      lines[row.number].insert(seats_column, "{plan.seats_in(row)}")
-    }
-  }
-
-  unicode.format_table(lines, [:right; 8])
+  columns = RowColumn.all.filter(column => column != :seats or plan.venue.has_seats())
+  var lines: List<List<Text>> = [columns.map(column => column.heading)]
+  for row in plan.rows { lines.push(columns.map(column => column.cell(plan, row))) }
+  unicode.format_table(lines, List.filled(columns.size, unicode.Align.right))
 }
 
 pub fn height_label(row: Row) -> Text {

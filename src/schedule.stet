@@ -2,9 +2,8 @@
 import markup
 import ./plan { Plan }
 import ./report
+import ./rows { Row }
 import ./sheet { View, line, line_height, margin, text }
-
-const row_headings: List<Text> = ["Row", "Front edge", "Needs", "Height", "Platforms"]
 
 // `bottom` is how far down the sheet its parts reach, and `right` how far across its sentences do.
 pub type Schedule {
@@ -31,29 +30,42 @@ fn Schedule.add_rule(edit self, right: Int) {
   @parts.push(line("rule", margin, @bottom, right, @bottom))
 }
 
+// The lines of the table that has a column below each row.
+table RowFact | heading: Str | class: Str {
+  number      | "Row"        | "strong"
+  front_edge  | "Front edge" | "quiet"
+  needed      | "Needs"      | "quiet"
+  height      | "Height"     | "row-height strong"
+  platforms   | "Platforms"  | "row-count"
+  seats       | "Seats"      | "row-seats"
+}
+
+fn RowFact.cell(self, plan: Plan, row: Row) -> Text {
+  match self {
+    :number => "{row.number}"
+    :front_edge => "{plan.venue.seating.front_of(row.number)}"
+    :needed => "{row.needed}"
+    :height => report.height_label(row)
+    :platforms => "{plan.platforms_under(row)}"
+    :seats => "{plan.seats_in(row)}"
+  }
+}
+
 fn Schedule.add_rows(edit self, view: View, plan: Plan) {
-  has_seats = plan.venue.seat_layout is not none
-  var headings = copy row_headings, baselines = List<Int>()
-  if has_seats { headings.push("Seats") }
-  for heading in headings {
+  facts = RowFact.all.filter(fact => fact != :seats or plan.venue.has_seats())
+  var baselines = List<(RowFact, Int)>()
+  for fact in facts {
     y = @next_line()
-    baselines.push(y)
-    @parts.push(text("quiet", margin, y, heading))
+    baselines.push((fact, y))
+    @parts.push(text("quiet", margin, y, fact.heading))
     @add_rule(view.x(plan.venue.room.length))
   }
 
   for row in plan.rows {
-    var cells: List<(Str, Text)> = [
-      ("strong", "{row.number}"),
-      ("quiet", "{plan.venue.seating.front_of(row.number)}"),
-      ("quiet", "{row.needed}"),
-      ("row-height strong", report.height_label(row)),
-      ("row-count", "{plan.platforms_under(row)}"),
-    ]
-    if has_seats { cells.push(("row-seats", "{plan.seats_in(row)}")) }
-    for at, (class, words) in cells {
-      color = if row.is_kept() { "" } else { " alert" }
-      @parts.push(text("{class} middle{color}", view.x(row.distance), baselines[at], words))
+    x = view.x(row.distance)
+    color = if row.is_kept() { "" } else { " alert" }
+    for (fact, y) in baselines {
+      @parts.push(text("{fact.class} middle{color}", x, y, fact.cell(plan, row)))
     }
   }
 }

@@ -94,6 +94,8 @@ pub data Venue {
 // A row is as wide as its whole platforms, even on the floor.
 pub fn Venue.row_width(self) -> Int { @seating.platforms_across * @platforms.width }
 
+pub fn Venue.has_seats(self) -> Bool { @seat_layout is not none }
+
 pub fn Venue.is_staggered(self) -> Bool { @seat_layout is some(layout) and layout.seats.staggered }
 
 pub fn Venue.wants_spares(self) -> Bool { @platforms.spares > 0 }
