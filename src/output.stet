@@ -4,7 +4,7 @@ import error
 import io
 import ./floor_plan
 import ./masking
-import ./plan { Plan }
+import ./plan { OrderLine, Plan }
 import ./section
 
 const section_name = "section.svg"
@@ -33,18 +33,27 @@ pub fn save(plan: Plan, folder: Path, input: Path) {
   io.save("{folder}/{list_name}", platform_list(plan))
 }
 
+// Each column's heading is its name.
+type ListColumn = height_mm | width_mm | depth_mm | count | in_stock | rows | spare
+
+fn ListColumn.cell(self, plan: Plan, line: OrderLine) -> Text {
+  match self {
+    :height_mm => "{line.height}"
+    :width_mm => "{plan.venue.platforms.width}"
+    :depth_mm => "{plan.venue.platforms.depth}"
+    :count => "{line.count}"
+    :in_stock => "{line.in_stock}"
+    :rows => line.row_numbers.map(number => "{number}").join(" ")
+    :spare => "{line.spares}"
+  }
+}
+
 fn platform_list(plan: Plan) -> Text {
-  platforms = plan.venue.platforms
+  columns = ListColumn.all.filter(column => column != :spare or plan.venue.wants_spares())
   var writer = csv.Writer.for_programs(',', :lf)
-  var headings: List<Text> = ["height_mm", "width_mm", "depth_mm", "count", "in_stock", "rows"]
-  if plan.venue.wants_spares() { headings.push("spare") }
-  writer.write_row(headings)
+  writer.write_row(columns.map(column => column.name))
   for line in plan.order {
-    numbers = [line.height, platforms.width, platforms.depth, line.count, line.in_stock]
-    rows = line.row_numbers.map(number => "{number}").join(" ")
-    var cells = numbers.map(number => "{number}") + [rows]
-    if plan.venue.wants_spares() { cells.push("{line.spares}") }
-    writer.write_row(cells)
+    writer.write_row(columns.map(column => column.cell(plan, line)))
   }
 
   writer.take_text()

@@ -151,32 +151,36 @@ pub fn height_label(row: Row) -> Text {
   }
 }
 
+// The platform list has these columns in both the report and the section.
+pub table OrderColumn | heading: Str | align: unicode.Align {
+  height              | "Height"     | :right
+  to_rent             | "To rent"    | :right
+  spare               | "Spare"      | :right
+  in_stock            | "In stock"   | :right
+  rows                | "Rows"       | :left
+}
+
+pub fn order_columns(plan: Plan) -> List<OrderColumn> {
+  OrderColumn.all.filter(column => column != :spare or plan.venue.wants_spares())
+}
+
+pub fn OrderColumn.cell(self, line: OrderLine) -> Text {
+  match self {
+    :height => "{line.height}"
+    :to_rent => "{line.count}"
+    :spare => "{line.spares}"
+    :in_stock => "{line.in_stock}"
+    :rows => number_list(line.row_numbers)
+  }
+}
+
 fn order_table(plan: Plan) -> Text {
-  headings = order_headings(plan)
-  var lines: List<List<Text>> = [headings + ["Rows"]]
-  for line in plan.order {
-    lines.push(order_numbers(plan, line) + [number_list(line.row_numbers)])
-  }
+  columns = order_columns(plan)
+  var lines: List<List<Text>> = [columns.map(column => column.heading)]
+  for line in plan.order { lines.push(columns.map(column => column.cell(line))) }
 
-  list = unicode.format_table(lines, List.filled(headings.size, unicode.Align.right))
-  if plan.venue.wants_spares() { "{list}{rental_line(plan)}\n" } else { list }
-}
-
-// The headings of the list's columns of numbers, which come before its rows.
-pub fn order_headings(plan: Plan) -> List<Text> {
-  if plan.venue.wants_spares() {
-    ["Height", "To rent", "Spare", "In stock"]
-  } else {
-    ["Height", "To rent", "In stock"]
-  }
-}
-
-pub fn order_numbers(plan: Plan, line: OrderLine) -> List<Text> {
-  if plan.venue.wants_spares() {
-    ["{line.height}", "{line.count}", "{line.spares}", "{line.in_stock}"]
-  } else {
-    ["{line.height}", "{line.count}", "{line.in_stock}"]
-  }
+  list = unicode.format_table(lines, columns.map(column => column.align))
+  if columns.has(:spare) { "{list}{rental_line(plan)}\n" } else { list }
 }
 
 fn rental_line(plan: Plan) -> Text {
@@ -184,4 +188,4 @@ fn rental_line(plan: Plan) -> Text {
   "Rent {platforms}, {plan.spare_count().with_commas()} of them spare."
 }
 
-pub fn number_list(numbers: [Int]) -> Text { numbers.map(number => "{number}").join(", ") }
+fn number_list(numbers: [Int]) -> Text { numbers.map(number => "{number}").join(", ") }

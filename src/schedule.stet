@@ -1,7 +1,7 @@
 // The tables under the section: a column below each row, and then the platform list and the notes.
 import markup
 import ./plan { Plan }
-import ./report
+import ./report { OrderColumn }
 import ./rows { Row }
 import ./sheet { View, line, line_height, margin, text }
 
@@ -73,31 +73,46 @@ fn Schedule.add_rows(edit self, view: View, plan: Plan) {
 fn Schedule.add_order(edit self, plan: Plan) {
   if plan.order.is_empty() { return }
 
-  headings = report.order_headings(plan)
-  columns = headings.size
+  columns = report.order_columns(plan)
   @bottom += line_height
-  @add_order_line("quiet", columns, headings, "Rows")
+  @add_order_line("quiet", columns, column => column.heading)
   for item in plan.order {
-    numbers = report.order_numbers(plan, item)
-    @add_order_line("order", columns, numbers, report.number_list(item.row_numbers))
+    @add_order_line("order", columns, column => column.cell(item))
   }
 
-  var totals: List<Text> = ["Total", "{plan.rental_count()}"]
-  if plan.venue.wants_spares() { totals.push("{plan.spare_count()}") }
-  @add_order_line("strong", columns, totals, "")
+  @add_order_line("strong", columns, column => total(plan, column))
+}
+
+fn total(plan: Plan, column: OrderColumn) -> Text? {
+  match column {
+    :height => "Total"
+    :to_rent => "{plan.rental_count()}"
+    :spare => "{plan.spare_count()}"
+    :in_stock => none
+    :rows => ""
+  }
 }
 
 const order_column_width = 80
 
-// The rows come after this many columns, even if the numbers don't fill them all.
-fn Schedule.add_order_line(edit self, class: Str, columns: Int, numbers: [Text], rows: Str) {
+fn Schedule.add_order_line(
+  edit self,
+  class: Str,
+  columns: [OrderColumn],
+  cell: fn(OrderColumn) -> Text?,
+) {
   y = @next_line()
-  for column, number in numbers {
-    @parts.push(text("{class} end", margin + 40 + column * order_column_width, y, number))
+  for index, column in columns {
+    words = cell(column) else continue
+    left = margin + index * order_column_width
+    if column.align is :right {
+      @parts.push(text("{class} end", left + order_column_width / 2, y, words))
+    } else {
+      @parts.push(text(class, left, y, words))
+    }
   }
 
-  @parts.push(text(class, margin + columns * order_column_width, y, rows))
-  @add_rule(margin + (columns + 1) * order_column_width)
+  @add_rule(margin + columns.size * order_column_width)
 }
 
 fn Schedule.add_notes(edit self, plan: Plan) {
