@@ -2,9 +2,9 @@
 import csv
 import error
 import io
-import ./floor_plan
 import ./masking
 import ./plan { OrderLine, Plan }
+import ./seating
 import ./section
 
 const section_name = "section.svg"
@@ -21,7 +21,7 @@ pub fn save(plan: Plan, folder: Path, input: Path) {
 
   section_svg = section.draw(plan)
   masking_svg = masking.draw(plan.venue)
-  seating_svg = floor_plan.draw(plan)
+  seating_svg = seating.draw(plan)
   _lock = io.Folder.open_or_create(folder).lock()
 
   // The old list goes first and the new one comes last. So wherever this is cut off, it doesn't

@@ -18,7 +18,7 @@ pub type Plan {
   // The platforms to rent, lowest first.
   pub readonly order: List<OrderLine>,
 }
-  claim @rows.size == @venue.seating.count
+  claim @rows.size == @venue.row_layout.count
   claim every i, row in @rows { follows_rules(@venue, @rows[..i], row) }
 
   // Less its spares, the order has just the platforms that the kept rows stand on, and each height
@@ -64,7 +64,7 @@ pub type Plan {
   }
 
 spec fn is_right_line(venue: Venue, rows: [Row], line: OrderLine) -> Bool {
-  per_row = venue.seating.platforms_across * venue.seating.platforms_deep
+  per_row = venue.row_layout.platforms_across * venue.row_layout.platforms_deep
   under_rows = line.count - line.spares
   under_rows > 0
     and under_rows == rows.count(row => row.height() == line.height) * per_row
@@ -118,7 +118,7 @@ pub fn Plan.platform_count(self) -> Int {
   // of the drawing.
   claim result == @rows.sum(row => @platforms_under(row))
 
-  proof order_adds_up(@order, @rows, @venue.seating.platforms_per_row(), max_length)
+  proof order_adds_up(@order, @rows, @venue.row_layout.platforms_per_row(), max_length)
   prove every line in @order { line.count - line.spares > 0 }
   @order.sum(line => line.count - line.spares)
 }
@@ -139,10 +139,14 @@ pub fn Plan.platforms_under(self, row: Row) -> Int {
   claim if row.height() is none or row.height() == 0 {
     result == 0
   } else {
-    result == @venue.seating.platforms_across * @venue.seating.platforms_deep
+    result == @venue.row_layout.platforms_across * @venue.row_layout.platforms_deep
   }
 
-  if row.height() is some(height) and height > 0 { @venue.seating.platforms_per_row() } else { 0 }
+  if row.height() is some(height) and height > 0 {
+    @venue.row_layout.platforms_per_row()
+  } else {
+    0
+  }
 }
 
 pub fn Plan.seats_in(self, row: Row) -> Length {

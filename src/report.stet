@@ -39,7 +39,7 @@ pub fn notes(plan: Plan) -> List<Text> {
   // whether it's over more rows than its lens is.
   venue = plan.venue
   past_lens = plan.rows.first_where(
-    row => row.is_kept() and venue.seating.back_of(row.number) > venue.projector.distance
+    row => row.is_kept() and venue.row_layout.back_of(row.number) > venue.projector.distance
   )
   if past_lens is some(row) {
     unchecked = if venue.projector.length > 0 { "view" } else { "view and headroom" }
@@ -93,7 +93,7 @@ fn removal(plan: Plan, row: Row) -> Text {
 
   sentence = "Row {row.number} is removed: {cause}."
   fit = row.lower_fit else return sentence
-  per_row = plan.venue.seating.platforms_per_row()
+  per_row = plan.venue.row_layout.platforms_per_row()
   "{sentence} It would fit on {fit.height} mm platforms, but the stock has {fit.left} left and it takes {per_row}."
 }
 

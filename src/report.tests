@@ -1,5 +1,5 @@
-import ./floor_plan
 import ./sample_venues { gym, one_picture_hall, school_hall, stocked_hall, studio, warehouse }
+import ./seating
 import ./section
 import ./venue { Stock }
 
@@ -230,7 +230,7 @@ test "the line of spares has commas" {
 
 test "both drawings say that rails aren't planned, and the report doesn't" {
   plan = warehouse().plan()
-  svg = each(section.draw(plan), floor_plan.draw(plan))
+  svg = each(section.draw(plan), seating.draw(plan))
   expect svg.count(">Steps and guard rails aren&#39;t planned. The highest row is 1400 mm up.<")
     == 1
   expect not text(plan).contains("rails")
@@ -244,10 +244,10 @@ test "the line about rails gives the highest kept row, even if that isn't the la
     .set("platforms.stock", [Stock { height: 150, count: 2 }])
     .plan()
   expect plan.rows.map(row => row.height()) == [0, 150, none, none, none, 0]
-  expect each(section.draw(plan), floor_plan.draw(plan)).contains("The highest row is 150 mm up.")
+  expect each(section.draw(plan), seating.draw(plan)).contains("The highest row is 150 mm up.")
 }
 
 test "rails aren't mentioned if only removed rows would be raised" {
   plan = studio().set("people.headroom", 4000).plan()
-  expect not each(section.draw(plan), floor_plan.draw(plan)).contains("rails")
+  expect not each(section.draw(plan), seating.draw(plan)).contains("rails")
 }

@@ -5,7 +5,7 @@ part of rows
 // room.
 pub spec fn follows_rules(venue: Venue, ahead: [Row], row: Row) -> Bool {
   row.number == ahead.size + 1
-    and row.distance == front_edge(venue, ahead.size) + venue.seating.depth / 2
+    and row.distance == front_edge(venue, ahead.size) + venue.row_layout.depth / 2
     and (every height: Size {
       if is_usable(venue, ahead, row.distance, height) {
         row.platform is some(chosen) and chosen <= height
@@ -95,7 +95,7 @@ spec fn is_left_in_stock(venue: Venue, ahead: [Row], fit: LowerFit) -> Bool {
 spec fn judged_height(row: Row) -> Int { row.platform else row.needed }
 
 spec fn front_edge(venue: Venue, index: Int) -> Int {
-  venue.seating.first + index * venue.seating.depth
+  venue.row_layout.first + index * venue.row_layout.depth
 }
 
 spec fn is_usable(venue: Venue, ahead: [Row], distance: Int, height: Int) -> Bool {
@@ -139,7 +139,7 @@ spec fn is_available(venue: Venue, ahead: [Row], height: Int) -> Bool {
 }
 
 spec fn platforms_for(venue: Venue, rows: Int) -> Int {
-  rows * (venue.seating.platforms_across * venue.seating.platforms_deep)
+  rows * (venue.row_layout.platforms_across * venue.row_layout.platforms_deep)
 }
 
 spec fn is_within_stock(venue: Venue, rows: [Row]) -> Bool {
@@ -162,7 +162,7 @@ spec fn can_stand(venue: Venue, front: Int, height: Int) -> Bool {
 // one.
 spec fn hits_projector(venue: Venue, front: Int, height: Int) -> Bool {
   lens = venue.projector
-  any distance in front..front + venue.seating.depth {
+  any distance in front..front + venue.row_layout.depth {
     lens.distance <= distance < lens.distance + max(lens.length, 1)
       and height + venue.people.headroom > lens.height - lens.drop
   }
@@ -170,7 +170,7 @@ spec fn hits_projector(venue: Venue, front: Int, height: Int) -> Bool {
 
 spec fn clears_beam(venue: Venue, front: Int, height: Int) -> Bool {
   front >= venue.projector.distance or every picture in venue.pictures {
-    every distance in front..=min(front + venue.seating.depth, venue.projector.distance) {
+    every distance in front..=min(front + venue.row_layout.depth, venue.projector.distance) {
       is_under_beam(venue, picture.bottom, distance, height)
     }
   }
@@ -285,7 +285,7 @@ pub proof fn only_last_heads_hide(venue: Venue, ahead: [Row], row: Row) {
 // Heads clear every beam all along a row exactly if they clear the lowest one at both of its ends.
 proof fn ends_decide_beam(venue: Venue, bottom: Int, front: Int, back: Int, height: Int) {
   require 0 < front < venue.projector.distance
-  require back == min(front + venue.seating.depth, venue.projector.distance)
+  require back == min(front + venue.row_layout.depth, venue.projector.distance)
   require any picture in venue.pictures { picture.bottom == bottom }
   require every picture in venue.pictures { picture.bottom >= bottom }
   claim clears_beam(venue, front, height)
@@ -316,7 +316,7 @@ spec fn differ_by_straight_seats(one: Venue, other: Venue) -> Bool {
     and one.people.head_height == other.people.head_height
     and one.people.headroom == other.people.headroom
     and one.pictures == other.pictures
-    and one.seating == other.seating
+    and one.row_layout == other.row_layout
     and one.platforms == other.platforms
 }
 
@@ -324,7 +324,7 @@ pub proof fn straight_seats_change_no_row(one: Venue, other: Venue) {
   require differ_by_straight_seats(one, other)
   claim raise(one) == raise(other)
 
-  rules_decide_rows(one, other, raise(one), raise(other), one.seating.count)
+  rules_decide_rows(one, other, raise(one), raise(other), one.row_layout.count)
 }
 
 // The rules allow only one answer for each row, and it's the same in both venues.

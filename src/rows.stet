@@ -45,7 +45,7 @@ pub fn Row.is_kept(self) -> Bool { @height() is not none }
 // Returns all the rows from the front, including those that are removed.
 pub fn raise(venue: Venue) -> List<Row> {
   claim never panics
-  claim result.size == venue.seating.count
+  claim result.size == venue.row_layout.count
   claim every i, row in result { follows_rules(venue, result[..i], row) }
   claim every i, row in result { is_described_truly(venue, result[..i], row) }
 
@@ -65,7 +65,7 @@ pub fn raise(venue: Venue) -> List<Row> {
   }
 
   var rows = List<Row>(), tally = Tally { highest_head: none, rows_by_height: Map() }
-  for index in 0..venue.seating.count {
+  for index in 0..venue.row_layout.count {
     // Each turn adds one row, and never overdraws the stock.
     invariant rows.size == index and is_within_stock(venue, rows)
 
@@ -100,12 +100,12 @@ type Tally {
 fn Tally.rows_on(self, height: Int) -> Size { @rows_by_height.get(height) else 0 }
 
 fn Tally.left_of(self, venue: Venue, stock: Stock) -> Int {
-  stock.count - @rows_on(stock.height) * venue.seating.platforms_per_row()
+  stock.count - @rows_on(stock.height) * venue.row_layout.platforms_per_row()
 }
 
 fn Tally.add(edit self, venue: Venue, ahead: [Row], row: Row) {
   proved require has_true_head(venue, ahead, self) and has_true_counts(ahead, self)
-  proved require ahead.size < venue.seating.count
+  proved require ahead.size < venue.row_layout.count
   claim has_true_head(venue, ahead + [row], self) and has_true_counts(ahead + [row], self)
 
   if row.height() is some(height) { @rows_by_height[height] = @rows_on(height) + 1 }
@@ -137,19 +137,19 @@ fn line_over_last(venue: Venue, rows: [Row], above_platform: Length) -> Line? {
 }
 
 fn next_row(venue: Venue, ahead: [Row], tally: Tally) -> Row {
-  proved require ahead.size < venue.seating.count
+  proved require ahead.size < venue.row_layout.count
   proved require every row in ahead { row.distance < front_edge(venue, ahead.size) }
   proved require has_true_head(venue, ahead, tally) and has_true_counts(ahead, tally)
   claim follows_rules(venue, ahead, result)
   claim is_described_truly(venue, ahead, result)
 
   number = ahead.size + 1
-  front = venue.seating.front_of(number)
-  distance = front + venue.seating.depth / 2
+  front = venue.row_layout.front_of(number)
+  distance = front + venue.row_layout.depth / 2
   needed = needed_height(venue, ahead, tally, distance)
   platform = lowest_available(venue, ahead, tally, needed)
   level = platform else needed
-  is_under_projector = venue.projector.is_over(front, front + venue.seating.depth)
+  is_under_projector = venue.projector.is_over(front, front + venue.row_layout.depth)
   overhead = if is_under_projector { venue.projector.underside() } else { venue.room.height }
   under_beam = beam_margin(venue, front, level)
   headroom_margin = overhead - level - venue.people.headroom
@@ -208,11 +208,11 @@ fn height_to_clear(venue: Venue, sightline: Line?, distance: PositiveLength) -> 
 
 // How many platforms of this height the rows stand on.
 pub fn platforms_used(venue: Venue, rows: [Row], height: PositiveLength) -> Int {
-  rows.count(row => row.height() == height) * venue.seating.platforms_per_row()
+  rows.count(row => row.height() == height) * venue.row_layout.platforms_per_row()
 }
 
 fn lowest_available(venue: Venue, ahead: [Row], tally: Tally, needed: Size) -> Length? {
-  proved require ahead.size < venue.seating.count and has_true_counts(ahead, tally)
+  proved require ahead.size < venue.row_layout.count and has_true_counts(ahead, tally)
   claim if result is some(height) { height >= needed and is_available(venue, ahead, height) }
   claim every height: Size {
     if height >= needed and is_available(venue, ahead, height) {
@@ -224,7 +224,7 @@ fn lowest_available(venue: Venue, ahead: [Row], tally: Tally, needed: Size) -> L
 
   for stock in venue.platforms.stock {
     if stock.height < needed { continue }
-    if tally.left_of(venue, stock) >= venue.seating.platforms_per_row() { return stock.height }
+    if tally.left_of(venue, stock) >= venue.row_layout.platforms_per_row() { return stock.height }
   }
 
   none
@@ -232,7 +232,7 @@ fn lowest_available(venue: Venue, ahead: [Row], tally: Tally, needed: Size) -> L
 
 // The lowest height of the stock list in this range, however few of it are left.
 fn lowest_listed(venue: Venue, ahead: [Row], tally: Tally, from: Int, to: Int) -> LowerFit? {
-  proved require ahead.size < venue.seating.count and has_true_counts(ahead, tally)
+  proved require ahead.size < venue.row_layout.count and has_true_counts(ahead, tally)
   claim if result is some(fit) {
     from <= fit.height <= to and is_left_in_stock(venue, ahead, fit)
   }
@@ -260,7 +260,7 @@ fn beam_margin(venue: Venue, front: PositiveLength, level: Size) -> Int? {
   if front >= lens.distance { return none }
 
   underside = Line { on_screen: venue.beam_bottom(), distance: lens.distance, height: lens.height }
-  back = min(front + venue.seating.depth, lens.distance)
+  back = min(front + venue.row_layout.depth, lens.distance)
   lowest = min(underside.highest_below(front), underside.highest_below(back))
   spare = lowest - lens.clearance - level - venue.people.head_height
   proof ends_decide_beam(venue, underside.on_screen, front, back, level)

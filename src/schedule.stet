@@ -43,7 +43,7 @@ table RowFact | heading: Str | class: Str {
 fn RowFact.cell(self, plan: Plan, row: Row) -> Text {
   match self {
     :number => "{row.number}"
-    :front_edge => "{plan.venue.seating.front_of(row.number)}"
+    :front_edge => "{plan.venue.row_layout.front_of(row.number)}"
     :needed => "{row.needed}"
     :height => report.height_label(row)
     :platforms => "{plan.platforms_under(row)}"

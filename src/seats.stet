@@ -8,7 +8,7 @@ pub const max_seats = 10_000
 pub data Seats is Json { width: PositiveLength, aisle: Length = 0, staggered: Bool = false }
 
 // The seats in rows of a given width.
-pub type Layout {
+pub type SeatLayout {
   pub readonly seats: Seats,
   pub readonly row_width: PositiveLength,
   pub readonly per_full_row: PositiveLength,
@@ -26,7 +26,7 @@ spec fn is_most_that_fit(seats: Seats, row_width: Int, count: Int) -> Bool {
 }
 
 // Returns none if the rows are too narrow.
-pub fn Layout.of(seats: Seats, row_width: PositiveLength) -> Layout? {
+pub fn SeatLayout.of(seats: Seats, row_width: PositiveLength) -> SeatLayout? {
   claim (result is not none)
     == fit_between_aisles(seats, row_width, if seats.staggered { 2 } else { 1 })
   claim if result is some(layout) { layout.seats == seats and layout.row_width == row_width }
@@ -34,10 +34,10 @@ pub fn Layout.of(seats: Seats, row_width: PositiveLength) -> Layout? {
   per_full_row = (row_width - 2 * seats.aisle).floor_div(seats.width)
   fewest = if seats.staggered { 2 } else { 1 }
   if per_full_row < fewest { return none }
-  Layout { seats, row_width, per_full_row }
+  SeatLayout { seats, row_width, per_full_row }
 }
 
-pub fn Layout.count_in(self, row_number: Int) -> PositiveLength {
+pub fn SeatLayout.count_in(self, row_number: Int) -> PositiveLength {
   claim if @seats.staggered and row_number % 2 == 0 {
     is_most_that_fit(@seats, @row_width, result + 1)
   } else {
@@ -48,7 +48,7 @@ pub fn Layout.count_in(self, row_number: Int) -> PositiveLength {
 }
 
 // The left edge of each seat in the row, from seat 1.
-pub fn Layout.edges_in(self, row_number: Int) -> List<Int> {
+pub fn SeatLayout.edges_in(self, row_number: Int) -> List<Int> {
   claim never panics
   claim result.size == @count_in(row_number)
 
@@ -70,7 +70,11 @@ pub fn Layout.edges_in(self, row_number: Int) -> List<Int> {
 
 // What the staggered view relies on: each seat of an even row is midway between two seats of the
 // odd rows next to it, to a millimetre.
-pub proof fn staggered_seats_alternate(layout: Layout, odd: PositiveLength, even: PositiveLength) {
+pub proof fn staggered_seats_alternate(
+  layout: SeatLayout,
+  odd: PositiveLength,
+  even: PositiveLength,
+) {
   require layout.seats.staggered and odd % 2 == 1 and even % 2 == 0
   claim layout.edges_in(even).size == layout.edges_in(odd).size - 1
   claim every i, edge in layout.edges_in(even) {
@@ -79,7 +83,7 @@ pub proof fn staggered_seats_alternate(layout: Layout, odd: PositiveLength, even
 }
 
 // How many seats there are if all of this many rows are kept.
-pub fn Layout.capacity(self, row_count: Length) -> Int {
+pub fn SeatLayout.capacity(self, row_count: Length) -> Int {
   short_rows = if @seats.staggered { row_count / 2 } else { 0 }
   row_count * @per_full_row - short_rows
 }

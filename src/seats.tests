@@ -3,7 +3,7 @@ import ./sample_venues { school_hall }
 import ./venue { Projector, Stock }
 
 fn counts(seats: Seats, row_width: PositiveLength) -> (Int, Int, Int)? {
-  layout = try Layout.of(seats, row_width)
+  layout = try SeatLayout.of(seats, row_width)
   (layout.count_in(1), layout.count_in(2), layout.count_in(3))
 }
 

@@ -46,9 +46,9 @@ pub fn draw(plan: Plan) -> Text {
 }
 
 fn view_of(plan: Plan) -> View {
-  Venue { room, seating, .. } = plan.venue
+  Venue { room, row_layout, .. } = plan.venue
   to_fit = min(F64(usual_width) / F64(room.length), usual_height / F64(room.height))
-  scale = max(to_fit, min_row_width / F64(seating.depth))
+  scale = max(to_fit, min_row_width / F64(row_layout.depth))
   View {
     left: room_left,
     base: sheet.header_bottom(report.summary(plan)) + above_room + sheet.pixels(room.height, scale),
@@ -69,7 +69,7 @@ fn objects(plan: Plan) -> List<Html> {
 
     if height > 0 {
       parts.push(
-        rect("platform", venue.seating.front_of(row.number), 0, venue.seating.depth, height)
+        rect("platform", venue.row_layout.front_of(row.number), 0, venue.row_layout.depth, height)
       )
     }
 
@@ -115,7 +115,7 @@ const figure_depth = 1000.0
 
 fn person(class: Str, venue: Venue, distance: Int, level: Int) -> Html {
   tall = F64(venue.people.head_height) / figure_height
-  wide = min(tall, F64(venue.seating.depth) / figure_depth)
+  wide = min(tall, F64(venue.row_layout.depth) / figure_depth)
   """
     <g class='{class}' transform='translate({distance} {level}) scale({wide} {tall})'>
     <path class='chair' d='M-200 0V430H230V0M230 430L275 880'/>
@@ -167,13 +167,13 @@ fn symbol_area(view: View, projector: Projector) -> Area {
 }
 
 fn dimensions(view: View, plan: Plan) -> List<Html> {
-  Venue { room, screen, projector, seating, .. } = plan.venue
-  rows = Span.of_rows(seating.count, seating.depth)
-  behind = room.length - seating.first - rows.length
+  Venue { room, screen, projector, row_layout, .. } = plan.venue
+  rows = Span.of_rows(row_layout.count, row_layout.depth)
+  behind = room.length - row_layout.first - rows.length
   var parts: List<Html> = [
     view.dimensions_across(room.height, room_offset, [Span(room.length, "Room")]),
     view.dimensions_across(room.height, throw_offset, [Span(projector.distance, "Throw")]),
-    view.dimensions_across(0, 38, [Span(seating.first), rows, Span(behind)]),
+    view.dimensions_across(0, 38, [Span(row_layout.first), rows, Span(behind)]),
     view.dimensions_up(0, -28, [Span(plan.venue.lowest_subtitles().subtitle_line, "Subtitles")]),
     view.dimensions_up(0, -60, [Span(screen.bottom), Span(screen.height, "Screen")]),
   ]
@@ -203,7 +203,7 @@ fn headroom_dimension(view: View, plan: Plan) -> Html? {
   tightest = try kept.min_by(row => (row.headroom_margin, -row.number))
   height = tightest.height() else panic("a kept row has a height")
   headroom = Span(plan.venue.people.headroom + tightest.headroom_margin, "Headroom")
-  back = plan.venue.seating.back_of(tightest.number)
+  back = plan.venue.row_layout.back_of(tightest.number)
   label = view.label_up(back, headroom, start: height)
   view.dimensions_up(back, clear_offset(view, plan, tightest, label), [headroom], start: height)
 }
@@ -211,19 +211,19 @@ fn headroom_dimension(view: View, plan: Plan) -> Html? {
 // How far right of the row's back edge a dimension has to go for its label to be clear. Among the
 // kept rows it stays on an edge, where nobody sits, and it tries the row's own edges first.
 fn clear_offset(view: View, plan: Plan, row: Row, label: Area) -> Int {
-  seating = plan.venue.seating
+  row_layout = plan.venue.row_layout
   taken = obstacles(view, plan.venue)
   last_kept = plan.rows.last_where(other => other.is_kept()) else panic("the row itself is kept")
   var edges: List<Int> = [row.number, row.number - 1]
   for number in row.number + 1..=last_kept.number { edges.push(number) }
 
-  back = view.x(seating.back_of(row.number))
+  back = view.x(row_layout.back_of(row.number))
   for number in edges {
-    to_edge = view.x(seating.back_of(number)) - back
+    to_edge = view.x(row_layout.back_of(number)) - back
     if label.moved_right(to_edge).is_clear_of(taken) { return to_edge }
   }
 
-  var offset = view.x(seating.back_of(last_kept.number)) - back
+  var offset = view.x(row_layout.back_of(last_kept.number)) - back
   while not label.moved_right(offset).is_clear_of(taken) { offset += 1 }
   offset
 }

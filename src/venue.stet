@@ -1,7 +1,7 @@
 // A room and all that goes in it. Distances are from the screen, and heights from the floor.
 import json { Json }
 import ./pictures { Level, Picture, Screen }
-import ./seats { Layout }
+import ./seats { SeatLayout }
 import ./units { Length, PositiveLength }
 
 // `length` runs from the screen to the back wall.
@@ -36,7 +36,7 @@ pub data People is Json {
 }
 
 // The rows stand back to back, and `first` is the front edge of the first.
-pub data Seating {
+pub data RowLayout {
   first: PositiveLength,
   depth: PositiveLength,
   count: Count,
@@ -48,11 +48,11 @@ pub data Seating {
 pub type Count = PositiveLength
 
 // Rows are numbered from 1.
-pub fn Seating.front_of(self, number: Int) -> Int { @first + (number - 1) * @depth }
+pub fn RowLayout.front_of(self, number: Int) -> Int { @first + (number - 1) * @depth }
 
-pub fn Seating.back_of(self, number: Int) -> Int { @first + number * @depth }
+pub fn RowLayout.back_of(self, number: Int) -> Int { @first + number * @depth }
 
-pub fn Seating.platforms_per_row(self) -> Int { @platforms_across * @platforms_deep }
+pub fn RowLayout.platforms_per_row(self) -> Int { @platforms_across * @platforms_deep }
 
 pub data Stock is Json { height: PositiveLength, count: Size }
 
@@ -78,8 +78,8 @@ pub data Venue {
   projector: Projector,
   people: People,
   pictures: List<Picture>,
-  seating: Seating,
-  seat_layout: Layout?,
+  row_layout: RowLayout,
+  seat_layout: SeatLayout?,
   platforms: Platforms,
 }
   where pictures.size > 0
@@ -89,10 +89,10 @@ pub data Venue {
       people.shoulder_height is not none
     })
     and has_rising_heights(platforms.stock)
-    and seating.first + seating.count * seating.depth <= room.length
+    and row_layout.first + row_layout.count * row_layout.depth <= room.length
 
 // A row is as wide as its whole platforms, even on the floor.
-pub fn Venue.row_width(self) -> Int { @seating.platforms_across * @platforms.width }
+pub fn Venue.row_width(self) -> Int { @row_layout.platforms_across * @platforms.width }
 
 pub fn Venue.has_seats(self) -> Bool { @seat_layout is not none }
 

@@ -2,9 +2,9 @@
 // exist.
 import json { Json }
 import ./pictures { Percent, Picture, Ratio, Screen, Shape }
-import ./seats { Layout, Seats, max_seats }
+import ./seats { SeatLayout, Seats, max_seats }
 import ./units { PositiveLength }
-import ./venue { Count, People, Platforms, Projector, Room, Seating, Venue, has_rising_heights }
+import ./venue { Count, People, Platforms, Projector, Room, RowLayout, Venue, has_rising_heights }
 
 part venue_rules
 
@@ -42,7 +42,7 @@ pub fn parse(source: [u8]) -> Venue {
 fn venue_from(file: VenueFile) -> Venue {
   claim never panics
   claim if succeeds { has_possible_sizes(file) and describes(file, result) }
-  claim if succeeds { can_be_seated(file, result.seating) }
+  claim if succeeds { can_be_seated(file, result.row_layout) }
   claim if succeeds {
     result.pictures.size == file.pictures.size and every i, picture in result.pictures {
       picture == fit_picture(file.screen, file.pictures[i])
@@ -63,7 +63,7 @@ fn venue_from(file: VenueFile) -> Venue {
     fail Invalid { message: "platforms.stock lists a height twice" }
   }
 
-  seating = lay_out_rows(file)
+  row_layout = lay_out_rows(file)
   Venue {
     name: file.name,
     room: file.room,
@@ -71,8 +71,8 @@ fn venue_from(file: VenueFile) -> Venue {
     projector: file.projector,
     people: file.people,
     pictures,
-    seating,
-    seat_layout: lay_out_seats(file, seating),
+    row_layout,
+    seat_layout: lay_out_seats(file, row_layout),
     platforms: Platforms { ..file.platforms, stock },
   }
 }
@@ -123,13 +123,13 @@ fn fit_picture(screen: Screen, entry: PictureEntry) -> Picture {
   picture
 }
 
-fn lay_out_rows(file: VenueFile) -> Seating {
+fn lay_out_rows(file: VenueFile) -> RowLayout {
   claim if succeeds { is_laid_out(file, result) and is_in_room(file, result) }
 
   // Rows are refused only if they can't be laid out in the room as the file asks.
   claim if fails {
-    every seating: Seating {
-      not (is_laid_out(file, seating) and is_in_room(file, seating))
+    every row_layout: RowLayout {
+      not (is_laid_out(file, row_layout) and is_in_room(file, row_layout))
     }
   }
 
@@ -155,24 +155,30 @@ fn lay_out_rows(file: VenueFile) -> Seating {
 
   check_fits("a row's width in whole platforms", across * platforms.width, "room.width", room.width)
 
-  Seating { first, depth, count, platforms_across: across, platforms_deep: depth / platforms.depth }
+  RowLayout {
+    first,
+    depth,
+    count,
+    platforms_across: across,
+    platforms_deep: depth / platforms.depth,
+  }
 }
 
-fn lay_out_seats(file: VenueFile, seating: Seating) -> Layout? {
-  proved require is_laid_out(file, seating)
-  claim succeeds == can_be_seated(file, seating)
-  claim if succeeds { has_given_seats(file, seating, result) }
+fn lay_out_seats(file: VenueFile, row_layout: RowLayout) -> SeatLayout? {
+  proved require is_laid_out(file, row_layout)
+  claim succeeds == can_be_seated(file, row_layout)
+  claim if succeeds { has_given_seats(file, row_layout, result) }
 
   seats = try file.seats
   if seats.staggered and file.people.shoulder_height is none {
     fail Invalid { message: "seats.staggered needs people.shoulder_height" }
   }
 
-  layout = Layout.of(seats, seating.platforms_across * file.platforms.width)
+  seat_layout = SeatLayout.of(seats, row_layout.platforms_across * file.platforms.width)
     else fail Invalid { message: "rows are too narrow for their seats" }
-  if layout.capacity(seating.count) > max_seats {
+  if seat_layout.capacity(row_layout.count) > max_seats {
     fail Invalid { message: "too many seats: the limit is {max_seats.with_commas()}" }
   }
 
-  layout
+  seat_layout
 }

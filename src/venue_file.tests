@@ -1,8 +1,8 @@
-import ./floor_plan
 import ./masking
 import ./plan { Plan }
 import ./report
 import ./sample_venues { Sample, school_hall, studio, warehouse }
+import ./seating
 import ./section
 import ./venue { Stock }
 
@@ -16,8 +16,8 @@ fn refusal<T: Json>(field: Str, value: T) -> Text { refusal_of(studio().set(fiel
 
 test "the example is read" {
   venue = warehouse().venue()
-  expect venue.seating
-    == Seating { first: 5000, depth: 1000, count: 13, platforms_across: 4, platforms_deep: 1 }
+  expect venue.row_layout
+    == RowLayout { first: 5000, depth: 1000, count: 13, platforms_across: 4, platforms_deep: 1 }
   expect venue.pictures.map(picture => picture.subtitle_line) == [2094, 1860, 1956, 1860]
   expect venue.lowest_subtitles().shape.name == "Flat"
   expect venue.beam_bottom() == 1700
@@ -25,14 +25,14 @@ test "the example is read" {
 
 test "by default the rows start a screen's width away, and fill the room" {
   venue = studio().without("rows").venue()
-  expect venue.seating
-    == Seating { first: 4000, depth: 1000, count: 6, platforms_across: 2, platforms_deep: 1 }
+  expect venue.row_layout
+    == RowLayout { first: 4000, depth: 1000, count: 6, platforms_across: 2, platforms_deep: 1 }
 }
 
 test "a row takes enough whole platforms to cover it" {
   venue = studio().without("rows.count").set("rows.width", 4001).set("rows.depth", 2000).venue()
-  expect venue.seating.platforms_per_row() == 6
-  expect venue.seating.count == 3
+  expect venue.row_layout.platforms_per_row() == 6
+  expect venue.row_layout.count == 3
 }
 
 test "the stock is sorted by height" {
@@ -178,9 +178,9 @@ fn is_planned(source: [u8]) -> Bool {
   expect report.text(plan).count(" is removed: ") == plan.rows.size - plan.kept_count()
   expect section.draw(plan).count("class='sightline'") == plan.kept_count()
   expect masking.draw(plan.venue).count("class='picture'") == plan.venue.pictures.size
-  seating = floor_plan.draw(plan)
-  expect seating.count("class='removed-row'") == plan.rows.size - plan.kept_count()
-  expect seating.count("class='seat'") == plan.seat_count()
+  from_above = seating.draw(plan)
+  expect from_above.count("class='removed-row'") == plan.rows.size - plan.kept_count()
+  expect from_above.count("class='seat'") == plan.seat_count()
   true
 }
 

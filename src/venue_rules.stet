@@ -12,29 +12,29 @@ spec fn describes(file: VenueFile, venue: Venue) -> Bool {
     and venue.platforms.depth == file.platforms.depth
     and venue.platforms.spares == file.platforms.spares
     and is_permutation(venue.platforms.stock, file.platforms.stock)
-    and is_laid_out(file, venue.seating)
-    and has_given_seats(file, venue.seating, venue.seat_layout)
+    and is_laid_out(file, venue.row_layout)
+    and has_given_seats(file, venue.row_layout, venue.seat_layout)
 }
 
-spec fn is_laid_out(file: VenueFile, seating: Seating) -> Bool {
-  seating.first == (file.rows.first else file.screen.width)
-    and seating.depth == (file.rows.depth else file.platforms.depth)
+spec fn is_laid_out(file: VenueFile, row_layout: RowLayout) -> Bool {
+  row_layout.first == (file.rows.first else file.screen.width)
+    and row_layout.depth == (file.rows.depth else file.platforms.depth)
     and match file.rows.count {
-      some(count) => seating.count == count
-      none => seating.first + (seating.count + 1) * seating.depth > file.room.length
+      some(count) => row_layout.count == count
+      none => row_layout.first + (row_layout.count + 1) * row_layout.depth > file.room.length
     }
-    and has_enough_platforms(file, seating)
+    and has_enough_platforms(file, row_layout)
 }
 
-spec fn is_in_room(file: VenueFile, seating: Seating) -> Bool {
-  seating.first + seating.count * seating.depth <= file.room.length
+spec fn is_in_room(file: VenueFile, row_layout: RowLayout) -> Bool {
+  row_layout.first + row_layout.count * row_layout.depth <= file.room.length
 }
 
 // A row's platforms cover it with none to spare, and fit between the walls.
-spec fn has_enough_platforms(file: VenueFile, seating: Seating) -> Bool {
+spec fn has_enough_platforms(file: VenueFile, row_layout: RowLayout) -> Bool {
   one = file.platforms.width
-  covered = seating.platforms_across * one
-  seating.platforms_deep * file.platforms.depth == seating.depth
+  covered = row_layout.platforms_across * one
+  row_layout.platforms_deep * file.platforms.depth == row_layout.depth
     and covered <= file.room.width
     and match file.rows.width {
       some(width) => covered - one < width <= covered
@@ -42,25 +42,25 @@ spec fn has_enough_platforms(file: VenueFile, seating: Seating) -> Bool {
     }
 }
 
-spec fn has_given_seats(file: VenueFile, seating: Seating, layout: Layout?) -> Bool {
-  match layout {
+spec fn has_given_seats(file: VenueFile, row_layout: RowLayout, seat_layout: SeatLayout?) -> Bool {
+  match seat_layout {
     some(laid_out) => file.seats == laid_out.seats
-      and laid_out.row_width == seating.platforms_across * file.platforms.width
+      and laid_out.row_width == row_layout.platforms_across * file.platforms.width
     none => file.seats is none
   }
 }
 
 // Staggered seats come with shoulders, no row is empty, and all the rows hold at most 10,000.
-spec fn can_be_seated(file: VenueFile, seating: Seating) -> Bool {
+spec fn can_be_seated(file: VenueFile, row_layout: RowLayout) -> Bool {
   seats = file.seats else return true
-  between_aisles = seating.platforms_across * file.platforms.width - 2 * seats.aisle
+  between_aisles = row_layout.platforms_across * file.platforms.width - 2 * seats.aisle
   most = between_aisles.floor_div(seats.width)
   if seats.staggered {
     file.people.shoulder_height is not none
       and most >= 2
-      and seating.count * most - seating.count / 2 <= 10_000
+      and row_layout.count * most - row_layout.count / 2 <= 10_000
   } else {
-    most >= 1 and seating.count * most <= 10_000
+    most >= 1 and row_layout.count * most <= 10_000
   }
 }
 
@@ -79,8 +79,10 @@ spec fn is_valid(file: VenueFile) -> Bool {
     and file.pictures.size > 0
     and (every entry in file.pictures { can_be_shown(file.screen, entry) })
     and (every i in 0..stock.size, j in 0..i { stock[i].height != stock[j].height })
-    and any seating: Seating {
-      is_laid_out(file, seating) and is_in_room(file, seating) and can_be_seated(file, seating)
+    and any row_layout: RowLayout {
+      is_laid_out(file, row_layout)
+        and is_in_room(file, row_layout)
+        and can_be_seated(file, row_layout)
     }
 }
 

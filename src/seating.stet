@@ -7,7 +7,7 @@ import ./rows { Row }
 import ./sheet { Area, Span, View, line, line_height, margin, rect, text }
 import ./venue { Venue }
 
-const style: Html = embed "floor_plan_style.html"
+const style: Html = embed "seating_style.html"
 
 // These are in pixels.
 const usual_width = 800
@@ -70,11 +70,11 @@ pub fn draw(plan: Plan) -> Text {
 }
 
 fn view_of(plan: Plan) -> View {
-  Venue { room, seating, .. } = plan.venue
+  Venue { room, row_layout, .. } = plan.venue
   var scale = min(F64(usual_width) / F64(room.width), usual_length / F64(room.length))
 
   // The extra pixel allows for rounding.
-  var for_labels: List<F64> = [F64(label_spacing + 1) / F64(seating.depth)]
+  var for_labels: List<F64> = [F64(label_spacing + 1) / F64(row_layout.depth)]
   if plan.venue.seat_layout is some(layout) {
     for_labels.push(scale_for_number(plan.venue, layout.seats.width, layout.per_full_row))
   }
@@ -94,7 +94,7 @@ fn view_of(plan: Plan) -> View {
 fn scale_for_number(venue: Venue, seat_width: Int, number: Int) -> F64 {
   max(
     F64(number_width(number)) / F64(seat_width),
-    F64(min_numbered_depth) / F64(venue.seating.depth),
+    F64(min_numbered_depth) / F64(venue.row_layout.depth),
   )
 }
 
@@ -131,20 +131,20 @@ fn objects(plan: Plan, is_tiled: Bool) -> List<Html> {
 }
 
 fn back_left_corner(venue: Venue, row_number: Int) -> (Int, Int) {
-  (left_of(venue, venue.row_width()), from_back(venue, venue.seating.back_of(row_number)))
+  (left_of(venue, venue.row_width()), from_back(venue, venue.row_layout.back_of(row_number)))
 }
 
 fn outline(class: Str, venue: Venue, row: Row) -> Html {
   (x, y) = back_left_corner(venue, row.number)
-  rect(class, x, y, venue.row_width(), venue.seating.depth)
+  rect(class, x, y, venue.row_width(), venue.row_layout.depth)
 }
 
 fn separate_platforms(venue: Venue, row: Row) -> List<Html> {
   (x, y) = back_left_corner(venue, row.number)
   (width, depth) = (venue.platforms.width, venue.platforms.depth)
   var parts = List<Html>()
-  for along in 0..venue.seating.platforms_deep {
-    for across in 0..venue.seating.platforms_across {
+  for along in 0..venue.row_layout.platforms_deep {
+    for across in 0..venue.row_layout.platforms_across {
       parts.push(rect("platform", x + across * width, y + along * depth, width, depth))
     }
   }
@@ -168,7 +168,7 @@ type Seat { number: Int, x: Int, y: Int, width: Int, depth: Int }
 // A seat's depth isn't given. It's drawn square, unless that would hide too much of its row.
 fn seats_of(plan: Plan) -> List<Seat> {
   layout = plan.venue.seat_layout else return []
-  (width, row_depth) = (layout.seats.width, plan.venue.seating.depth)
+  (width, row_depth) = (layout.seats.width, plan.venue.row_layout.depth)
   depth = min(width, (3 * row_depth).ceil_div(5))
   var placed = List<Seat>()
   for row in plan.rows {
@@ -218,7 +218,7 @@ fn row_labels(view: View, plan: Plan) -> List<Html> {
   var parts = List<Html>(), clear_from = 0
   for row in plan.rows {
     (row_end, back) = back_left_corner(venue, row.number)
-    y = middle_of(view, back, venue.seating.depth)
+    y = middle_of(view, back, venue.row_layout.depth)
     if y < clear_from { continue }
     clear_from = y + label_spacing
     class = if row.is_kept() { "row-label end" } else { "row-label end alert" }
@@ -231,15 +231,19 @@ fn row_labels(view: View, plan: Plan) -> List<Html> {
 }
 
 fn dimensions(view: View, venue: Venue) -> List<Html> {
-  Venue { room, screen, projector, seating, .. } = venue
-  rows = Span.of_rows(seating.count, seating.depth)
-  behind = room.length - seating.first - rows.length
+  Venue { room, screen, projector, row_layout, .. } = venue
+  rows = Span.of_rows(row_layout.count, row_layout.depth)
+  behind = room.length - row_layout.first - rows.length
   throw = Span(projector.distance, "Throw")
   beside = beside_room + max(0, min_room_width - sheet.pixels(room.width, view.scale))
   [
     view.dimensions_across(room.length, -52, [Span(room.width, "Room")]),
     view.dimensions_across(room.length, -24, centered(venue, Span(screen.width, "Screen"))),
-    view.dimensions_up(room.width, beside + offset(0), [Span(behind), rows, Span(seating.first)]),
+    view.dimensions_up(room.width, beside + offset(0), [
+      Span(behind),
+      rows,
+      Span(row_layout.first),
+    ]),
     view.dimensions_up(
       room.width,
       beside + offset(1),
