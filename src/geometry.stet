@@ -1,4 +1,4 @@
-// Straight lines that start on the screen: sightlines, and the underside of the beam.
+// Straight lines that start on the screen: sightlines, and the lower edge of the beam.
 import ./pictures { Level }
 import ./units { PositiveLength }
 

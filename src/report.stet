@@ -42,7 +42,7 @@ pub fn notes(plan: Plan) -> List<Text> {
     row => row.is_kept() and venue.row_layout.back_of(row.number) > venue.projector.distance
   )
   if past_lens is some(row) {
-    unchecked = if venue.projector.length > 0 { "view" } else { "view and headroom" }
+    unchecked = if venue.projector.has_body() { "view" } else { "view and headroom" }
     sentences.push(
       "From row {row.number} on, seats are past the lens. Check that the projector is clear of their {unchecked}."
     )

@@ -161,10 +161,10 @@ spec fn can_stand(venue: Venue, front: Int, height: Int) -> Bool {
 // millimetre is named by its end that's nearer the screen, and a projector with no length takes up
 // one.
 spec fn hits_projector(venue: Venue, front: Int, height: Int) -> Bool {
-  lens = venue.projector
+  projector = venue.projector
   any distance in front..front + venue.row_layout.depth {
-    lens.distance <= distance < lens.distance + max(lens.length, 1)
-      and height + venue.people.headroom > lens.height - lens.drop
+    projector.distance <= distance < projector.distance + max(projector.length, 1)
+      and height + venue.people.headroom > projector.height - projector.drop
   }
 }
 
@@ -177,13 +177,13 @@ spec fn clears_beam(venue: Venue, front: Int, height: Int) -> Bool {
 }
 
 spec fn is_under_beam(venue: Venue, on_screen: Int, distance: Int, height: Int) -> Bool {
-  lens = venue.projector
+  projector = venue.projector
   passes_over(
     on_screen,
-    lens.distance,
-    lens.height,
+    projector.distance,
+    projector.height,
     distance,
-    height + venue.people.head_height + lens.clearance,
+    height + venue.people.head_height + projector.clearance,
   )
 }
 

@@ -247,8 +247,8 @@ fn lowest_listed(venue: Venue, ahead: [Row], tally: Tally, from: Int, to: Int) -
   LowerFit { height: stock.height, left: tally.left_of(venue, stock) }
 }
 
-// People lean, so a head has to clear the beam anywhere in the row's depth. The beam's underside is
-// straight, which makes it lowest at one end.
+// People lean, so a head has to clear the beam anywhere in the row's depth. The beam's lower edge
+// is straight, which makes it lowest at one end.
 fn beam_margin(venue: Venue, front: PositiveLength, level: Size) -> Int? {
   claim (result is some(margin) and margin < 0) == not clears_beam(venue, front, level)
   claim (result is none) == (front >= venue.projector.distance)
@@ -256,14 +256,19 @@ fn beam_margin(venue: Venue, front: PositiveLength, level: Size) -> Int? {
     clears_beam(venue, front, level + margin) and not clears_beam(venue, front, level + margin + 1)
   }
 
-  lens = venue.projector
-  if front >= lens.distance { return none }
+  projector = venue.projector
+  if front >= projector.distance { return none }
 
-  underside = Line { on_screen: venue.beam_bottom(), distance: lens.distance, height: lens.height }
-  back = min(front + venue.row_layout.depth, lens.distance)
-  lowest = min(underside.highest_below(front), underside.highest_below(back))
-  spare = lowest - lens.clearance - level - venue.people.head_height
-  proof ends_decide_beam(venue, underside.on_screen, front, back, level)
-  proof ends_decide_beam(venue, underside.on_screen, front, back, level + spare + 1)
+  beam = Line {
+    on_screen: venue.beam_bottom(),
+    distance: projector.distance,
+    height: projector.height,
+  }
+
+  back = min(front + venue.row_layout.depth, projector.distance)
+  lowest = min(beam.highest_below(front), beam.highest_below(back))
+  spare = lowest - projector.clearance - level - venue.people.head_height
+  proof ends_decide_beam(venue, beam.on_screen, front, back, level)
+  proof ends_decide_beam(venue, beam.on_screen, front, back, level + spare + 1)
   spare
 }

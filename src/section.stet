@@ -59,7 +59,7 @@ fn view_of(plan: Plan) -> View {
 fn objects(plan: Plan) -> List<Html> {
   venue = plan.venue
   var parts: List<Html> = [beam(venue)], sightlines = List<Html>()
-  if venue.projector.length > 0 { parts.push(projector_body(venue)) }
+  if venue.projector.has_body() { parts.push(projector_body(venue)) }
   subtitle_line = venue.lowest_subtitles().subtitle_line
   for row in plan.rows {
     height = row.height() else {
@@ -85,16 +85,16 @@ fn objects(plan: Plan) -> List<Html> {
 // The beam of the tallest picture, which contains the others.
 fn beam(venue: Venue) -> Html {
   top = venue.pictures.map(picture => picture.top()).max() else never
-  lens = venue.projector
-  "<polygon class='beam' points='0,{venue.beam_bottom()} {lens.distance},{lens.height} 0,{top}'/>\n"
+  projector = venue.projector
+  "<polygon class='beam' points='0,{venue.beam_bottom()} {projector.distance},{projector.height} 0,{top}'/>\n"
 }
 
 // Its top isn't known, so it's drawn up to the lens. Unlike a rect, a polygon still shows as a line
 // if there's no drop, or the lens is at the back wall.
 fn projector_body(venue: Venue) -> Html {
-  lens = venue.projector
-  (front, back) = (lens.distance, body_end(venue))
-  (bottom, top) = (lens.underside(), lens.height)
+  projector = venue.projector
+  (front, back) = (projector.distance, body_end(venue))
+  (bottom, top) = (projector.underside(), projector.height)
   "<polygon class='projector-body' points='{front},{bottom} {back},{bottom} {back},{top} {front},{top}'/>\n"
 }
 
@@ -153,14 +153,14 @@ fn symbols(view: View, venue: Venue) -> List<Html> {
 
 // If the body is drawn to scale, this marks just the lens.
 fn projector_symbol(view: View, projector: Projector) -> Html {
-  if projector.length > 0 { return view.lens(projector.distance, projector.height) }
+  if projector.has_body() { return view.lens(projector.distance, projector.height) }
 
   (x, y) = (view.x(projector.distance), view.y(projector.height))
   "<path class='projector' d='M{x} {y}v-4h6v-4h20v16h-20v-4h-6z'/>\n"
 }
 
 fn symbol_area(view: View, projector: Projector) -> Area {
-  if projector.length > 0 { return view.lens_area(projector.distance, projector.height) }
+  if projector.has_body() { return view.lens_area(projector.distance, projector.height) }
 
   (x, y) = (view.x(projector.distance), view.y(projector.height))
   Area { left: x, top: y - 8, right: x + 26, bottom: y + 8 }
@@ -188,7 +188,7 @@ fn dimensions(view: View, plan: Plan) -> List<Html> {
 fn heights_behind(venue: Venue) -> List<Span> {
   projector = venue.projector
   var heights: List<Span> = [Span(projector.height, "Lens"), Span(venue.room.height, "Ceiling")]
-  if projector.length > 0 {
+  if projector.has_body() {
     heights.insert(0, Span { length: projector.underside(), prefix: "Underside", shows_zero: true })
   }
 
@@ -238,7 +238,7 @@ fn obstacles(view: View, venue: Venue) -> List<Area> {
     view.label_across(room.height, throw_offset, Span(projector.distance, "Throw")),
     symbol_area(view, projector),
   ]
-  if projector.length > 0 {
+  if projector.has_body() {
     areas.push(Area {
       left: view.x(projector.distance),
       top: view.y(projector.height),

@@ -55,13 +55,13 @@ fn looks_through_projector(venue: Venue, row: Row, subtitles: Level) -> Bool {
   proved require subtitles == venue.highest_subtitle_line()
   claim result == is_above_underside(venue, row)
 
-  lens = venue.projector
-  if row.distance <= lens.distance { return false }
+  projector = venue.projector
+  if row.distance <= projector.distance { return false }
 
   line = sightline(venue, row, subtitles) else return false
-  back = min(lens.distance + lens.length, row.distance)
-  proof is_highest_at_an_end(line, lens.distance, back, lens.underside())
-  max(line.lowest_above(lens.distance), line.lowest_above(back)) > lens.underside()
+  back = min(projector.distance + projector.length, row.distance)
+  proof is_highest_at_an_end(line, projector.distance, back, projector.underside())
+  max(line.lowest_above(projector.distance), line.lowest_above(back)) > projector.underside()
 }
 
 // A removed row has none.
@@ -95,16 +95,16 @@ spec fn is_below_a_head(plan: Plan, row: Row) -> Bool {
 spec fn is_above_underside(venue: Venue, row: Row) -> Bool {
   height = row.height() else return false
   eyes = height + venue.people.eye_height
-  lens = venue.projector
-  row.distance > lens.distance and any picture in venue.pictures {
-    any distance in lens.distance..=lens.distance + lens.length {
+  projector = venue.projector
+  row.distance > projector.distance and any picture in venue.pictures {
+    any distance in projector.distance..=projector.distance + projector.length {
       distance <= row.distance
         and not passes_under(
           picture.subtitle_line,
           row.distance,
           eyes,
           distance,
-          lens.height - lens.drop,
+          projector.height - projector.drop,
         )
     }
   }

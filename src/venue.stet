@@ -18,6 +18,9 @@ pub data Projector is Json {
   drop: Length = 0,
 }
 
+// With no length, the projector is known only at its lens, though its drop still counts there.
+pub fn Projector.has_body(self) -> Bool { @length > 0 }
+
 pub fn Projector.underside(self) -> Int { @height - @drop }
 
 // Touching an end of the body doesn't count. But with no length, a lens that's over the edge
@@ -120,7 +123,7 @@ pub fn Venue.highest_subtitle_line(self) -> Level {
   (@pictures.max_by(picture => picture.subtitle_line) else never).subtitle_line
 }
 
-// Where the underside of the lowest beam meets the screen.
+// Where the lower edge of the lowest beam meets the screen.
 pub fn Venue.beam_bottom(self) -> Level {
   claim any picture in @pictures { result == picture.bottom }
   claim every picture in @pictures { result <= picture.bottom }
