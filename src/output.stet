@@ -41,7 +41,7 @@ fn ListColumn.cell(self, plan: Plan, line: OrderLine) -> Text {
     :height_mm => "{line.height}"
     :width_mm => "{plan.venue.platforms.width}"
     :depth_mm => "{plan.venue.platforms.depth}"
-    :count => "{line.count}"
+    :count => "{line.rental_count()}"
     :in_stock => "{line.in_stock}"
     :rows => line.row_numbers.map(number => "{number}").join(" ")
     :spare => "{line.spares}"

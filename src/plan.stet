@@ -5,11 +5,17 @@ import ./venue { Platforms, Spares, Venue }
 
 pub data OrderLine {
   height: PositiveLength,
-  // How many to rent, including the spares.
-  count: Int,
+  // How many the kept rows stand on.
+  under_rows: Size,
   spares: Spares = 0,
   in_stock: Size,
   row_numbers: List<Int>,
+}
+
+pub fn OrderLine.rental_count(self) -> Int {
+  claim never panics
+
+  @under_rows + @spares
 }
 
 pub type Plan {
@@ -53,22 +59,21 @@ pub type Plan {
   // The order never exceeds the stock.
   claim every line in @order {
     any stock in @venue.platforms.stock {
-      stock.height == line.height and line.count <= stock.count
+      stock.height == line.height and line.rental_count() <= stock.count
     }
   }
 
   // A height has the spares that were asked for, and fewer only if all its stock is rented.
   claim every line in @order {
     line.spares == @venue.platforms.spares
-      or (line.spares < @venue.platforms.spares and line.count == line.in_stock)
+      or (line.spares < @venue.platforms.spares and line.rental_count() == line.in_stock)
   }
 
 spec fn is_right_line(venue: Venue, rows: [Row], line: OrderLine) -> Bool {
   per_row = venue.row_layout.platforms_across * venue.row_layout.platforms_deep
-  under_rows = line.count - line.spares
-  under_rows > 0
-    and under_rows == rows.count(row => row.height() == line.height) * per_row
-    and under_rows == line.row_numbers.size * per_row
+  line.under_rows > 0
+    and line.under_rows == rows.count(row => row.height() == line.height) * per_row
+    and line.under_rows == line.row_numbers.size * per_row
 }
 
 pub fn Plan.new(take venue: Venue) -> Plan {
@@ -91,16 +96,15 @@ pub fn Plan.new(take venue: Venue) -> Plan {
       }
     }
 
-    used = platforms_used(venue, rows, stock.height)
-    if used == 0 { continue }
+    under_rows = platforms_used(venue, rows, stock.height)
+    if under_rows == 0 { continue }
 
     // Spares may neither change a row nor exceed the stock, so they come from what the rows leave.
-    spares = min(venue.platforms.spares, stock.count - used)
-    count = used + spares
+    spares = min(venue.platforms.spares, stock.count - under_rows)
     row_numbers = rows.filter(row => row.height() == stock.height).map(row => row.number)
     order.push(OrderLine {
       height: stock.height,
-      count,
+      under_rows,
       spares,
       in_stock: stock.count,
       row_numbers,
@@ -110,8 +114,7 @@ pub fn Plan.new(take venue: Venue) -> Plan {
   Plan { venue, rows, order }
 }
 
-// How many platforms the rows stand on.
-pub fn Plan.platform_count(self) -> Int {
+pub fn Plan.platforms_under_rows(self) -> Int {
   claim never panics
 
   // Less its spares, the list's total is what a crew gets by adding up the platforms under each row
@@ -119,18 +122,17 @@ pub fn Plan.platform_count(self) -> Int {
   claim result == @rows.sum(row => @platforms_under(row))
 
   proof order_adds_up(@order, @rows, @venue.row_layout.platforms_per_row(), max_length)
-  prove every line in @order { line.count - line.spares > 0 }
-  @order.sum(line => line.count - line.spares)
+  @order.sum(line => line.under_rows)
 }
 
 pub fn Plan.spare_count(self) -> Int { @order.sum(line => line.spares) }
 
 pub fn Plan.rental_count(self) -> Int {
   claim never panics
-  claim result == @order.sum(line => line.count)
+  claim result == @order.sum(line => line.rental_count())
   claim result - @spare_count() == @rows.sum(row => @platforms_under(row))
 
-  @platform_count() + @spare_count()
+  @platforms_under_rows() + @spare_count()
 }
 
 pub fn Plan.kept_count(self) -> Int { @rows.count(row => row.is_kept()) }
@@ -200,7 +202,7 @@ proof fn order_adds_up(order: [OrderLine], rows: [Row], per_row: Int, limit: Int
   require every i in 1..order.size { order[i - 1].height < order[i].height }
   require every line in order {
     line.height <= limit
-      and line.count - line.spares == rows.count(row => row.height() == line.height) * per_row
+      and line.under_rows == rows.count(row => row.height() == line.height) * per_row
   }
 
   require every row in rows {
@@ -209,7 +211,7 @@ proof fn order_adds_up(order: [OrderLine], rows: [Row], per_row: Int, limit: Int
     }
   }
 
-  claim order.sum(line => line.count - line.spares) == platforms_up_to(rows, per_row, limit)
+  claim order.sum(line => line.under_rows) == platforms_up_to(rows, per_row, limit)
 
   if order.last() is some(highest) {
     order_adds_up(order[..order.size - 1], rows, per_row, highest.height - 1)

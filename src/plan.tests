@@ -5,12 +5,12 @@ import ./venue { Stock }
 test "the order leaves out the floor, and heights that aren't used" {
   plan = studio().plan()
   expect plan.order == [
-    OrderLine { height: 150, count: 2, in_stock: 2, row_numbers: [2] },
-    OrderLine { height: 400, count: 2, in_stock: 5, row_numbers: [3] },
-    OrderLine { height: 900, count: 2, in_stock: 2, row_numbers: [4] },
+    OrderLine { height: 150, under_rows: 2, in_stock: 2, row_numbers: [2] },
+    OrderLine { height: 400, under_rows: 2, in_stock: 5, row_numbers: [3] },
+    OrderLine { height: 900, under_rows: 2, in_stock: 2, row_numbers: [4] },
   ]
   expect plan.rows.map(row => plan.platforms_under(row)) == [0, 2, 2, 2]
-  expect plan.platform_count() == 6
+  expect plan.platforms_under_rows() == 6
 }
 
 // Rows 3 and 4 would need 260 and 170 to see over row 2, but row 5 is far enough back to need 80.
@@ -21,7 +21,7 @@ test "a line names all the kept rows on its height, and may take the last of the
     .set("rows.count", 5)
     .set("platforms.stock", [Stock { height: 150, count: 4 }])
     .plan()
-  expect plan.order == [OrderLine { height: 150, count: 4, in_stock: 4, row_numbers: [2, 5] }]
+  expect plan.order == [OrderLine { height: 150, under_rows: 4, in_stock: 4, row_numbers: [2, 5] }]
 }
 
 test "nothing is rented for a removed row" {
@@ -33,14 +33,14 @@ test "nothing is rented for a removed row" {
 
 test "with no stock, only rows that can see from the floor stay" {
   plan = studio().set_json("platforms.stock", "[]").plan()
-  expect (plan.kept_count(), plan.platform_count()) == (1, 0)
+  expect (plan.kept_count(), plan.platforms_under_rows()) == (1, 0)
 }
 
 test "each height in use gets its spares once, however many rows share it" {
   plan = gym().set("platforms.spares", 3).plan()
-  expect plan.order.map(line => (line.count, line.spares))
+  expect plan.order.map(line => (line.rental_count(), line.spares))
     == [(11, 3), (11, 3), (11, 3), (11, 3), (7, 3)]
-  expect (plan.platform_count(), plan.spare_count(), plan.rental_count()) == (36, 15, 51)
+  expect (plan.platforms_under_rows(), plan.spare_count(), plan.rental_count()) == (36, 15, 51)
 }
 
 // The rows leave three platforms of 400, and none of 150 or 900. No row stands on those of 600.
@@ -48,10 +48,11 @@ test "spares come only from the stock that the rows leave" {
   (wanted, spares) = each((2, 2), (3, 3), (4, 3), (100, 3))
   plan = studio().set("platforms.spares", wanted).plan()
   expect plan.order == [
-    OrderLine { height: 150, count: 2, spares: 0, in_stock: 2, row_numbers: [2] },
-    OrderLine { height: 400, count: 2 + spares, spares, in_stock: 5, row_numbers: [3] },
-    OrderLine { height: 900, count: 2, spares: 0, in_stock: 2, row_numbers: [4] },
+    OrderLine { height: 150, under_rows: 2, spares: 0, in_stock: 2, row_numbers: [2] },
+    OrderLine { height: 400, under_rows: 2, spares, in_stock: 5, row_numbers: [3] },
+    OrderLine { height: 900, under_rows: 2, spares: 0, in_stock: 2, row_numbers: [4] },
   ]
+  expect plan.order.map(line => line.rental_count()) == [2, 2 + spares, 2]
   expect plan.rows == studio().plan().rows
 }
 

@@ -21,7 +21,7 @@ pub fn summary(plan: Plan) -> List<Text> {
 
 fn rows_line(plan: Plan) -> Text {
   rows = plan.rows.size.with_noun("row", "rows")
-  platforms = plan.platform_count().with_noun("platform", "platforms")
+  platforms = plan.platforms_under_rows().with_noun("platform", "platforms")
   footprint = "{plan.venue.platforms.width} x {plan.venue.platforms.depth}"
   "{plan.kept_count().with_commas()} of {rows} kept, on {platforms} of {footprint}. All lengths are in mm."
 }
@@ -167,7 +167,7 @@ pub fn order_columns(plan: Plan) -> List<OrderColumn> {
 pub fn OrderColumn.cell(self, line: OrderLine) -> Text {
   match self {
     :height => "{line.height}"
-    :to_rent => "{line.count}"
+    :to_rent => "{line.rental_count()}"
     :spare => "{line.spares}"
     :in_stock => "{line.in_stock}"
     :rows => number_list(line.row_numbers)

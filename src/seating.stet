@@ -41,7 +41,7 @@ pub fn draw(plan: Plan) -> Text {
   view = view_of(plan)
   var body: List<Html> = [style]
   body += view.walls(venue.room.width, venue.room.length)
-  is_tiled = plan.platform_count() > max_separate_platforms
+  is_tiled = plan.platforms_under_rows() > max_separate_platforms
   if is_tiled { body.push(platform_pattern(view, venue)) }
   body += [view.to_scale(objects(plan, is_tiled)), lens_dot(view, venue)]
   body += row_labels(view, plan)
