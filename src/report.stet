@@ -37,14 +37,10 @@ pub fn notes(plan: Plan) -> List<Text> {
 
   // The organizer has to judge whether the projector blocks a view, and if its length isn't given,
   // whether it's over more rows than its lens is.
-  venue = plan.venue
-  past_lens = plan.rows.first_where(
-    row => row.is_kept() and venue.row_layout.back_of(row.number) > venue.projector.distance
-  )
-  if past_lens is some(row) {
-    unchecked = if venue.projector.has_body() { "view" } else { "view and headroom" }
+  if sightlines.first_past_lens(plan) is some(number) {
+    unchecked = if plan.venue.projector.has_body() { "view" } else { "view and headroom" }
     sentences.push(
-      "From row {row.number} on, seats are past the lens. Check that the projector is clear of their {unchecked}."
+      "From row {number} on, seats are past the lens. Check that the projector is clear of their {unchecked}."
     )
   }
 

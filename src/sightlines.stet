@@ -5,6 +5,15 @@ import ./plan { Plan }
 import ./rows { Row, only_last_heads_hide }
 import ./venue { Venue }
 
+// The number of the first row that has any of its depth behind the lens.
+pub fn first_past_lens(plan: Plan) -> Int? {
+  Venue { row_layout, projector, .. } = plan.venue
+  first = try plan.rows.first_where(
+    row => row.is_kept() and row_layout.back_of(row.number) > projector.distance
+  )
+  first.number
+}
+
 // The numbers of the rows that have a sightline below the top of a head in front.
 pub fn between_heads(plan: Plan) -> List<Int> {
   claim never panics
