@@ -3,7 +3,7 @@ import ./geometry { Line, passes_over, passes_over_all_below }
 import ./units { Length, PositiveLength }
 import ./venue { Stock, Venue }
 
-part row_rules
+part row_rules, tally, row_lemmas, straight_seats
 
 pub data Row {
   number: Int,
@@ -86,41 +86,6 @@ pub fn raise(venue: Venue) -> List<Row> {
   }
 
   rows
-}
-
-// What a row needs to know of those in front of it, so that it doesn't have to go through them all.
-// Below, `ahead` is those rows, and the claims use it to show that the tally is true of them.
-type Tally {
-  // From the lowest subtitles to the top of the head that's hardest to see over. It leaves out
-  // the last row, whose heads the next one may look between.
-  highest_head: Line?,
-  rows_by_height: Map<Int, Size>,
-}
-
-fn Tally.rows_on(self, height: Int) -> Size { @rows_by_height.get(height) else 0 }
-
-fn Tally.left_of(self, venue: Venue, stock: Stock) -> Int {
-  stock.count - @rows_on(stock.height) * venue.row_layout.platforms_per_row()
-}
-
-fn Tally.add(edit self, venue: Venue, ahead: [Row], row: Row) {
-  proved require has_true_head(venue, ahead, self) and has_true_counts(ahead, self)
-  proved require ahead.size < venue.row_layout.count
-  claim has_true_head(venue, ahead + [row], self) and has_true_counts(ahead + [row], self)
-
-  if row.height() is some(height) { @rows_by_height[height] = @rows_on(height) + 1 }
-
-  // The row before this one is no longer the last, so its heads count from here on. If seats are
-  // staggered, they may be easier to see over than those further forward.
-  head = line_over_last(venue, ahead, venue.people.head_height) else return
-  if @highest_head is some(highest) {
-    if head.height <= highest.highest_below(head.distance) { return }
-    proof passes_over_all_below(
-      head.on_screen, head.distance, head.height, highest.distance, highest.height,
-    )
-  }
-
-  @highest_head = head
 }
 
 // From the lowest subtitles to a point above the last row's platform, if that row is kept.
