@@ -3,6 +3,7 @@ import markup
 import unicode
 import ./pictures { Picture, Screen, Shape }
 import ./sheet { Span, View, line, line_height, margin, rect, text }
+import ./text_width
 import ./venue { Venue }
 
 const columns = 2
@@ -18,7 +19,8 @@ pub fn draw(venue: Venue) -> Text {
   screen = venue.screen
   scale = min(max_screen_width / F64(screen.width), max_screen_height / F64(screen.height))
   panel_height = above_screen + sheet.pixels(screen.height, scale) + below_screen
-  widths = venue.pictures.map(picture => sheet.room_for(heading(picture.shape), sheet.font_size))
+  widths =
+    venue.pictures.map(picture => text_width.of_name(heading(picture.shape), sheet.font_size))
   panel_width = max(usual_panel_width, widths.max() else never)
 
   var body = List<Html>()

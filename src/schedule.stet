@@ -4,6 +4,7 @@ import ./plan { Plan }
 import ./report { OrderColumn }
 import ./rows { Row }
 import ./sheet { View, line, line_height, margin, text }
+import ./text_width
 
 // `bottom` is how far down the sheet its parts reach, and `right` how far across its sentences do.
 pub type Schedule {
@@ -139,7 +140,5 @@ fn Schedule.add_notes(edit self, plan: Plan) {
 fn Schedule.add_sentence(edit self, class: Str, sentence: Str) {
   y = @next_line()
   @parts.push(text(class, margin, y, sentence))
-
-  // Over a long sentence, letters are about half as wide as they're high.
-  @right = max(@right, margin + sentence.size * sheet.font_size / 2)
+  @right = max(@right, margin + text_width.of_sentence(sentence, sheet.font_size))
 }

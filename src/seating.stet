@@ -5,6 +5,7 @@ import ./plan { Plan }
 import ./report
 import ./rows { Row }
 import ./sheet { Area, Span, View, line, line_height, margin, rect, text }
+import ./text_width
 import ./venue { Venue }
 
 const style: Html = embed "seating_style.html"
@@ -17,7 +18,6 @@ const first_offset = 40
 const offset_spacing = 30
 const label_spacing = 15
 const digit_height = 8
-const digit_width = 7
 
 // A row with numbered seats is deep enough for a number to move clear of the lens within it.
 const min_numbered_depth = 36
@@ -93,13 +93,10 @@ fn view_of(plan: Plan) -> View {
 // The least scale at which this number can be read on its seat.
 fn scale_for_number(venue: Venue, seat_width: Int, number: Int) -> F64 {
   max(
-    F64(number_width(number)) / F64(seat_width),
+    F64(text_width.of_seat_number(number)) / F64(seat_width),
     F64(min_numbered_depth) / F64(venue.row_layout.depth),
   )
 }
-
-// This includes a gap on each side.
-fn number_width(number: Int) -> Int { "{number}".size * digit_width + 4 }
 
 fn from_back(venue: Venue, distance: Int) -> Int { venue.room.length - distance }
 
@@ -192,7 +189,7 @@ fn Seat.label(self, view: View, venue: Venue) -> List<Html> {
 
   x = (view.x(@x) + view.x(@x + @width)) / 2
   top = middle_of(view, @y, @depth) - digit_height / 2
-  reach = number_width(@number) / 2
+  reach = text_width.of_seat_number(@number) / 2
   usual = Area { left: x - reach, top, right: x + reach, bottom: top + digit_height }
   lens = view.lens_area(venue.room.width / 2, from_back(venue, venue.projector.distance))
   if not usual.overlaps(lens) { return [text("seat-number", x, usual.bottom, "{@number}")] }

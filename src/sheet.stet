@@ -1,7 +1,7 @@
 // What the drawings share. Objects are written in millimetres with y up, so that the SVG holds
 // their exact sizes. Words and dimensions are written in the sheet's pixels, with y down.
 import markup
-import unicode
+import ./text_width
 
 const style: Html = embed "style.html"
 
@@ -15,14 +15,11 @@ const lens_radius = 4
 pub const font_size = 13
 const title_font_size = 24
 
-// Enough pixels for these words whatever their letters, since a W is about as wide as it's high.
-pub fn room_for(words: Str, size: Int) -> Int { unicode.display_width(words) * size }
-
 // The header's usual height has room for one caption.
 pub fn header_bottom(captions: [Text]) -> Int { header_height + (captions.size - 1) * line_height }
 
 pub fn document(title: Str, captions: [Text], body_width: Int, height: Int, body: [Html]) -> Text {
-  width = max(body_width, 2 * margin + room_for(title, title_font_size))
+  width = max(body_width, 2 * margin + text_width.of_name(title, title_font_size))
   var header: List<Html> = [text("title", margin, 48, title)]
   for index, caption in captions {
     header.push(text("quiet", margin, 72 + index * line_height, caption))
@@ -163,7 +160,7 @@ fn label_ends(span: Span, scale: F64) -> (Int, Int) {
   var label = span.label(0, pixels(span.length, scale))
   label.keep_after(0)
 
-  // Letters are wider than the digits that `half_width` allows for.
+  // These labels begin with a word, whose letters may be wider than an average character.
   reach = label.half_width() + 3
   (label.middle - reach, label.middle + reach)
 }
@@ -201,8 +198,7 @@ fn Span.label(self, start: Int, end: Int) -> Label {
   Label { words: "{@prefix} {@length}", middle: (start + end) / 2 }
 }
 
-// This includes a gap before the next label.
-fn Label.half_width(self) -> Int { 3 * @words.size + 4 }
+fn Label.half_width(self) -> Int { text_width.of_dimension(@words) / 2 }
 
 fn Label.keep_after(edit self, x: Int) { @middle = max(@middle, x + @half_width()) }
 
