@@ -4,8 +4,9 @@ import ./plan { Plan }
 import ./report
 import ./rows { Row }
 import ./schedule { Schedule }
+import ./section_projector
 import ./sheet { Area, Span, View, line, margin, rect, text }
-import ./venue { Projector, Venue }
+import ./venue { Venue }
 
 // These are in pixels. The room grows past its usual size if its rows need that for their labels.
 const usual_width = 1200
@@ -59,7 +60,7 @@ fn view_of(plan: Plan) -> View {
 fn objects(plan: Plan) -> List<Html> {
   venue = plan.venue
   var parts: List<Html> = [beam(venue)], sightlines = List<Html>()
-  if venue.projector.has_body() { parts.push(projector_body(venue)) }
+  if section_projector.body(venue) is some(body) { parts.push(body) }
   subtitle_line = venue.lowest_subtitles().subtitle_line
   for row in plan.rows {
     height = row.height() else {
@@ -87,19 +88,6 @@ fn beam(venue: Venue) -> Html {
   top = venue.pictures.map(picture => picture.top()).max() else never
   projector = venue.projector
   "<polygon class='beam' points='0,{venue.beam_bottom()} {projector.distance},{projector.height} 0,{top}'/>\n"
-}
-
-// Its top isn't known, so it's drawn up to the lens. Unlike a rect, a polygon still shows as a line
-// if there's no drop, or the lens is at the back wall.
-fn projector_body(venue: Venue) -> Html {
-  projector = venue.projector
-  (front, back) = (projector.distance, body_end(venue))
-  (bottom, top) = (projector.underside(), projector.height)
-  "<polygon class='projector-body' points='{front},{bottom} {back},{bottom} {back},{top} {front},{top}'/>\n"
-}
-
-fn body_end(venue: Venue) -> Int {
-  min(venue.projector.distance + venue.projector.length, venue.room.length)
 }
 
 // Shows where a removed row's people would have sat, unless that's through the ceiling.
@@ -138,41 +126,26 @@ fn symbols(view: View, venue: Venue) -> List<Html> {
     bottom: subtitles - 12,
   }
 
-  baseline = if above.overlaps(symbol_area(view, venue.projector)) {
+  baseline = if above.overlaps(section_projector.symbol_area(view, venue.projector)) {
     subtitles + 21
   } else {
     above.bottom
   }
 
   [
-    projector_symbol(view, venue.projector),
+    section_projector.symbol(view, venue.projector),
     "<circle class='subtitle-mark' cx='{view.left}' cy='{subtitles}' r='4'/>\n",
     text("sight", above.left, baseline, "Subtitles"),
   ]
 }
 
-// If the body is drawn to scale, this marks just the lens.
-fn projector_symbol(view: View, projector: Projector) -> Html {
-  if projector.has_body() { return view.lens(projector.distance, projector.height) }
-
-  (x, y) = (view.x(projector.distance), view.y(projector.height))
-  "<path class='projector' d='M{x} {y}v-4h6v-4h20v16h-20v-4h-6z'/>\n"
-}
-
-fn symbol_area(view: View, projector: Projector) -> Area {
-  if projector.has_body() { return view.lens_area(projector.distance, projector.height) }
-
-  (x, y) = (view.x(projector.distance), view.y(projector.height))
-  Area { left: x, top: y - 8, right: x + 26, bottom: y + 8 }
-}
-
 fn dimensions(view: View, plan: Plan) -> List<Html> {
-  Venue { room, screen, projector, row_layout, .. } = plan.venue
+  Venue { room, screen, row_layout, .. } = plan.venue
   rows = Span.of_rows(row_layout.count, row_layout.depth)
   behind = room.length - row_layout.first - rows.length
-  var parts: List<Html> = [
-    view.dimensions_across(room.height, room_offset, [Span(room.length, "Room")]),
-    view.dimensions_across(room.height, throw_offset, [Span(projector.distance, "Throw")]),
+  var parts = lengths_above(plan.venue)
+    .map(((offset, span)) => view.dimensions_across(room.height, offset, [span]))
+  parts += [
     view.dimensions_across(0, 38, [Span(row_layout.first), rows, Span(behind)]),
     view.dimensions_up(0, -28, [Span(plan.venue.lowest_subtitles().subtitle_line, "Subtitles")]),
     view.dimensions_up(0, -60, [Span(screen.bottom), Span(screen.height, "Screen")]),
@@ -183,6 +156,14 @@ fn dimensions(view: View, plan: Plan) -> List<Html> {
 
   if headroom_dimension(view, plan) is some(dimension) { parts.push(dimension) }
   parts
+}
+
+// Each has its offset from the ceiling.
+fn lengths_above(venue: Venue) -> List<(Int, Span)> {
+  [
+    (room_offset, Span(venue.room.length, "Room")),
+    (throw_offset, Span(venue.projector.distance, "Throw")),
+  ]
 }
 
 fn heights_behind(venue: Venue) -> List<Span> {
@@ -231,21 +212,8 @@ fn clear_offset(view: View, plan: Plan, row: Row, label: Area) -> Int {
 // What the headroom's label has to avoid. If it's longer than its span, it may reach the projector
 // or go through the ceiling.
 fn obstacles(view: View, venue: Venue) -> List<Area> {
-  Venue { room, projector, .. } = venue
-  var areas: List<Area> = [
-    Area { left: 0, top: 0, right: view.left + clear_of_subtitles, bottom: view.base },
-    view.label_across(room.height, room_offset, Span(room.length, "Room")),
-    view.label_across(room.height, throw_offset, Span(projector.distance, "Throw")),
-    symbol_area(view, projector),
-  ]
-  if projector.has_body() {
-    areas.push(Area {
-      left: view.x(projector.distance),
-      top: view.y(projector.height),
-      right: view.x(body_end(venue)),
-      bottom: view.y(projector.underside()),
-    })
-  }
-
-  areas
+  by_screen = Area { left: 0, top: 0, right: view.left + clear_of_subtitles, bottom: view.base }
+  labels =
+    lengths_above(venue).map(((offset, span)) => view.label_across(venue.room.height, offset, span))
+  labels + [by_screen] + section_projector.areas(view, venue)
 }

@@ -1,4 +1,5 @@
 import ./sample_venues { cramped_studio, school_hall, studio }
+import ./venue { Projector }
 
 test "a raised row has a platform, a person and a sightline" {
   svg = draw(studio().plan())
