@@ -2,12 +2,11 @@
 """Draws venues with the built program, and checks that every label can be read."""
 import itertools
 import json
-import os
 import random
 import re
-import subprocess
 from collections import namedtuple
 
+import program
 from drawing import Drawing, centre, numbers_in
 
 # In thousandths of the font's size, for Helvetica Bold, which is no narrower than the regular
@@ -114,9 +113,7 @@ def faults(drawing):
 
 
 def is_legible(venue):
-    with open("labels.json", "w") as file:
-        json.dump(venue, file)
-    subprocess.check_output([os.environ["PROGRAM"], "labels.json", "-o", "labels"])
+    program.run(venue, out="labels")
     found = [f"{name}: {fault}" for name in ("section.svg", "masking.svg", "seating.svg")
              for fault in faults(Drawing(f"labels/{name}"))]
     if found:

@@ -5,13 +5,12 @@ import csv
 import itertools
 import json
 import math
-import os
 import random
 import re
-import subprocess
 from collections import Counter, namedtuple
 from fractions import Fraction
 
+import program
 from drawing import Drawing, centre, numbers_in, outline
 
 # The pixels from the middle of a label's digits down to its baseline.
@@ -743,12 +742,10 @@ def outcomes(venue, rows):
 
 def check(given):
     """Returns the outcomes that this venue reached."""
-    with open("venue.json", "w") as file:
-        json.dump(given, file)
     venue = with_defaults(given)
     rows = plan_rows(venue)
     try:
-        report = subprocess.check_output([os.environ["PROGRAM"], "venue.json", "-o", "plan"], text=True)
+        report = program.run(given, out="plan")
         check_report(report, venue, rows)
         check_list("plan/platforms.csv", venue, rows)
         check_section(Drawing("plan/section.svg"), venue, rows)

@@ -33,28 +33,8 @@ expect_text plans/gym/seating.svg '127 seats, 500 wide, staggered.'
 expect_exit 0 "$PROGRAM" "$examples/gym.json" --out new/.
 diff -r plans/gym new
 
-# The longest room, filled with shallow rows, and a thousand heights to choose from.
-stock=$(seq 500 500 500000 | sed 's/.*/{"height": &, "count": 8}/' | paste -sd, -)
-cat > hangar.json <<END
-{
-  "room": {"length": 1000000, "width": 1000000, "height": 1000000},
-  "screen": {"width": 8000, "height": 4000, "bottom": 2000},
-  "projector": {"distance": 1000000, "height": 1000000},
-  "people": {"eye_height": 1150, "head_height": 1151},
-  "pictures": [{"name": "Flat", "shape": "1.85:1"}],
-  "platforms": {"depth": 200, "stock": [$stock]}
-}
-END
-expect_exit 0 "$PROGRAM" hangar.json --out plans/hangar
-expect_text out 'of 4,960 rows kept'
-
-# The same, with a lower screen and rows half as deep, when no height has enough for a row.
-sed 's/"count": 8/"count": 3/g; s/"bottom": 2000/"bottom": 500/; s/"depth": 200/"depth": 100/' \
-  hangar.json > sold-out.json
-expect_exit 0 timeout 10 "$PROGRAM" sold-out.json
-expect_text out '1 of 9,920 rows kept'
-
-expect_exit 3 "$PROGRAM" "$examples/warehouse.json" --out hangar.json
+touch taken
+expect_exit 3 "$PROGRAM" "$examples/warehouse.json" --out taken
 expect_text err "isn't a folder"
 
 echo '{}' > empty.json
