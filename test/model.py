@@ -64,10 +64,10 @@ def round_venue(rng):
 def venue_with_body(rng):
     """Either kind of venue, with a projector that has a size. Half hang high, so that rows fit under them."""
     venue = rng.choice([random_venue, round_venue])(rng)
-    lens = venue["projector"]
-    lens["height"] = rng.choice([lens["height"], venue["room"]["height"] - 300])
-    lens["length"] = rng.choice([0, 1, 500, 1000, 2000, rng.randint(1, 8000)])
-    lens["drop"] = rng.choice([0, 100, 400, rng.randint(0, lens["height"]), lens["height"]])
+    projector = venue["projector"]
+    projector["height"] = rng.choice([projector["height"], venue["room"]["height"] - 300])
+    projector["length"] = rng.choice([0, 1, 500, 1000, 2000, rng.randint(1, 8000)])
+    projector["drop"] = rng.choice([0, 100, 400, rng.randint(0, projector["height"]), projector["height"]])
     return venue
 
 
@@ -101,14 +101,14 @@ def venue_with_spares(rng):
 def venue_with_low_body(rng):
     """Its lens is in front of the rows, and its underside is on a sightline or within a millimetre of one."""
     venue = rng.choice([random_venue, round_venue, venue_with_seats])(rng)
-    lens, first = venue["projector"], with_defaults(venue)["rows"]["first"]
-    lens.update(distance=rng.randrange(500, first, 500), height=venue["room"]["height"], drop=0)
-    lens["length"] = rng.choice([0, first - lens["distance"], 9000])
+    projector, first = venue["projector"], with_defaults(venue)["rows"]["first"]
+    projector.update(distance=rng.randrange(500, first, 500), height=venue["room"]["height"], drop=0)
+    projector["length"] = rng.choice([0, first - projector["distance"], 9000])
     plain = with_defaults(venue)
     gaps = [min(gaps_under_projector(plain, row)) for row in kept(plan_rows(plain))]
     if gaps:
         ties = [gap for gap in gaps if gap.denominator == 1]
-        lens["drop"] = max(math.floor(rng.choice(ties or gaps)) + rng.choice([0, 0, 1]), 0)
+        projector["drop"] = max(math.floor(rng.choice(ties or gaps)) + rng.choice([0, 0, 1]), 0)
     return venue
 
 
@@ -186,7 +186,7 @@ def platforms_per_row(venue):
 
 
 def plan_rows(venue):
-    layout, people, lens = venue["rows"], venue["people"], venue["projector"]
+    layout, people, projector = venue["rows"], venue["people"], venue["projector"]
     levels = [(picture.bottom, picture.subtitles) for picture in pictures(venue)]
     per_row = platforms_per_row(venue)
     listed = [(stock["height"], stock["count"]) for stock in venue["platforms"]["stock"]]
@@ -210,13 +210,13 @@ def plan_rows(venue):
         return enough
 
     def beam_margin(front, height):
-        if front >= lens["distance"]:
+        if front >= projector["distance"]:
             return None
-        underside = min(
-            bottom + Fraction(lens["height"] - bottom, lens["distance"]) * edge
+        lowest = min(
+            bottom + Fraction(projector["height"] - bottom, projector["distance"]) * edge
             for bottom, _ in levels
-            for edge in (front, min(front + layout["depth"], lens["distance"])))
-        return math.floor(underside - height - people["head_height"] - lens["clearance"])
+            for edge in (front, min(front + layout["depth"], projector["distance"])))
+        return math.floor(lowest - height - people["head_height"] - projector["clearance"])
 
     for index in range(layout["count"]):
         front = layout["first"] + index * layout["depth"]
@@ -471,18 +471,18 @@ def check_on_sheet(drawing):
 
 
 def check_section(drawing, venue, rows):
-    room, screen, lens, layout = venue["room"], venue["screen"], venue["projector"], venue["rows"]
+    room, screen, projector, layout = venue["room"], venue["screen"], venue["projector"], venue["rows"]
     eye, head = venue["people"]["eye_height"], venue["people"]["head_height"]
     subtitles = lowest_subtitles(venue).subtitles
     [view] = drawing.views
-    has_body, underside = lens["length"] > 0, underside_height(venue)
-    body_end = min(lens["distance"] + lens["length"], room["length"])
-    body = ("projector-body", lens["distance"], underside, body_end, underside,
-            body_end, lens["height"], lens["distance"], lens["height"])
+    has_body, underside = projector["length"] > 0, underside_height(venue)
+    body_end = min(projector["distance"] + projector["length"], room["length"])
+    body = ("projector-body", projector["distance"], underside, body_end, underside,
+            body_end, projector["height"], projector["distance"], projector["height"])
 
     expect(sorted(view.objects), sorted([
         ("screen", 0, screen["bottom"], 0, screen["bottom"] + screen["height"]),
-        ("beam", 0, min(picture.bottom for picture in pictures(venue)), lens["distance"], lens["height"],
+        ("beam", 0, min(picture.bottom for picture in pictures(venue)), projector["distance"], projector["height"],
          0, max(picture.bottom + picture.height for picture in pictures(venue))),
         *([body] if has_body else []),
         *(("platform", row.front, 0, layout["depth"], row.height) for row in rows if row.height),
@@ -496,20 +496,20 @@ def check_section(drawing, venue, rows):
     expect_pixels([left + width, top + height], view.pixel(room["length"], 0))
     symbol = drawing.only("projector")
     expect_pixels(centre(symbol) if has_body else numbers_in(symbol.get("d"))[:2],
-                  view.pixel(lens["distance"], lens["height"]))
+                  view.pixel(projector["distance"], projector["height"]))
     expect_pixels(centre(drawing.only("subtitle-mark")), view.pixel(0, subtitles))
 
     back = rows[-1].front + layout["depth"]
     check_dimensions(view, [
         ("across", (0, room["height"]), [("Room", room["length"])]),
-        ("across", (0, room["height"]), [("Throw", lens["distance"])]),
+        ("across", (0, room["height"]), [("Throw", projector["distance"])]),
         ("across", (0, 0), [("", rows[0].front),
                             (f"{counted(len(rows), 'row')} of {layout['depth']} =", back - rows[0].front),
                             ("", room["length"] - back)]),
         ("up", (0, 0), [("Subtitles", subtitles)]),
         ("up", (0, 0), [("", screen["bottom"]), ("Screen", screen["height"])]),
         *([("up", (room["length"], 0), [("Underside", underside)])] if has_body else []),
-        ("up", (room["length"], 0), [("Lens", lens["height"])]),
+        ("up", (room["length"], 0), [("Lens", projector["height"])]),
         ("up", (room["length"], 0), [("Ceiling", room["height"])]),
         *(("up", (row.front + layout["depth"], row.height), [("Headroom", overhead(venue, row.front) - row.height)])
           for row in tightest(venue, rows)[-1:])])
@@ -758,38 +758,34 @@ def check(given):
     return outcomes(venue, rows)
 
 
-seen = Counter(outcome for seed in range(300) for outcome in check(random_venue(random.Random(seed))))
+# The comparison shows little unless the venues reach every outcome. So each kind of venue has the
+# outcomes that it's meant for, and has to reach them by itself: each `often` one over 50 times, and
+# each `sometimes` one at least 5 times.
+Kind = namedtuple("Kind", "make count sometimes often", defaults=[()])
 
-# The comparison shows little unless the venues reach every outcome.
-assert all(seen[outcome] > 50 for outcome in (
-    "raised", "beam", "headroom", "platforms left", "hits the projector", "stands under the projector")), seen
+KINDS = [
+    Kind(random_venue, 300, sometimes=["least headroom on a lower row"], often=[
+        "raised", "beam", "headroom", "platforms left", "hits the projector", "stands under the projector"]),
+    Kind(round_venue, 300, sometimes=[
+        "every cause", "just sees", "touches the beam", "just has headroom", "starts at the lens",
+        "last of the stock", "rows share a height", "no row is kept", "beam and subtitles of different pictures",
+        "fits one lower height", "fits several lower heights", "rows in front took its height"]),
+    Kind(venue_with_body, 300, sometimes=[
+        "hits the projector", "stands under the projector", "touches the body's front", "touches the body's back",
+        "body through the wall", "least headroom on a lower row"]),
+    Kind(venue_with_seats, 400, sometimes=[
+        "raised", "just sees", "no row is kept", "one seat", "staggered behind a gap",
+        "between heads", "touches a head", "over heads"]),
+    Kind(venue_with_spares, 400, sometimes=[
+        "all the spares", "just enough spares", "some of the spares", "no spare left", "spares but no list",
+        "rows share a height"]),
+    Kind(venue_with_low_body, 300, sometimes=[
+        "over the underside", "on the underside", "under the body", "over only at the lens", "over only at the back"]),
+    Kind(venue_with_high_screen, 100, sometimes=["all on the floor", "last row isn't highest"]),
+]
 
-seen += Counter(outcome for seed in range(300) for outcome in check(round_venue(random.Random(seed))))
-assert all(seen[outcome] >= 5 for outcome in (
-    "every cause", "just sees", "touches the beam", "just has headroom", "starts at the lens",
-    "last of the stock", "rows share a height", "no row is kept", "least headroom on a lower row",
-    "beam and subtitles of different pictures", "fits one lower height", "fits several lower heights",
-    "rows in front took its height")), seen
-
-seen = Counter(outcome for seed in range(300) for outcome in check(venue_with_body(random.Random(seed))))
-assert all(seen[outcome] >= 5 for outcome in (
-    "hits the projector", "stands under the projector", "touches the body's front", "touches the body's back",
-    "body through the wall", "least headroom on a lower row")), seen
-
-seen = Counter(outcome for seed in range(400) for outcome in check(venue_with_seats(random.Random(seed))))
-assert all(seen[outcome] >= 5 for outcome in (
-    "raised", "just sees", "no row is kept", "one seat", "staggered behind a gap",
-    "between heads", "touches a head", "over heads")), seen
-
-seen = Counter(outcome for seed in range(400) for outcome in check(venue_with_spares(random.Random(seed))))
-assert all(seen[outcome] >= 5 for outcome in (
-    "all the spares", "just enough spares", "some of the spares", "no spare left", "spares but no list",
-    "rows share a height")), seen
-
-seen = Counter(outcome for seed in range(300) for outcome in check(venue_with_low_body(random.Random(seed))))
-assert all(seen[outcome] >= 5 for outcome in (
-    "over the underside", "on the underside", "under the body", "over only at the lens",
-    "over only at the back")), seen
-
-seen = Counter(outcome for seed in range(100) for outcome in check(venue_with_high_screen(random.Random(seed))))
-assert all(seen[outcome] >= 5 for outcome in ("all on the floor", "last row isn't highest")), seen
+for kind in KINDS:
+    seen = Counter(outcome for seed in range(kind.count) for outcome in check(kind.make(random.Random(seed))))
+    too_rare = ([outcome for outcome in kind.often if seen[outcome] <= 50]
+                + [outcome for outcome in kind.sometimes if seen[outcome] < 5])
+    assert not too_rare, f"{kind.make.__name__} seldom reaches {too_rare}: {seen}"
