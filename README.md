@@ -127,7 +127,7 @@ It's also proved that, once its fields have been read, a venue is accepted if al
 
 The proofs begin with the file's decoded fields, and end with the plan's numbers. What comes before and after is only tested:
 - Decoding the JSON and the ratios, the range of `platforms.spares`, the defaults outside `rows`, and the wording of a refusal.
-- That the report, the drawings and the CSV show the plan faithfully, with a sentence for each removed row that gives its causes, and the line about rails. test/model.py reads them back for 2,100 random venues. About half are in round numbers that make ties, about 850 give the projector's length and drop, about 600 have seats, and 400 give `platforms.spares`. It compares every word and number, each object that's drawn to scale and the ends of each dimension with a separate model. That includes each seat in the seating drawing, its place along the row's depth and its number.
+- That the report, the drawings and the CSV show the plan faithfully, with a sentence for each removed row that gives its causes, and the line about rails. test/compare_with_model.py reads them back for 2,100 random venues. About half are in round numbers that make ties, about 850 give the projector's length and drop, about 600 have seats, and 400 give `platforms.spares`. It compares every word and number, each object that's drawn to scale and the ends of each dimension with a separate model. That includes each seat in the seating drawing, its place along the row's depth and its number.
 - That labels can be read. For 1,800 crowded venues, test/labels.py checks that none covers another, leaves the sheet, or lies on the masking or the projector's black symbol, and that "Headroom" is clear of its body and of seated people. It works from Helvetica's letter widths and doesn't render the drawings. It allows a label to cross a line or a wall, and tries shapes only from 9:16 to 4:1.
 - That planning takes no longer for a row because there are many in front of it. test/largest.py plans 300,000 rows, and draws 10,000 seats.
 - That a saved `platforms.csv` belongs to the drawings beside it, even after a crash, a full disk or two runs at once, and that the venue file is never replaced.
