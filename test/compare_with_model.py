@@ -1,8 +1,11 @@
 #!/usr/bin/env python3
 """Plans random venues with the built program, and compares what it draws, lists and reports with model.py."""
 import json
+import os
 import random
 from collections import Counter, namedtuple
+from concurrent.futures import ProcessPoolExecutor
+from contextlib import chdir
 
 import program
 from drawing import Drawing
@@ -58,8 +61,19 @@ KINDS = [
     Kind(venue_with_high_screen, 100, sometimes=["all on the floor", "last row isn't highest"]),
 ]
 
-for kind in KINDS:
-    seen = Counter(outcome for seed in range(kind.count) for outcome in check(kind.make(random.Random(seed))))
+
+def check_kind(kind):
+    # The kinds run side by side, so each needs a folder of its own.
+    name = kind.make.__name__
+    os.mkdir(name)
+    with chdir(name):
+        seen = Counter(outcome for seed in range(kind.count) for outcome in check(kind.make(random.Random(seed))))
     too_rare = ([outcome for outcome in kind.often if seen[outcome] <= 50]
                 + [outcome for outcome in kind.sometimes if seen[outcome] < 5])
-    assert not too_rare, f"{kind.make.__name__} seldom reaches {too_rare}: {seen}"
+    assert not too_rare, f"{name} seldom reaches {too_rare}: {seen}"
+
+
+if __name__ == "__main__":
+    with ProcessPoolExecutor() as pool:
+        for job in [pool.submit(check_kind, kind) for kind in KINDS]:
+            job.result()
