@@ -38,6 +38,18 @@ test "the report is printed" with scenarios {
   })
 }
 
+const readme: Str = embed "../README.md"
+const film_club: Str = embed "../examples/film-club.json"
+
+test "the example in README.md runs as shown" with scenarios {
+  with_tool(() => {
+    write_file("examples/film-club.json", film_club)
+    outcome = run_command("examples/film-club.json --out tmp/film-club")
+    expect readme.contains("```json\n{film_club}```")
+    expect outcome.exit_code == 0 and readme.contains("```text\n{outcome.stdout}```")
+  })
+}
+
 test "a venue that's invalid or missing is refused" with scenarios {
   with_tool(() => {
     expect run_command("tall.json") == CommandResult {
