@@ -15,6 +15,9 @@ pub data OrderLine {
 pub fn OrderLine.rental_count(self) -> Int {
   claim never panics
 
+  // A Plan's claims use this count, so a slip here mustn't be able to change what they mean.
+  claim result - @spares == @under_rows
+
   @under_rows + @spares
 }
 
